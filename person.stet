@@ -1,0 +1,84 @@
+// What a caller knows about someone's name, and the name that's shown for them.
+import unicode
+
+pub type Order = given_first | family_first
+
+// Any part may be left out. Name.new turns this into a Name.
+pub data Person {
+  title: Text = "",
+  given: Text = "",
+  middle: Text = "",
+  // In the order that they're written, as in ["García", "Márquez"].
+  family: List<Text> = [],
+  suffix: Text = "",
+  // What they'd like to be called, in place of their given and middle names.
+  preferred: Text = "",
+  // The order that they've stated. If it's none, the locale decides.
+  order: Order? = none,
+}
+
+// A person's name as it may be shown. An absent part is empty. A given name that a preferred one
+// replaces isn't kept, so no pattern can bring it back.
+pub type Name {
+  pub readonly title: Text,
+  pub readonly given: Text,
+  pub readonly middle: Text,
+  pub readonly family: List<Text>,
+  pub readonly suffix: Text,
+  pub readonly preferred: Text,
+  pub readonly order: Order?,
+}
+  claim @given != "" or @middle != "" or @family.size > 0
+  claim every part in @family { part != "" }
+
+// The person has no given, middle, family or preferred name.
+pub data NoName {}
+
+NoName is Shown {
+  fn text(self) -> Text { "a person needs a given, middle, family or preferred name" }
+}
+
+pub fn Name.new(person: Person) -> Name fails NoName {
+  preferred = tidy(person.preferred)
+  family = person.family.map(part => tidy(part)).filter(part => part != "")
+  var given = tidy(person.given), middle = tidy(person.middle)
+  if preferred != "" and preferred != given {
+    // Many people go by a middle or a family name, which mustn't then be shown twice.
+    given = if family.has(preferred) { "" } else { preferred }
+    middle = ""
+  }
+
+  if given == "" and middle == "" and family.is_empty() { fail NoName {} }
+  Name {
+    title: tidy(person.title),
+    given,
+    middle,
+    family,
+    suffix: tidy(person.suffix),
+    preferred,
+    order: person.order,
+  }
+}
+
+// Returns the name of someone who has only one. A title or a suffix isn't a name.
+pub fn Name.single(self) -> Text? {
+  match (@given != "", @middle != "", @family.size) {
+    (true, false, 0) => @given
+    (false, true, 0) => @middle
+    (false, false, 1) => @family[0]
+    else => none
+  }
+}
+
+// Trims a part, and makes it empty if it says nothing. Forms that insist on a family name lead
+// people who have none to type "." or "-".
+fn tidy(part: Str) -> Text {
+  if unicode.trim_where(part, is_filler).is_empty() { "" } else { unicode.trim(part) }
+}
+
+fn is_filler(c: Char) -> Bool {
+  c.is_space()
+    or unicode.is_default_ignorable(c)
+    or unicode.category(c) is :control | :dash_punctuation | :connector_punctuation
+      | :other_punctuation
+}

@@ -1,0 +1,38 @@
+test "parts are trimmed, and otherwise kept as they were written" {
+  name = Name(Person { given: " bell\u{a0}", family: ["", "de la  Cruz "], suffix: "Jr." })
+  expect (name.given, name.family, name.suffix) == ("bell", ["de la  Cruz"], "Jr.")
+
+  // The variation selector is invisible, but it chooses how the character is drawn.
+  expect Name(Person { family: ["辻\u{e0100}"] }).single() == "辻\u{e0100}"
+}
+
+test "a blank or a placeholder isn't a name" {
+  filler = each("", " ", "\u{3000}", "\u{200b}", ".", "-", "_", " — ", "?")
+  expect Name(Person { given: "Sukarno", family: [filler] }).single() == "Sukarno"
+  expect Name(Person { given: filler, family: ["Sukarno"] }).single() == "Sukarno"
+  expect Name(Person { title: "Dr.", given: filler, suffix: "Jr." }) fails NoName {}
+}
+
+test "two names aren't a single one" {
+  expect Name(Person { given: "Ada", family: ["King"] }).single() is none
+  expect Name(Person { given: "Ada", middle: "Augusta" }).single() is none
+  expect Name(Person { family: ["García", "Márquez"] }).single() is none
+}
+
+test "a preferred name replaces the given and middle names" {
+  paul = Name(Person { given: "James", middle: "Paul", family: ["McCartney"], preferred: "Paul" })
+  expect (paul.given, paul.middle) == ("Paul", "")
+  expect Name(Person { given: "Cherilyn", preferred: "Cher" }).single() == "Cher"
+  expect Name(Person { preferred: "Cher" }).single() == "Cher"
+}
+
+test "preferring the given name keeps the middle one" {
+  name = Name(Person { given: "Ada", middle: "Augusta", preferred: "Ada" })
+  expect (name.given, name.middle) == ("Ada", "Augusta")
+}
+
+test "a preferred family name isn't doubled" {
+  expect Name(Person { family: ["Sukarno"], preferred: "Sukarno" }).single() == "Sukarno"
+  expect Name(Person { given: "Endeavour", family: ["Morse"], preferred: "Morse" }).single()
+    == "Morse"
+}
