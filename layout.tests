@@ -1,0 +1,125 @@
+// Each field is filled with its own text, unless that's "_", which makes it absent.
+fn filled(pattern: Str) -> Text {
+  layout = Layout.parse(pattern)
+  layout.fill(layout.fields.map(field => if field == "_" { "" } else { field }))
+}
+
+test "a pattern with nothing absent is kept as it is" {
+  pattern = each(`{A}, {B} {C}.`, `Dear {A} “{B}” y {C} ({D}, [{E}])!`, `{A}{B}様`, `{A} (guest)`)
+  expect filled(pattern) == pattern.replace(`{`, "").replace(`}`, "")
+}
+
+test "no separator is left at either end" {
+  expect filled(`{_} {A}, {_}`) == "A"
+  expect filled(`{_}, {_} {A}・{_}`) == "A"
+  expect filled(`{A} y {_}`) == "A"
+  expect filled(`{A}_{_}`) == "A"
+  expect filled(` {A} `) == "A"
+  expect filled(`Dear {_}, {_}!`) == ""
+}
+
+test "the strongest separator around an absent field stays" {
+  expect filled(`{A} {_} {B}`) == "A B"
+  expect filled(`{A}, {_} {B}`) == "A, B"
+  expect filled(`{A} {_}, {B}`) == "A, B"
+  expect filled(`{A}、{_} {_} {B}`) == "A、B"
+  expect filled(`{A} / {_} {B}`) == "A / B"
+  expect filled(`{A} {_}-{B}`) == "A B"
+  expect filled(`{A}-{_} {B}`) == "A B"
+  expect filled(`{A} {_}{B}`) == "A B"
+  expect filled(`{A}・{_}・{B}`) == "A・B"
+}
+
+test "a word between fields goes with the one after it" {
+  expect filled(`{A} {_} bin {B}`) == "A bin B"
+  expect filled(`{A} y {_} {B}`) == "A B"
+}
+
+test "what touches a field goes with it" {
+  expect filled(`{A} {_}. {B}`) == "A B"
+  expect filled(`{A}. {_}.`) == "A."
+  expect filled(`{A}.{_}.{B}`) == "A.B"
+  expect filled(`{A}.-{_}. {B}`) == "A. B"
+  expect filled(`al-{_}, {A}`) == "A"
+  expect filled(`{_} al-{A}`) == "al-A"
+  expect filled(`{A} d'{_}`) == "A"
+  expect filled(`{_}-san {A}`) == "A"
+}
+
+test "words at either end stay" {
+  expect filled(`Dear {_} {A} {_},`) == "Dear A,"
+  expect filled(`{A} {_}様`) == "A様"
+  expect filled(`{A} {_}.-san`) == "A-san"
+  expect filled(`{A} {_} 님`) == "A 님"
+}
+
+test "brackets and quotes stay while they hold something" {
+  (open, close) = each(
+    ("(", ")"),
+    ("[", "]"),
+    ("（", "）"),
+    ("「", "」"),
+    ("\"", "\""),
+    ("'", "'"),
+    ("“", "”"),
+    ("„", "“"),
+    ("”", "”"),
+    ("‘", "’"),
+    ("«", "»"),
+    ("»", "«"),
+    ("« ", " »"),
+  )
+
+  expect filled(`{A} ` + open + `{B} {_}` + close) == "A {open}B{close}"
+  expect filled(`{A} ` + open + `{_}, {B}` + close) == "A {open}B{close}"
+  expect filled(`{A} ` + open + `{_} {_}` + close + ` {B}`) == "A B"
+}
+
+test "brackets nest, and take their words with them" {
+  expect filled(`{A} (née {_})`) == "A"
+  expect filled(`{A} (née {_} {B})`) == "A (née B)"
+  expect filled(`{A} ({_} “{B}”)`) == "A (“B”)"
+  expect filled(`{A} ({_} “{_}”), {B}`) == "A, B"
+  expect filled("(".repeat(1000) + `{_}` + ")".repeat(1000) + ` {A}`) == "A"
+}
+
+test "brackets with no field in them are never split" {
+  expect filled(`{A}(the elder) {_}`) == "A(the elder)"
+  expect filled(`{_}(the elder) {A}`) == "A"
+}
+
+test "a value's own punctuation is kept, and its period isn't doubled" {
+  expect filled(`{(A,}, {_} {-B}`) == "(A,, -B"
+  expect filled(`{Dr.}. {A} {Jr.}.`) == "Dr. A Jr."
+}
+
+test "an unmatched mark is refused" {
+  (pattern, mark) =
+    each((`{A`, '{'), (`A}`, '}'), (`({A}`, '('), (`{A})`, ')'), (`({A}]`, ']'), (`“{A}`, '“'))
+
+  expect Layout.parse(pattern) fails PatternError { pattern, problem: :unmatched(mark) }
+}
+
+type Separator = space | comma | dash | hyphen | dot
+type Dress = bare | period | brackets | quotes
+
+test "leaving out fields leaves no stray punctuation" (slots: List<(Separator, Dress, Bool)>) {
+  var pattern = "", expected = List<Text>()
+  for at, (separator, dress, is_present) in slots {
+    if at > 0 { pattern.add([" ", ", ", " – ", "-", "・"][Int(separator)]) }
+    (open, close) = [("", ""), ("", "."), ("(", ")"), ("“", "”")][Int(dress)]
+    pattern.add(if is_present { "{open}\{{at}}{close}" } else { "{open}\{_}{close}" })
+    if is_present { expected.push("{open}{at}{close}") }
+  }
+
+  // What's left is each present field in its own dress, with one separator between neighbors.
+  var text = filled(pattern)
+  for separator in [", ", " – ", " ", "-", "・"] { text = text.replace(separator, "|") }
+  expect text == expected.join("|")
+}
+
+test "any text is either refused or can be filled" (pattern: Text) {
+  layout = Layout.parse(pattern) catch _ { return }
+  expect layout.fill(layout.fields.map(_ => "")) == ""
+  expect layout.fill(layout.fields.map(_ => "\u{e123}")).count("\u{e123}") >= layout.fields.size
+}
