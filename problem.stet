@@ -2,13 +2,17 @@
 
 pub data PatternError { pattern: Text, problem: Problem }
 
-// `unmatched` holds a brace, a bracket or a quotation mark.
-pub type Problem = unmatched(Char)
+pub type Problem =
+  | unmatched(Char)  // A brace, a bracket or a quotation mark.
+  | unknown_field(Text)
+  | shows_no_name
 
 PatternError is Shown {
   fn text(self) -> Text {
     reason = match @problem {
       :unmatched(mark) => "has an unmatched {mark}"
+      :unknown_field(field) => "has the unknown field \"{field}\""
+      :shows_no_name => "has no given, middle or family name"
     }
 
     "the pattern \"{@pattern}\" {reason}"

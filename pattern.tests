@@ -1,0 +1,48 @@
+import ./person { Person }
+
+fn jose() -> Name {
+  Name(Person {
+    title: "Prof.",
+    given: "José",
+    middle: "Maria",
+    family: ["Dias", "dos Santos", "Silva"],
+    suffix: "Filho",
+  })
+}
+
+fn formatted(source: Str, name: Name) -> Text { Pattern.parse(source).format(name) }
+
+test "each field shows its part" {
+  expect formatted(`{title} {given} { middle } {family} {suffix}`, jose())
+    == "Prof. José Maria Dias dos Santos Silva Filho"
+
+  expect formatted(`{first_family}/{later_family}`, jose()) == "Dias/dos Santos Silva"
+  expect formatted(`{last_family}, {given} {earlier_family}`, jose())
+    == "Silva, José Dias dos Santos"
+}
+
+test "a lone family name is both the first and the last" {
+  ada = Name(Person { given: "Ada", family: ["King"] })
+  expect formatted(`{first_family} y {later_family}`, ada) == "King"
+  expect formatted(`{last_family}, {given} {earlier_family}`, ada) == "King, Ada"
+}
+
+test "a pattern that can't be meant is refused" {
+  expect Pattern.parse(`{surname}`) fails PatternError { problem: :unknown_field("surname"), .. }
+  expect Pattern.parse(`{}`) fails PatternError { problem: :unknown_field(""), .. }
+  expect Pattern.parse(each("", "given", `{title} {suffix}`)) fails PatternError {
+    problem: :shows_no_name,
+    ..,
+  }
+}
+
+test "the first complete pattern is chosen, or else the last that can name the person" {
+  patterns = [`{title} {family}`, `{given} {family} {suffix}`, `{title} {middle}`].map(
+    source => Pattern.parse(source)
+  )
+
+  expect choose(patterns, jose(), _ => true) == 0
+  expect choose(patterns, jose(), pattern => pattern.slots.size == 3) == 1
+  expect choose(patterns, Name(Person { given: "Ada", family: ["King"] }), _ => true) == 1
+  expect choose(patterns[..1], Name(Person { title: "Dr.", given: "Ada" }), _ => true) is none
+}
