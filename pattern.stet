@@ -1,6 +1,6 @@
 // One pattern, such as "{family}, {given}", and the choice among several.
 import ./layout { Layout }
-import ./person { Name }
+import ./person { Name, Order }
 import ./problem { PatternError }
 
 // A personal name is a given or a middle one. An extra isn't a name at all.
@@ -67,6 +67,24 @@ pub fn Pattern.is_complete(self, name: Name) -> Bool { @slots.all(slot => slot.p
 // Whether the pattern shows enough to name the person, which a title alone doesn't.
 pub fn Pattern.can_name(self, name: Name) -> Bool {
   @slots.any(slot => slot.is_name() and slot.part(name) != "")
+}
+
+// Whether the pattern has a field for the name that the person prefers.
+pub fn Pattern.shows_preferred(self, name: Name) -> Bool {
+  @slots.any(slot => {
+    slot.part(name) == name.preferred or (slot.field is :family and name.family.has(name.preferred))
+  })
+}
+
+// Whether all the names that `order` puts first come before all those that it puts last.
+pub fn Pattern.keeps(self, order: Order) -> Bool {
+  (first, last) = match order {
+    :given_first => (Kind.personal, Kind.family)
+    :family_first => (Kind.family, Kind.personal)
+  }
+
+  start = @slots.find_where(slot => slot.field.kind == last) else return true
+  not @slots[start..].any(slot => slot.field.kind == first)
 }
 
 // Of the patterns that are allowed and can name the person, returns the position of the first

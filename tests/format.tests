@@ -1,0 +1,79 @@
+import names { Conventions, Locale, MissingPatterns, Name, Order, PatternError, Person, Style }
+import ./samples { english, japanese, named }
+
+// The formal, informal and sorted forms.
+fn forms(conventions: Conventions, person: Person) -> List<Text> {
+  locale = Locale(conventions)
+  Style.all.map(style => locale.format(Name(person), style))
+}
+
+test "each style has its own patterns" {
+  king = Person { given: "Martin", middle: "Luther", family: ["King"], suffix: "Jr." }
+  expect forms(english(), king) == ["Martin Luther King, Jr.", "Martin", "King, Martin Luther, Jr."]
+  expect forms(english(), Person { ..king, title: "Dr." })[0] == "Dr. King"
+  expect forms(english(), Person { given: "Gabriel", family: ["García", "Márquez"] })
+    == ["Gabriel García Márquez", "Gabriel", "García Márquez, Gabriel"]
+}
+
+test "a stated order overrides the locale's" {
+  mao = Person { given: "Zedong", family: ["Mao"], order: :family_first }
+  expect forms(english(), mao) == ["Mao Zedong", "Zedong", "Mao Zedong"]
+
+  ada = Person { given: "エイダ", family: ["キング"], order: :given_first }
+  expect forms(japanese(), ada) == ["エイダ・キング様", "エイダさん", "キング、エイダ"]
+  expect forms(japanese(), Person { given: "健", family: ["田中"] })
+    == ["田中 健様", "田中さん", "田中 健"]
+}
+
+test "a preferred name is used in every style" {
+  paul = Person { given: "James", middle: "Paul", family: ["McCartney"], preferred: "Paul" }
+  expect forms(english(), paul) == ["Paul McCartney", "Paul", "McCartney, Paul"]
+}
+
+test "a preferred name is the greeting even where the locale greets by another" {
+  ken = Person { given: "健一", family: ["田中"], preferred: "ケン" }
+  expect forms(japanese(), ken) == ["田中 ケン様", "ケン", "田中 ケン"]
+
+  gabo = Person { given: "Gabriel", family: ["García", "Márquez"], preferred: "García" }
+  expect forms(english(), gabo) == ["García Márquez", "García", "García Márquez"]
+}
+
+test "a single name is shown alone" {
+  person = each(
+    Person { given: "Sukarno" },
+    Person { family: ["Sukarno"], order: :family_first },
+    Person { title: "Ir.", middle: "Sukarno", suffix: "Sr." },
+    Person { given: "Kusno", family: ["."], preferred: "Sukarno" },
+  )
+
+  expect forms(each(english(), japanese()), person) == ["Sukarno", "Sukarno", "Sukarno"]
+}
+
+test "someone whom no pattern can name gets all their names" {
+  expect forms(english(), Person { family: ["García", "Márquez"] })[1] == "García Márquez"
+  expect forms(japanese(), Person { given: "Siti", middle: "Aminah" })[1] == "Siti Aminah"
+}
+
+test "spelling and capitalization are kept" {
+  (given, family) = each(("bell", "hooks"), ("Jose\u{301}", "McDONALD-o’Neil"), (`{x}`, "(y),"))
+  expect Locale(english()).format(named(given, family), :formal) == "{given} {family}"
+}
+
+test "a locale can't override a stated order" {
+  var conventions = english()
+  conventions.family_first.informal.push(`{given} {last_family}`)
+  expect Locale(conventions) fails PatternError {
+    pattern: `{given} {last_family}`,
+    problem: :wrong_order,
+  }
+
+  conventions = english()
+  conventions.given_first.formal = [`{given} {family} ({middle})`]
+  expect Locale(conventions) fails PatternError { problem: :wrong_order, .. }
+}
+
+test "a locale needs patterns for both orders" {
+  var conventions = english()
+  conventions.family_first.sorted = []
+  expect Locale(conventions) fails MissingPatterns { order: :family_first, list: "sorted" }
+}

@@ -1,0 +1,36 @@
+// Locales and people that several tests share.
+import names { Conventions, Locale, Name, Order, Patterns, Person }
+
+pub fn english() -> Conventions {
+  Conventions {
+    default_order: :given_first,
+    given_first: Patterns {
+      formal: [`{title} {family}`, `{given} {middle} {family}, {suffix}`],
+      informal: [`{given}`],
+      sorted: [`{family}, {given} {middle}, {suffix}`],
+    },
+    family_first: Patterns {
+      formal: [`{title} {family} {middle} {given}`],
+      informal: [`{given}`],
+      sorted: [`{family} {middle} {given}`],
+    },
+  }
+}
+
+pub fn japanese() -> Conventions {
+  Conventions {
+    default_order: :family_first,
+    given_first: Patterns {
+      formal: [`{given}・{middle}・{family}様`],
+      informal: [`{given}さん`],
+      sorted: [`{family}、{given}・{middle}`],
+    },
+    family_first: Patterns {
+      formal: [`{family} {given}様`],
+      informal: [`{family}さん`],
+      sorted: [`{family} {given}`],
+    },
+  }
+}
+
+pub fn named(given: Str, family: Str) -> Name { Name(Person { given, family: [family] }) }
