@@ -5,11 +5,13 @@ pub module
 import ./pattern { Pattern, choose }
 import ./person
 import ./problem
+import ./spelling
 
 pub type Person = person.Person
 pub type Order = person.Order
 pub type Name = person.Name
 pub type NoName = person.NoName
+pub type Spelling = spelling.Spelling
 pub type PatternError = problem.PatternError
 pub type Problem = problem.Problem
 
@@ -19,7 +21,12 @@ pub type Style = formal | informal | sorted
 pub data Patterns { formal: List<Text>, informal: List<Text>, sorted: List<Text> }
 
 // Both orders need patterns, since anyone may state either.
-pub data Conventions { default_order: Order, given_first: Patterns, family_first: Patterns }
+pub data Conventions {
+  default_order: Order,
+  given_first: Patterns,
+  family_first: Patterns,
+  spelling: Spelling = Spelling {},
+}
 
 // One of the lists in a Patterns is empty.
 pub data MissingPatterns { order: Order, list: Text }
@@ -29,7 +36,12 @@ MissingPatterns is Shown {
 }
 
 // Conventions that have been checked, and are ready to format any name.
-pub type Locale { default_order: Order, given_first: PatternSet, family_first: PatternSet }
+pub type Locale {
+  default_order: Order,
+  given_first: PatternSet,
+  family_first: PatternSet,
+  spelling: Spelling,
+}
 
 // `plain` shows all of a person's names, for when no other pattern can name them.
 type PatternSet {
@@ -44,6 +56,7 @@ pub fn Locale.new(conventions: Conventions) -> Locale fails PatternError | Missi
     default_order: conventions.default_order,
     given_first: PatternSet.parse(conventions.given_first, :given_first),
     family_first: PatternSet.parse(conventions.family_first, :family_first),
+    spelling: conventions.spelling,
   }
 }
 
@@ -89,12 +102,13 @@ pub fn Locale.format(self, name: Name, style: Style) -> Text {
 
   set = @patterns_for(name)
   match style {
-    :formal => set.best(set.formal, name).format(name)
-    :sorted => set.best(set.sorted, name).format(name)
-    :informal if name.preferred == "" => set.best(set.informal, name).format(name)
+    :formal => set.best(set.formal, name).format(name, @spelling)
+    :sorted => set.best(set.sorted, name).format(name, @spelling)
+    :informal if name.preferred == "" => set.best(set.informal, name).format(name, @spelling)
     :informal => {
-      at = choose(set.informal, name, each => each.shows_preferred(name)) else return name.preferred
-      set.informal[at].format(name)
+      at = choose(set.informal, name, each => each.spells_preferred(name))
+        else return name.preferred
+      set.informal[at].format(name, @spelling)
     }
   }
 }

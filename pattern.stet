@@ -2,6 +2,7 @@
 import ./layout { Layout }
 import ./person { Name, Order }
 import ./problem { PatternError }
+import ./spelling { Spelling, letter }
 
 // A personal name is a given or a middle one. An extra isn't a name at all.
 type Kind = personal | family | extra
@@ -18,7 +19,9 @@ table Field      | kind: Kind {
   suffix         | :extra
 }
 
-type Slot { field: Field }
+type Shortening = initials | letter
+type Casing = upper | lower
+type Slot { field: Field, shortening: Shortening? = none, casing: Casing? = none }
 
 pub type Pattern { slots: List<Slot>, layout: Layout }
 
@@ -32,14 +35,29 @@ pub fn Pattern.parse(source: Str) -> Pattern fails PatternError {
   Pattern { slots, layout }
 }
 
+// Reads a field and its modifiers, as in "family:letter:upper".
 fn parse_slot(source: Str, text: Str) -> Slot fails PatternError {
-  field = Field.from_name(text.trim())
-    else fail PatternError { pattern: source, problem: :unknown_field(text) }
+  words = text.split(':').map(word => word.trim())
+  field = Field.from_name(words[0])
+    else fail PatternError { pattern: source, problem: :unknown_field(words[0]) }
 
-  Slot { field }
+  var slot = Slot { field }
+  for word in words[1..] {
+    if slot.shortening is none and Shortening.from_name(word) is some(shortening) {
+      slot.shortening = shortening
+    } else if slot.casing is none and Casing.from_name(word) is some(casing) {
+      slot.casing = casing
+    } else {
+      fail PatternError { pattern: source, problem: :bad_modifier(word) }
+    }
+  }
+
+  slot
 }
 
 fn Slot.is_name(self) -> Bool { @field.kind != :extra }
+
+fn Slot.is_whole_name(self) -> Bool { @is_name() and @shortening is none }
 
 // Returns the part of the name that the slot is for, which is empty if it's absent.
 fn Slot.part(self, name: Name) -> Text {
@@ -57,23 +75,44 @@ fn Slot.part(self, name: Name) -> Text {
   }
 }
 
-pub fn Pattern.format(self, name: Name) -> Text {
-  @layout.fill(@slots.map(slot => slot.part(name)))
+fn Slot.format(self, name: Name, rules: Spelling) -> Text {
+  part = @part(name)
+  text = match @shortening {
+    none => part
+    some(:initials) => rules.initials(part)
+    some(:letter) => copy letter(part)
+  }
+
+  match @casing {
+    none => text
+    some(:upper) => rules.upper(text)
+    some(:lower) => rules.lower(text)
+  }
+}
+
+pub fn Pattern.format(self, name: Name, rules: Spelling) -> Text {
+  @layout.fill(@slots.map(slot => slot.format(name, rules)))
 }
 
 // Whether the person has every part that the pattern asks for.
 pub fn Pattern.is_complete(self, name: Name) -> Bool { @slots.all(slot => slot.part(name) != "") }
 
-// Whether the pattern shows enough to name the person, which a title alone doesn't.
+// Whether the pattern shows enough to name the person, which a title alone doesn't. Nor do
+// initials alone, unless they're all that the pattern ever shows.
 pub fn Pattern.can_name(self, name: Name) -> Bool {
-  @slots.any(slot => slot.is_name() and slot.part(name) != "")
+  is_monogram = not @slots.any(slot => slot.is_whole_name())
+  @slots.any(
+    slot => slot.is_name() and slot.part(name) != "" and (is_monogram or slot.is_whole_name())
+  )
 }
 
-// Whether the pattern has a field for the name that the person prefers.
-pub fn Pattern.shows_preferred(self, name: Name) -> Bool {
-  @slots.any(slot => {
-    slot.part(name) == name.preferred or (slot.field is :family and name.family.has(name.preferred))
-  })
+fn Slot.is_preferred(self, name: Name) -> Bool {
+  @part(name) == name.preferred or (@field is :family and name.family.has(name.preferred))
+}
+
+// Whether the pattern shows all of the name that the person prefers.
+pub fn Pattern.spells_preferred(self, name: Name) -> Bool {
+  @slots.any(slot => slot.is_whole_name() and slot.is_preferred(name))
 }
 
 // Whether all the names that `order` puts first come before all those that it puts last.

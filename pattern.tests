@@ -10,7 +10,7 @@ fn jose() -> Name {
   })
 }
 
-fn formatted(source: Str, name: Name) -> Text { Pattern.parse(source).format(name) }
+fn formatted(source: Str, name: Name) -> Text { Pattern.parse(source).format(name, Spelling {}) }
 
 test "each field shows its part" {
   expect formatted(`{title} {given} { middle } {family} {suffix}`, jose())
@@ -27,7 +27,28 @@ test "a lone family name is both the first and the last" {
   expect formatted(`{last_family}, {given} {earlier_family}`, ada) == "King, Ada"
 }
 
+test "modifiers shorten a part and change its case" {
+  expect formatted(`{given:initials} {middle:initials}. {family:initials}`, jose())
+    == "J. M. D. d. S. S."
+  expect formatted(`{given:letter:lower}{last_family:upper}`, jose()) == "jSILVA"
+  expect formatted(`{given} {later_family:upper:letter}.`, jose()) == "José D."
+  expect formatted(`{given} {middle:letter}. {family:initials}`, Name(Person { given: "Ada" }))
+    == "Ada"
+}
+
+test "initials alone only name someone in a monogram" {
+  siti = Name(Person { given: "Siti", middle: "Aminah" })
+  expect not Pattern.parse(`{given:initials} {family}`).can_name(siti)
+  expect Pattern.parse(`{given:letter}{middle:letter}{family:letter}`).can_name(siti)
+}
+
 test "a pattern that can't be meant is refused" {
+  expect Pattern.parse(`{given:tiny}`) fails PatternError { problem: :bad_modifier("tiny"), .. }
+  expect Pattern.parse(`{given:upper:lower}`) fails PatternError {
+    problem: :bad_modifier("lower"),
+    ..,
+  }
+
   expect Pattern.parse(`{surname}`) fails PatternError { problem: :unknown_field("surname"), .. }
   expect Pattern.parse(`{}`) fails PatternError { problem: :unknown_field(""), .. }
   expect Pattern.parse(each("", "given", `{title} {suffix}`)) fails PatternError {

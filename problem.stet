@@ -5,6 +5,7 @@ pub data PatternError { pattern: Text, problem: Problem }
 pub type Problem =
   | unmatched(Char)  // A brace, a bracket or a quotation mark.
   | unknown_field(Text)
+  | bad_modifier(Text)  // It's unknown, or the field already has one of its kind.
   | shows_no_name
   | wrong_order  // It's listed for one order, and shows names in the other.
 
@@ -13,6 +14,7 @@ PatternError is Shown {
     reason = match @problem {
       :unmatched(mark) => "has an unmatched {mark}"
       :unknown_field(field) => "has the unknown field \"{field}\""
+      :bad_modifier(word) => "has the unknown or conflicting modifier \"{word}\""
       :shows_no_name => "has no given, middle or family name"
       :wrong_order => "shows names in the opposite order to the one that it's listed for"
     }

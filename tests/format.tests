@@ -1,4 +1,6 @@
-import names { Conventions, Locale, MissingPatterns, Name, Order, PatternError, Person, Style }
+import names {
+  Conventions, Locale, MissingPatterns, Name, Order, PatternError, Person, Spelling, Style,
+}
 import ./samples { english, japanese, named }
 
 // The formal, informal and sorted forms.
@@ -57,6 +59,17 @@ test "someone whom no pattern can name gets all their names" {
 test "spelling and capitalization are kept" {
   (given, family) = each(("bell", "hooks"), ("Jose\u{301}", "McDONALD-o’Neil"), (`{x}`, "(y),"))
   expect Locale(english()).format(named(given, family), :formal) == "{given} {family}"
+}
+
+test "a pattern can ask for initials and capitals, which the locale spells" {
+  var conventions = english()
+  conventions.spelling = Spelling { initial_separator: "", has_dotted_i: true }
+  conventions.given_first.formal = [`{given:initials} {family:upper}`]
+  conventions.given_first.informal = [`{given:initials} {family}`]
+  ali = Person { given: "Mehmet Ali", family: ["Çelik"] }
+  expect forms(conventions, ali)[..2] == ["M.A. ÇELİK", "M.A. Çelik"]
+  expect forms(conventions, Person { ..ali, preferred: "Ali" })[..2] == ["A. ÇELİK", "Ali"]
+  expect forms(conventions, Person { family: ["Çelik"] })[0] == "Çelik"
 }
 
 test "a locale can't override a stated order" {
