@@ -1,0 +1,19 @@
+test "forms that read the same have the same key" {
+  (a, b) = each(
+    ("Sam", "SAM"),
+    ("José", "Jose\u{301}"),
+    ("Ann Lee", "Ann\u{a0} Lee"),
+    ("Sam", "S\u{200b}a\u{0}m"),
+    ("O'Neil", "O’Neil"),
+    ("Jo-Beth", "Jo‑Beth"),
+    ("ケン", "ｹﾝ"),
+    ("Ann Lee", "Ann\tLee"),
+  )
+
+  expect reading_key(a) == reading_key(b)
+}
+
+test "forms that a reader can tell apart don't" {
+  (a, b) = each(("José", "Jose"), ("Ann Lee", "Annlee"), ("Jo Beth", "Jo-Beth"), ("Sam", "Sam S."))
+  expect reading_key(a) != reading_key(b)
+}
