@@ -2,6 +2,8 @@
 
 pub module
 
+import ./compare { reading_key }
+import ./lengthen { Ladder, choose_steps, find_clashes }
 import ./pattern { Pattern, choose }
 import ./person
 import ./problem
@@ -17,8 +19,15 @@ pub type Problem = problem.Problem
 
 pub type Style = formal | informal | sorted
 
-// The patterns for names of one order. Each list has alternatives, with the best first.
-pub data Patterns { formal: List<Text>, informal: List<Text>, sorted: List<Text> }
+// The patterns for names of one order.
+pub data Patterns {
+  // Each style has alternatives, with the best first.
+  formal: List<Text>,
+  informal: List<Text>,
+  sorted: List<Text>,
+  // The steps by which a short form grows, with the shortest first.
+  short: List<Text>,
+}
 
 // Both orders need patterns, since anyone may state either.
 pub data Conventions {
@@ -48,6 +57,7 @@ type PatternSet {
   formal: List<Pattern>,
   informal: List<Pattern>,
   sorted: List<Pattern>,
+  short: List<Pattern>,
   plain: Pattern,
 }
 
@@ -65,6 +75,7 @@ fn PatternSet.parse(patterns: Patterns, order: Order) -> PatternSet {
     ("formal", patterns.formal[..]),
     ("informal", patterns.informal[..]),
     ("sorted", patterns.sorted[..]),
+    ("short", patterns.short[..]),
   ] {
     if sources.is_empty() { fail MissingPatterns { order, list } }
   }
@@ -79,6 +90,7 @@ fn PatternSet.parse(patterns: Patterns, order: Order) -> PatternSet {
     informal: patterns.informal.map(source => parse_in_order(source, order)),
     // A sorted form may turn a name around, as in "Lovelace, Ada".
     sorted: patterns.sorted.map(source => Pattern.parse(source)),
+    short: patterns.short.map(source => parse_in_order(source, order)),
     plain: parse_in_order(plain, order),
   }
 }
@@ -115,4 +127,38 @@ pub fn Locale.format(self, name: Name, style: Style) -> Text {
 
 fn PatternSet.best(self, patterns: [Pattern], name: Name) -> read Pattern {
   if choose(patterns, name, _ => true) is some(at) { patterns[at] } else { @plain }
+}
+
+// An ambiguous form is as long as it can get, and still reads the same as someone else's. Its
+// number is the position of the first person who has it, so those who clash have the same one.
+pub type ShortForm = distinct(Text) | ambiguous(Text, Size)
+
+// Returns a form for each member of the group, in the same order.
+pub fn Locale.short_forms(self, group: [Name]) -> List<ShortForm> {
+  ladders = group.map(name => @ladder(name))
+  keys = ladders.map(ladder => Ladder(ladder.map(form => reading_key(form))))
+  steps = choose_steps(keys)
+  clashes = find_clashes(List.filled_by(group.size, who => keys[who][steps[who]]))
+  List.filled_by(group.size, who => {
+    form = ladders[who][steps[who]]
+    if clashes[who] is some(first) { :ambiguous(form, first) } else { :distinct(form) }
+  })
+}
+
+// Returns the forms that a person can have, without the steps that don't suit them.
+fn Locale.ladder(self, name: Name) -> Ladder {
+  if name.single() is some(only) { return [only] }
+
+  set = @patterns_for(name)
+  var forms = List<Text>()
+  for at, step in set.short {
+    if step.can_name(name) and (name.preferred == "" or step.uses_preferred(name)) {
+      forms.push(step.format(name, @spelling))
+    } else if at == 0 and name.preferred != "" {
+      forms.push(name.preferred)
+    }
+  }
+
+  if forms.is_empty() { forms.push(set.plain.format(name, @spelling)) }
+  forms
 }

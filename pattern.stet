@@ -110,6 +110,11 @@ fn Slot.is_preferred(self, name: Name) -> Bool {
   @part(name) == name.preferred or (@field is :family and name.family.has(name.preferred))
 }
 
+// Whether the pattern shows the name that the person prefers, if only as an initial.
+pub fn Pattern.uses_preferred(self, name: Name) -> Bool {
+  @slots.any(slot => slot.is_name() and slot.is_preferred(name))
+}
+
 // Whether the pattern shows all of the name that the person prefers.
 pub fn Pattern.spells_preferred(self, name: Name) -> Bool {
   @slots.any(slot => slot.is_whole_name() and slot.is_preferred(name))

@@ -8,11 +8,18 @@ pub fn english() -> Conventions {
       formal: [`{title} {family}`, `{given} {middle} {family}, {suffix}`],
       informal: [`{given}`],
       sorted: [`{family}, {given} {middle}, {suffix}`],
+      short: [
+        `{given}`,
+        `{given} {first_family:letter}.`,
+        `{given} {family}`,
+        `{given} {middle} {family}, {suffix}`,
+      ],
     },
     family_first: Patterns {
       formal: [`{title} {family} {middle} {given}`],
       informal: [`{given}`],
       sorted: [`{family} {middle} {given}`],
+      short: [`{given}`, `{family} {given}`, `{family} {middle} {given}`],
     },
   }
 }
@@ -24,11 +31,13 @@ pub fn japanese() -> Conventions {
       formal: [`{given}・{middle}・{family}様`],
       informal: [`{given}さん`],
       sorted: [`{family}、{given}・{middle}`],
+      short: [`{given}`, `{given}・{family}`],
     },
     family_first: Patterns {
       formal: [`{family} {given}様`],
       informal: [`{family}さん`],
       sorted: [`{family} {given}`],
+      short: [`{family}`, `{family} {given}`],
     },
   }
 }

@@ -1,0 +1,82 @@
+import names { Locale, Name, Person, ShortForm }
+import ./samples { english, japanese, named }
+
+fn distinct(forms: [Str]) -> List<ShortForm> { forms.map(form => ShortForm.distinct(form)) }
+
+test "each form grows only as far as it has to" {
+  group = [
+    named("Sam", "Smith"),
+    named("Ada", "King"),
+    named("Sam", "Jones"),
+    named("Sam", "Stone"),
+  ]
+  expect Locale(english()).short_forms(group)
+    == distinct(["Sam Smith", "Ada", "Sam J.", "Sam Stone"])
+  expect Locale(english()).short_forms([]) == []
+}
+
+test "a middle name or a suffix is the last resort" {
+  smith = Person { given: "Sam", family: ["Smith"] }
+  group = [smith, Person { ..smith, middle: "Lee" }, Person { ..smith, suffix: "Jr." }]
+  expect Locale(english()).short_forms(group.map(person => Name(person)))
+    == distinct(["Sam Smith", "Sam Lee Smith", "Sam Smith, Jr."])
+}
+
+test "those who can't be told apart are reported, in their own spelling" {
+  group = [
+    named("José", "O'Neil"),
+    named("Cher", ""),
+    named("José", "Ortiz"),
+    named("jose\u{301}", "O’Neil"),
+    named("", "Cher"),
+  ]
+
+  expect Locale(english()).short_forms(group) == [
+    :ambiguous("José O'Neil", 0),
+    :ambiguous("Cher", 1),
+    :distinct("José Ortiz"),
+    :ambiguous("jose\u{301} O’Neil", 0),
+    :ambiguous("Cher", 1),
+  ]
+}
+
+test "a single name stays as it is while others grow" {
+  expect Locale(english()).short_forms([named("Sam", ""), named("Sam", "Smith")])
+    == distinct(["Sam", "Sam S."])
+}
+
+test "forms grow in each person's stated order" {
+  wei = Name(Person { given: "Wei", family: ["Li"], order: :family_first })
+  expect Locale(english()).short_forms([wei, named("Wei", "Long")])
+    == distinct(["Li Wei", "Wei L."])
+}
+
+test "a preferred name is the one that clashes and grows" {
+  bob = Name(Person { given: "Robert", family: ["Hall"], preferred: "Bob" })
+  expect Locale(english()).short_forms([bob, named("Robert", "Hall"), named("Bob", "Ross")])
+    == distinct(["Bob H.", "Robert", "Bob R."])
+}
+
+test "a preferred name comes first even where short forms are family names" {
+  ken = Person { given: "健一", family: ["田中"], preferred: "ケン" }
+  locale = Locale(japanese())
+  expect locale.short_forms([Name(ken), named("花", "田中")]) == distinct(["ケン", "田中"])
+  expect locale.short_forms([Name(ken), Name(Person { ..ken, family: ["山田"] })])
+    == distinct(["田中 ケン", "山田 ケン"])
+}
+
+test "steps that can't name someone are skipped" {
+  group = [Name(Person { family: ["García", "Márquez"] })]
+  var conventions = english()
+  expect Locale(conventions).short_forms(group) == distinct(["García Márquez"])
+  conventions.given_first.short = [`{given}`]
+  expect Locale(conventions).short_forms(group) == distinct(["García Márquez"])
+}
+
+test "monograms grow too" {
+  var conventions = english()
+  conventions.given_first.short = [`{given:letter}`, `{given:letter}{family:letter}`]
+  bob = Name(Person { given: "Robert", family: ["Hall"], preferred: "Bob" })
+  expect Locale(conventions).short_forms([bob, named("Bea", "Ross"), named("Ada", "King")])
+    == distinct(["BH", "BR", "A"])
+}
