@@ -1,4 +1,5 @@
-// Decides which names a reader would take to be the same.
+// Decides which names a reader would take to be the same, and where they'd look for one in a list.
+import text_search
 import unicode
 
 // Two forms have the same key if they differ only in case, spacing, invisible characters, the kind
@@ -16,6 +17,20 @@ pub fn reading_key(form: Str) -> Text {
   }
 
   unicode.name_key(unicode.words(unicode.nfkc(visible)).join(" "))
+}
+
+// Filing also ignores accents and punctuation, so "O'Neil" is beside "Oneil". A hyphen is a space.
+pub fn filing_key(part: Str) -> Text {
+  var key = ""
+  for c in text_search.fold(reading_key(part)).chars {
+    if c == '-' {
+      key.push(' ')
+    } else if not unicode.is_punctuation_or_symbol(c) {
+      key.push_char(c)
+    }
+  }
+
+  key.words().list().join(" ")
 }
 
 fn is_apostrophe(c: Char) -> Bool { c is '\'' | '’' | '‘' | 'ʼ' | 'ʻ' }

@@ -2,7 +2,7 @@
 
 pub module
 
-import ./compare { reading_key }
+import ./compare { filing_key, reading_key }
 import ./lengthen { Ladder, choose_steps, find_clashes }
 import ./pattern { Pattern, choose }
 import ./person
@@ -127,6 +127,25 @@ pub fn Locale.format(self, name: Name, style: Style) -> Text {
 
 fn PatternSet.best(self, patterns: [Pattern], name: Name) -> read Pattern {
   if choose(patterns, name, _ => true) is some(at) { patterns[at] } else { @plain }
+}
+
+// Returns the names that a person is filed under, most significant first, as in ["King", "Ada"].
+// To sort by one language's alphabet, give these to its collator.
+pub fn Locale.sort_parts(self, name: Name) -> List<Text> {
+  if name.single() is some(only) { return [only] }
+
+  set = @patterns_for(name)
+  set.best(set.sorted, name).names_shown(name, @spelling)
+}
+
+// Returns the positions of the names, in the order of their sorted forms. They're compared part by
+// part, ignoring case, accents and punctuation except to break a tie.
+pub fn Locale.sort_order(self, group: [Name]) -> List<Size> {
+  keys =
+    group.map(name => (@sort_parts(name).map(part => filing_key(part)), @format(name, :sorted)))
+  var order = List.filled_by(group.size, who => Size(who))
+  order.sort_with((a, b) => keys[a] < keys[b])
+  order
 }
 
 // An ambiguous form is as long as it can get, and still reads the same as someone else's. Its

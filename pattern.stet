@@ -94,6 +94,14 @@ pub fn Pattern.format(self, name: Name, rules: Spelling) -> Text {
   @layout.fill(@slots.map(slot => slot.format(name, rules)))
 }
 
+// Returns the names that the pattern shows, without a title, a suffix or punctuation between them.
+pub fn Pattern.names_shown(self, name: Name, rules: Spelling) -> List<Text> {
+  @slots
+    .filter(slot => slot.is_name())
+    .map(slot => slot.format(name, rules))
+    .filter(text => text != "")
+}
+
 // Whether the person has every part that the pattern asks for.
 pub fn Pattern.is_complete(self, name: Name) -> Bool { @slots.all(slot => slot.part(name) != "") }
 

@@ -1,0 +1,62 @@
+import names { Conventions, Locale, Name, Person }
+import ./samples { english, named }
+
+// The group is listed in the order that's expected, and has to get back to it from the reverse.
+fn expect_order(conventions: Conventions, group: [Name]) {
+  locale = Locale(conventions)
+  backward = group.reversed()
+  expect locale.sort_order(backward).map(who => locale.format(backward[who], :sorted))
+    == group.map(name => locale.format(name, :sorted))
+}
+
+test "case, accents and punctuation don't move a name" {
+  families = [
+    "Ábel", "adams", "Baker", "Łukasz", "Lund", "Oates", "ʻOhana", "O’Neil", "Østby", "Owen",
+  ]
+  expect_order(english(), families.map(family => named("Ann", family)))
+}
+
+test "a family name is compared before any given name" {
+  expect_order(english(), [
+    named("Zoe", "García"),
+    named("Luz", "García-Lorca"),
+    named("Ana", "García Márquez"),
+    named("Al", "Garcias"),
+  ])
+}
+
+test "single and family-first names are filed among the rest" {
+  mao = Name(Person { given: "Bo", family: ["Mao"], order: :family_first })
+  expect_order(english(), [
+    named("Cher", ""),
+    named("", "Mao"),
+    named("Al", "Mao"),
+    mao,
+    named("Cy", "Mao"),
+  ])
+}
+
+test "a title doesn't move a name, and a suffix or an accent only breaks a tie" {
+  var conventions = english()
+  conventions.given_first.sorted = [`{title} {given} {family} {suffix}`]
+  jon = Person { given: "Jon", family: ["Stone"] }
+  expect_order(conventions, [
+    Name(Person { title: "Sir", given: "Al", family: ["Young"] }),
+    Name(jon),
+    Name(Person { ..jon, suffix: "Jr." }),
+    named("Jón", "Stone"),
+    named("Jon", "Tate"),
+  ])
+}
+
+test "equal names keep their order" {
+  group = [named("Sam", "Smith"), named("Ada", "King"), named("Sam", "Smith")]
+  expect Locale(english()).sort_order(group) == [1, 0, 2]
+  expect Locale(english()).sort_order([]) == []
+}
+
+test "the parts to sort by are as they're shown" {
+  paul = Name(Person { given: "James", family: ["McCartney"], suffix: "CH", preferred: "Paul" })
+  expect Locale(english()).sort_parts(paul) == ["McCartney", "Paul"]
+  expect Locale(english()).sort_parts(named("Björk", "")) == ["Björk"]
+}
