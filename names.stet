@@ -152,8 +152,46 @@ pub fn Locale.sort_order(self, group: [Name]) -> List<Size> {
 // number is the position of the first person who has it, so those who clash have the same one.
 pub type ShortForm = distinct(Text) | ambiguous(Text, Size)
 
+// Returns the form whether or not it's distinct.
+pub fn ShortForm.text(self) -> Str {
+  match self {
+    :distinct(text) | :ambiguous(text, _) => text
+  }
+}
+
 // Returns a form for each member of the group, in the same order.
 pub fn Locale.short_forms(self, group: [Name]) -> List<ShortForm> {
+  claim result.size == group.size
+  claim every who, form in result { @ladder(group[who]).has(form.text()) }
+
+  // Exactly those whose forms read the same are reported, and they're reported together.
+  claim every who, form in result {
+    (form is :ambiguous(_, _))
+      == any other in 0..result.size { other != who and reads_same(form, result[other]) }
+  }
+
+  claim every a in result {
+    every b in result {
+      if a is :ambiguous(_, first) and b is :ambiguous(_, second) {
+        (first == second) == reads_same(a, b)
+      }
+    }
+  }
+
+  // Nobody is reported while their form could still grow.
+  claim every who, form in result {
+    if form is :ambiguous(text, _) { @ladder(group[who]).last() == text }
+  }
+
+  // A form only grows if the shortest could be someone else's.
+  claim every who, form in result {
+    form.text() == @ladder(group[who])[0] or any other in 0..group.size {
+      other != who and any theirs in @ladder(group[other]) {
+        reading_key(theirs) == reading_key(@ladder(group[who])[0])
+      }
+    }
+  }
+
   ladders = group.map(name => @ladder(name))
   keys = ladders.map(ladder => Ladder(ladder.map(form => reading_key(form))))
   steps = choose_steps(keys)
@@ -162,6 +200,10 @@ pub fn Locale.short_forms(self, group: [Name]) -> List<ShortForm> {
     form = ladders[who][steps[who]]
     if clashes[who] is some(first) { :ambiguous(form, first) } else { :distinct(form) }
   })
+}
+
+pub spec fn reads_same(a: ShortForm, b: ShortForm) -> Bool {
+  reading_key(a.text()) == reading_key(b.text())
 }
 
 // Returns the forms that a person can have, without the steps that don't suit them.
