@@ -3,7 +3,7 @@
 pub module
 
 import ./compare { filing_key, reading_key }
-import ./lengthen { Ladder, choose_steps, find_clashes }
+import ./lengthen { Ladder, choose_steps, find_clashes, is_contested }
 import ./pattern { Pattern, choose }
 import ./person
 import ./problem
@@ -51,6 +51,7 @@ pub type Locale {
   family_first: PatternSet,
   spelling: Spelling,
 }
+  claim @given_first.is_in(:given_first) and @family_first.is_in(:family_first)
 
 // `plain` shows all of a person's names, for when no other pattern can name them.
 type PatternSet {
@@ -59,6 +60,14 @@ type PatternSet {
   sorted: List<Pattern>,
   short: List<Pattern>,
   plain: Pattern,
+}
+
+// Whether every pattern that addresses someone has their names in this order.
+spec fn PatternSet.is_in(self, order: Order) -> Bool {
+  @plain.is_in(order)
+    and (every pattern in @formal { pattern.is_in(order) })
+    and (every pattern in @informal { pattern.is_in(order) })
+    and every pattern in @short { pattern.is_in(order) }
 }
 
 pub fn Locale.new(conventions: Conventions) -> Locale fails PatternError | MissingPatterns {
@@ -71,6 +80,8 @@ pub fn Locale.new(conventions: Conventions) -> Locale fails PatternError | Missi
 }
 
 fn PatternSet.parse(patterns: Patterns, order: Order) -> PatternSet {
+  claim if succeeds { result.is_in(order) }
+
   for (list, sources) in [
     ("formal", patterns.formal[..]),
     ("informal", patterns.informal[..]),
@@ -97,12 +108,16 @@ fn PatternSet.parse(patterns: Patterns, order: Order) -> PatternSet {
 
 // A pattern in the wrong order is refused, since it would override what a person has stated.
 fn parse_in_order(source: Str, order: Order) -> Pattern {
+  claim if succeeds { result.is_in(order) }
+
   parsed = Pattern.parse(source)
   if not parsed.keeps(order) { fail PatternError { pattern: source, problem: :wrong_order } }
   parsed
 }
 
 fn Locale.patterns_for(self, name: Name) -> read PatternSet {
+  claim result.is_in(name.order else @default_order)
+
   match name.order else @default_order {
     :given_first => @given_first
     :family_first => @family_first
@@ -110,6 +125,10 @@ fn Locale.patterns_for(self, name: Name) -> read PatternSet {
 }
 
 pub fn Locale.format(self, name: Name, style: Style) -> Text {
+  claim every only: Text {
+    if name.is_just(only) { result == only }
+  }
+
   if name.single() is some(only) { return only }
 
   set = @patterns_for(name)
@@ -141,6 +160,8 @@ pub fn Locale.sort_parts(self, name: Name) -> List<Text> {
 // Returns the positions of the names, in the order of their sorted forms. They're compared part by
 // part, ignoring case, accents and punctuation except to break a tie.
 pub fn Locale.sort_order(self, group: [Name]) -> List<Size> {
+  claim result.size == group.size and every who in 0..group.size { result.has(who) }
+
   keys =
     group.map(name => (@sort_parts(name).map(part => filing_key(part)), @format(name, :sorted)))
   var order = List.filled_by(group.size, who => Size(who))
@@ -195,6 +216,16 @@ pub fn Locale.short_forms(self, group: [Name]) -> List<ShortForm> {
   ladders = group.map(name => @ladder(name))
   keys = ladders.map(ladder => Ladder(ladder.map(form => reading_key(form))))
   steps = choose_steps(keys)
+  prove every who, step in steps {
+    step == 0 or any other in 0..group.size {
+      other != who and any at in 0..ladders[other].size {
+        reading_key(ladders[other][at]) == reading_key(ladders[who][0])
+      }
+    }
+  } by {
+    prove step == 0 or is_contested(keys, steps, who, keys[who][0])
+  }
+
   clashes = find_clashes(List.filled_by(group.size, who => keys[who][steps[who]]))
   List.filled_by(group.size, who => {
     form = ladders[who][steps[who]]
@@ -208,6 +239,10 @@ pub spec fn reads_same(a: ShortForm, b: ShortForm) -> Bool {
 
 // Returns the forms that a person can have, without the steps that don't suit them.
 fn Locale.ladder(self, name: Name) -> Ladder {
+  claim every only: Text {
+    if name.is_just(only) { result == [only] }
+  }
+
   if name.single() is some(only) { return [only] }
 
   set = @patterns_for(name)

@@ -130,6 +130,8 @@ pub fn Pattern.spells_preferred(self, name: Name) -> Bool {
 
 // Whether all the names that `order` puts first come before all those that it puts last.
 pub fn Pattern.keeps(self, order: Order) -> Bool {
+  claim result == @is_in(order)
+
   (first, last) = match order {
     :given_first => (Kind.personal, Kind.family)
     :family_first => (Kind.family, Kind.personal)
@@ -137,6 +139,16 @@ pub fn Pattern.keeps(self, order: Order) -> Bool {
 
   start = @slots.find_where(slot => slot.field.kind == last) else return true
   not @slots[start..].any(slot => slot.field.kind == first)
+}
+
+pub spec fn Pattern.is_in(self, order: Order) -> Bool {
+  every a, personal in @slots {
+    every b, family in @slots {
+      if personal.field is :given | :middle and family.field.kind == :family {
+        (a < b) == (order == :given_first)
+      }
+    }
+  }
 }
 
 // Of the patterns that are allowed and can name the person, returns the position of the first

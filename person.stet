@@ -39,6 +39,27 @@ NoName is Shown {
 }
 
 pub fn Name.new(person: Person) -> Name fails NoName {
+  claim fails
+    == (tidy(person.given) == ""
+      and tidy(person.middle) == ""
+      and tidy(person.preferred) == ""
+      and person.family.all(part => tidy(part) == ""))
+
+  claim if succeeds {
+    result.order == person.order and result.preferred == tidy(person.preferred)
+  }
+
+  // The names that a preferred one replaces are gone.
+  claim if succeeds {
+    if result.preferred == "" or result.preferred == tidy(person.given) {
+      result.given == tidy(person.given) and result.middle == tidy(person.middle)
+    } else {
+      result.middle == ""
+        and (result.given == result.preferred
+          or (result.given == "" and result.family.has(result.preferred)))
+    }
+  }
+
   preferred = tidy(person.preferred)
   family = person.family.map(part => tidy(part)).filter(part => part != "")
   var given = tidy(person.given), middle = tidy(person.middle)
@@ -68,6 +89,13 @@ pub fn Name.single(self) -> Text? {
     (false, false, 1) => @family[0]
     else => none
   }
+}
+
+// The same in other words, for claims: the person has the name `only`, and no other.
+pub spec fn Name.is_just(self, only: Str) -> Bool {
+  (@given == only and @middle == "" and @family.size == 0)
+    or (@given == "" and @middle == only and @family.size == 0)
+    or (@given == "" and @middle == "" and @family.size == 1 and @family[0] == only)
 }
 
 // Trims a part, and makes it empty if it says nothing. Forms that insist on a family name lead
