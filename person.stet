@@ -105,8 +105,6 @@ fn tidy(part: Str) -> Text {
 }
 
 fn is_filler(c: Char) -> Bool {
-  c.is_space()
-    or unicode.is_default_ignorable(c)
-    or unicode.category(c) is :control | :dash_punctuation | :connector_punctuation
-      | :other_punctuation
+  kind = unicode.category(c)
+  c.is_space() or unicode.is_default_ignorable(c) or kind is :control or kind.label.starts_with("P")
 }
