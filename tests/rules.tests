@@ -1,0 +1,146 @@
+// Tries the rules in NOTES.md on generated patterns, people and groups.
+import names { Conventions, Locale, Name, Order, Patterns, Person, ShortForm, Style }
+import unicode
+import ./samples { english, japanese }
+
+// Each part has its own words, so a test can tell from the output which were shown.
+type Given = Int where 0 <= it <= 2
+
+data Sketch {
+  has_title: Bool,
+  given: Given,
+  has_middle: Bool,
+  family: [Given; 2],
+  has_suffix: Bool,
+  has_preferred: Bool,
+  order: Order?,
+}
+
+fn Sketch.person(self) -> Person {
+  Person {
+    title: if @has_title { "Dr" } else { "" },
+    given: ["", "gIa", "Gwen"][@given],
+    middle: if @has_middle { "Mo" } else { "" },
+    family: [["", "fOx", "Finn"][@family[0]], ["", "Ford", "FRY"][@family[1]]],
+    suffix: if @has_suffix { "Jr" } else { "" },
+    preferred: if @has_preferred { "Pip" } else { "" },
+    order: @order,
+  }
+}
+
+// The names that the person goes by.
+fn Sketch.names(self) -> List<Text> {
+  person = @person()
+  personal: List<Text> = if @has_preferred { ["Pip"] } else { [person.given, person.middle] }
+  (personal + person.family).filter(name => name != "")
+}
+
+// Which fields a pattern has, and how each is dressed.
+type Dress = missing | bare | after_comma | in_brackets
+data Shape { title: Dress, given: Dress, middle: Dress, family: Dress, suffix: Dress }
+
+fn Shape.pattern(self, order: Order) -> Text {
+  var fields = [
+    ("title", @title),
+    ("given", @given),
+    ("middle", @middle),
+    ("family", @family),
+    ("suffix", @suffix),
+  ]
+  if order is :family_first { fields.swap(1, 3) }
+  if [@given, @middle, @family].all(dress => dress is :missing) { fields[2].1 = :bare }
+  var pattern = ""
+  for (field, dress) in fields {
+    pattern.add(match dress {
+      :missing => ""
+      :bare => " \{{field}}"
+      :after_comma => ", \{{field}}"
+      :in_brackets => " (\{{field}})"
+    })
+  }
+
+  pattern.trim_prefix(",")
+}
+
+fn locale_of(shapes: [Shape], default_order: Order) -> Locale {
+  Locale(Conventions {
+    default_order,
+    given_first: patterns_of(shapes, :given_first),
+    family_first: patterns_of(shapes, :family_first),
+  })
+}
+
+fn patterns_of(shapes: [Shape], order: Order) -> Patterns {
+  all = shapes.map(shape => shape.pattern(order))
+  Patterns { formal: all, informal: all, sorted: all, short: all }
+}
+
+test "whatever the patterns, a person is named as they asked" (
+  shapes: [Shape; 2],
+  default_order: Order,
+  sketch: Sketch,
+) {
+  own = sketch.names()
+  if own.is_empty() {
+    expect Name(sketch.person()) fails _
+    return
+  }
+
+  name = Name(sketch.person())
+  locale = locale_of(shapes, default_order)
+  informal = locale.format(name, :informal)
+  if sketch.has_preferred { expect informal.contains("Pip") }
+
+  shortest = locale.short_forms([name]).map(form => copy form.text())
+  longest = locale.short_forms([name, name]).map(form => copy form.text())
+  for form in Style.all.map(style => locale.format(name, style)) + shortest + longest {
+    if own.size == 1 { expect form == own[0] }
+
+    // Every word is theirs and is spelled their way, and at least one is a name.
+    words = form.words().map(word => word.trim_chars(ascii_set("(),")))
+    expect words.all(word => own.has(word) or word == name.title or word == name.suffix)
+    expect words.any(word => own.has(word)) and not words.has("")
+    expect form == form.trim() and not form.contains("  ") and not form.ends_with(",")
+    expect form.count("(") == form.count(")")
+
+    // Of the names, just the family ones begin with F.
+    is_family = words.filter(word => own.has(word)).map(word => word[0].lower_ascii() == 'f')
+    is_given_first = (sketch.order else default_order) is :given_first
+    expect (if is_given_first { is_family } else { is_family.reversed() }).is_sorted()
+  }
+}
+
+fn group_of(sketches: [Sketch]) -> List<Name> {
+  sketches.filter(sketch => not sketch.names().is_empty()).map(sketch => Name(sketch.person()))
+}
+
+test "a group's forms don't depend on its order, and clashes are reported" (
+  sketches: List<Sketch>,
+) {
+  group = group_of(sketches)
+  locale = Locale(each(english(), japanese()))
+  forms = locale.short_forms(group)
+  texts = forms.map(form => copy form.text())
+  expect locale.short_forms(group.reversed()).map(form => copy form.text()) == texts.reversed()
+  for who, text in texts {
+    first = texts.find(text) else panic("it's in the list")
+    is_shared = texts.count(other => other == text) > 1
+    expect forms[who] == if is_shared { ShortForm.ambiguous(text, first) } else { :distinct(text) }
+  }
+}
+
+test "a sorted list doesn't depend on the order that it came in" (sketches: List<Sketch>) {
+  group = group_of(sketches)
+  locale = Locale(english())
+  backward = group.reversed()
+  expect locale.sort_order(group).map(who => locale.format(group[who], :sorted))
+    == locale.sort_order(backward).map(who => locale.format(backward[who], :sorted))
+}
+
+test "any text at all can be a name, and is never shown as a blank" (person: Person) {
+  name = Name(person) catch _ { return }
+  locale = Locale(each(english(), japanese()))
+  expect Style.all.all(style => unicode.trim(locale.format(name, style)) != "")
+  expect locale.short_forms([name, name]).all(form => form is :ambiguous(text, 0) and text != "")
+  expect locale.sort_order([name, name]) == [0, 1]
+}
