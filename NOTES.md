@@ -13,3 +13,17 @@
 5. A part that I don't have leaves no punctuation behind, and I'm never shown as a blank or a bare title.
 6. Nobody in my group has the same short form as I do, unless we're both reported.
 7. My short form only grows because someone else needed the shorter one too, and I'm only reported once it can't grow any more.
+
+## Other rules
+- Whitespace around a part is trimmed. A part with only punctuation or invisible characters, such as the "." that people type for a family name they don't have, is absent.
+- A title or a suffix isn't a name, and several words in one part are one name.
+- A preferred name that's the same as the given name leaves the middle name in place. One that's the same as a family name is shown once, as that family name.
+- If no informal pattern spells out a preferred name, the informal form is that name alone. A formal or sorted pattern with no `{given}`, as in "Dr. King", is used as it is.
+- Short steps that don't use a preferred name are skipped, and if the first doesn't, the preferred name alone takes its place.
+- A pattern that spells out a name is passed over for someone who would get only initials from it. Someone whom no pattern can name gets all their names, with spaces between.
+- A locale needs at least one pattern in each list, for both orders. A formal, informal or short pattern in the opposite order to its list is refused, as is one with no name field or with an unmatched bracket.
+- A pattern's period isn't added after a part that ends with one.
+- A word between two fields, such as "y" or "bin", goes with the field after it.
+- Initials keep their case, so "van Gogh" gives "v. G.".
+- A short form that two people have needed is left by both, if they can. One who has no longer form keeps it, and isn't reported unless someone else ends there too.
+- Titles and suffixes don't affect a sorted position, except that ties go by the exact sorted form, and then by the order given.

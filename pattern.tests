@@ -67,3 +67,11 @@ test "the first complete pattern is chosen, or else the last that can name the p
   expect choose(patterns, Name(Person { given: "Ada", family: ["King"] }), _ => true) == 1
   expect choose(patterns[..1], Name(Person { title: "Dr.", given: "Ada" }), _ => true) is none
 }
+
+test "the punctuation in README.md is dropped as it says" {
+  ada = Name(Person { given: "Ada", family: ["King"] })
+  expect formatted(`{given} {middle:letter}. {family}`, ada) == "Ada King"
+  expect formatted(`{family}, {middle} {given}`, ada) == "King, Ada"
+  expect formatted(`{given} ({middle}) {family}`, ada) == "Ada King"
+  expect formatted(`{family} {given} {middle}様`, ada) == "King Ada様"
+}
