@@ -79,7 +79,7 @@ A million names take about half a second to format, and 2 to 4 seconds to shorte
 ## What's proved
 - Someone with a single name gets exactly that name, in every style and as their only short form.
 - A `Name` doesn't keep the given and middle names that a preferred one replaces, so no pattern can show them. Only a person with no name is refused.
-- The patterns that are picked for formal, informal and short use have their fields in the person's stated order, or else in the default one. Filling them in is only tested.
+- The formal, informal and short patterns that are looked up for a person all have their fields in that person's stated order, or else in the default one. Choosing one of them and filling it in is only tested.
 - Each member of a group gets one of their own forms, and is reported exactly when it reads the same as another member's. Those who clash get the same number, and other clashes get other numbers.
 - Only a person's last form is ever reported, and they keep their first unless it reads the same as a form that someone else could have.
 - `sort_order` lists each member once.

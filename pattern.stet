@@ -144,7 +144,8 @@ pub fn Pattern.keeps(self, order: Order) -> Bool {
 pub spec fn Pattern.is_in(self, order: Order) -> Bool {
   every a, personal in @slots {
     every b, family in @slots {
-      if personal.field is :given | :middle and family.field.kind == :family {
+      if personal.field is :given | :middle
+          and family.field is not :title | :given | :middle | :suffix {
         (a < b) == (order == :given_first)
       }
     }
