@@ -13,6 +13,16 @@ test "a blank or a placeholder isn't a name" {
   expect Name(Person { title: "Dr.", given: filler, suffix: "Jr." }) fails NoName {}
 }
 
+test "a title and a suffix are tidied like a name" {
+  name = Name(Person { title: " Dr. ", given: "Ada", middle: "\tJo ", suffix: "\u{a0}Jr.\n" })
+  expect (name.title, name.middle, name.suffix) == ("Dr.", "Jo", "Jr.")
+
+  filler = each(" ", ".", "-", "\u{200b}", "\u{0}")
+  blank =
+    Name(Person { title: filler, given: "Ada", middle: filler, suffix: filler, preferred: filler })
+  expect blank == Name(Person { given: "Ada" })
+}
+
 test "two names aren't a single one" {
   expect Name(Person { given: "Ada", family: ["King"] }).single() is none
   expect Name(Person { given: "Ada", middle: "Augusta" }).single() is none

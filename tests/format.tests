@@ -1,5 +1,6 @@
 import names {
-  Conventions, Locale, MissingPatterns, Name, Order, PatternError, Person, Spelling, Style,
+  Conventions, Locale, MissingPatterns, Name, Order, PatternError, Patterns, Person, Spelling,
+  Style,
 }
 import ./samples { english, japanese, named }
 
@@ -51,6 +52,20 @@ test "a single name is shown alone" {
   expect forms(each(english(), japanese()), person) == ["Sukarno", "Sukarno", "Sukarno"]
 }
 
+test "a placeholder for a title or a suffix brings no punctuation" {
+  filler = each(" ", ".")
+  ada = Person { title: filler, given: "Ada", family: ["King"], suffix: filler }
+  expect forms(english(), ada) == ["Ada King", "Ada", "King, Ada"]
+}
+
+test "a pattern spells out a preferred name that's one of several family names" {
+  var conventions = english()
+  conventions.given_first.informal = [`{family}-san`]
+  preferred = each("García", "Márquez")
+  gabo = Person { given: "Gabriel", family: ["García", "Márquez"], preferred }
+  expect forms(conventions, gabo)[1] == "García Márquez-san"
+}
+
 test "someone whom no pattern can name gets all their names" {
   expect forms(english(), Person { family: ["García", "Márquez"] })[1] == "García Márquez"
   expect forms(japanese(), Person { given: "Siti", middle: "Aminah" })[1] == "Siti Aminah"
@@ -70,6 +85,20 @@ test "a pattern can ask for initials and capitals, which the locale spells" {
   expect forms(conventions, ali)[..2] == ["M.A. ÇELİK", "M.A. Çelik"]
   expect forms(conventions, Person { ..ali, preferred: "Ali" })[..2] == ["A. ÇELİK", "Ali"]
   expect forms(conventions, Person { family: ["Çelik"] })[0] == "Çelik"
+}
+
+test "every style, short form and sort part has the locale's spelling" {
+  var conventions = english()
+  conventions.spelling = Spelling { initial_mark: "·", initial_separator: "", has_dotted_i: true }
+  all: List<Text> = [`{given:initials} {family:upper}`]
+  conventions.given_first = Patterns { formal: all, informal: all, sorted: all, short: all }
+  ali = Person { given: "Mehmet Ali", family: ["Çelik"] }
+  expect forms(conventions, ali).all(form => form == "M·A· ÇELİK")
+  expect Locale(conventions).short_forms([Name(ali)]) == [:distinct("M·A· ÇELİK")]
+  expect Locale(conventions).sort_parts(Name(ali)) == ["M·A·", "ÇELİK"]
+
+  conventions.given_first.informal = [`{given} {family:upper}`]
+  expect forms(conventions, Person { ..ali, preferred: "Ali" })[1] == "Ali ÇELİK"
 }
 
 test "a locale can't override a stated order" {

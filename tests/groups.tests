@@ -65,6 +65,25 @@ test "a preferred name comes first even where short forms are family names" {
     == distinct(["田中 ケン", "山田 ケン"])
 }
 
+test "only the first step gives way to the preferred name alone" {
+  var conventions = english()
+  conventions.given_first.short = [`{family}`, `{given} {family}`, `{title} {family}`]
+  bob = Name(Person { title: "Dr.", given: "Robert", family: ["Hall"], preferred: "Bob" })
+  expect Locale(conventions).short_forms([bob]) == distinct(["Bob"])
+  expect Locale(conventions).short_forms([bob, bob])
+    == [:ambiguous("Bob Hall", 0), :ambiguous("Bob Hall", 0)]
+
+  conventions.given_first.short = [`{given} {family}`, `{family}`]
+  expect Locale(conventions).short_forms([bob, bob])[0] == :ambiguous("Bob Hall", 0)
+}
+
+test "a preferred name that's one of several family names grows into them all" {
+  family: List<Text> = ["García", "Márquez"]
+  gabo = Name(Person { given: "Gabriel", family, preferred: "Márquez" })
+  expect Locale(english()).short_forms([gabo, named("", "Márquez")])
+    == distinct(["García Márquez", "Márquez"])
+}
+
 test "steps that can't name someone are skipped" {
   group = [Name(Person { family: ["García", "Márquez"] })]
   var conventions = english()

@@ -1,5 +1,5 @@
 import names { Conventions, Locale, Name, Person }
-import ./samples { english, named }
+import ./samples { english, japanese, named }
 
 // The group is listed in the order that's expected, and has to get back to it from the reverse.
 fn expect_order(conventions: Conventions, group: [Name]) {
@@ -59,4 +59,24 @@ test "the parts to sort by are as they're shown" {
   paul = Name(Person { given: "James", family: ["McCartney"], suffix: "CH", preferred: "Paul" })
   expect Locale(english()).sort_parts(paul) == ["McCartney", "Paul"]
   expect Locale(english()).sort_parts(named("Björk", "")) == ["Björk"]
+}
+
+test "a stated order picks the patterns that someone is filed by" {
+  an = Person { given: "An", middle: "Văn", family: ["Lê"] }
+  expect Locale(english()).sort_parts(Name(an)) == ["Lê", "An", "Văn"]
+  expect Locale(english()).sort_parts(Name(Person { ..an, order: :family_first }))
+    == ["Lê", "Văn", "An"]
+
+  expect Locale(japanese()).sort_parts(Name(an)) == ["Lê", "An"]
+  expect Locale(japanese()).sort_parts(Name(Person { ..an, order: :given_first }))
+    == ["Lê", "An", "Văn"]
+
+  expect_order(english(), [named("Bo", "Lê"), Name(Person { ..an, order: :family_first })])
+}
+
+test "a single name is filed whole, whatever the pattern" {
+  var conventions = english()
+  conventions.given_first.sorted = [each(`{family:upper} {given:lower}`, `{given:letter}`)]
+  name = each(named("Björk", ""), named("", "Björk"))
+  expect Locale(conventions).sort_parts(name) == ["Björk"]
 }
