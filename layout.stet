@@ -10,9 +10,13 @@ pub type Layout { pub readonly fields: List<Text>, groups: List<Group> }
 // The whole pattern, or a part in brackets or quotes. It's shown if any of its items is.
 type Group { opening: Text, items: List<Item>, closing: Text }
 
-// The prefix and suffix touch the item, and are shown only with it. The separator comes before it.
-type Item { separator: Text, prefix: Text, body: Body, suffix: Text = "" }
+// The prefix and suffix touch the item, and are shown only with it. The gap comes before it.
+type Item { gap: Gap, prefix: Text, body: Body, suffix: Text = "" }
 type Body = field(Size) | group(Size)
+
+// What's between two items. A word such as "y" is only shown before its own item, but the separator
+// on either side of it may stand in for another.
+type Gap { separator: Text = "", word: Text = "", after_word: Text = "" }
 
 // A group whose end hasn't been read. `literal` is the text since its last item, in pieces that
 // can't be split: a character, or brackets with no field in them.
@@ -54,19 +58,19 @@ fn unmatched(pattern: Str, mark: Char) -> PatternError {
   PatternError { pattern, problem: :unmatched(mark) }
 }
 
-// Shares out the text before a new item among the last item, the separator and the new item.
+// Shares out the text before a new item among the last item, the gap and the new item.
 fn Draft.add(edit self, body: Body) {
   literal = replace(edit @literal, [])
   dividers = find_dividers(literal)
   if edit @items.last() is some(last) {
     (start, end) = dividers else (count_periods(literal), literal.size)
     last.suffix = literal[..start].join("")
-    separator = literal[start..end].join("")
-    @items.push(Item { separator, prefix: literal[end..].join(""), body })
+    gap = Gap.parse(literal[start..end])
+    @items.push(Item { gap, prefix: literal[end..].join(""), body })
   } else {
     (_, end) = dividers else (0, 0)
     @opening = literal[..end].join("")
-    @items.push(Item { separator: "", prefix: literal[end..].join(""), body })
+    @items.push(Item { gap: Gap {}, prefix: literal[end..].join(""), body })
   }
 }
 
@@ -85,20 +89,41 @@ fn Draft.finish(take self, opener: Str, closer: Str) -> Group {
   Group { opening: opener + @opening, items, closing: @literal[end..].join("") + closer }
 }
 
+fn Gap.parse(literal: [Text]) -> Gap {
+  if not literal.any(piece => has_letter(piece)) { return Gap { separator: literal.join("") } }
+
+  (start, end) =
+    find_span(literal.size, at => not divides(literal, at)) else panic("a letter isn't a divider")
+  Gap {
+    separator: literal[..start].join(""),
+    word: literal[start..end].join(""),
+    after_word: literal[end..].join(""),
+  }
+}
+
 // Returns where the first divider starts and the last one ends.
 fn find_dividers(literal: [Text]) -> (Size, Size)? {
+  find_span(literal.size, at => divides(literal, at))
+}
+
+// Returns the shortest range that has every position that matches.
+fn find_span(size: Size, matches: fn(Size) -> Bool) -> (Size, Size)? {
   var span: (Size, Size)? = none
-  for at, piece in literal {
-    [c] = piece.char_list() else continue
-
-    // A dash that touches a letter is part of a word, as in "al-" or "-san".
-    is_in_word = is_dash(c)
-      and [at - 1, at + 1].any(near => literal.get(near) is some(next) and has_letter(next))
-
-    if is_divider(c) and not is_in_word { span = (span?.0 else at, at + 1) }
+  for at in 0..size {
+    if matches(at) { span = (span?.0 else at, at + 1) }
   }
 
   span
+}
+
+fn divides(literal: [Text], at: Size) -> Bool {
+  [c] = literal[at].char_list() else return false
+
+  // A dash that touches a letter is part of a word, as in "al-" or "-san".
+  is_in_word = is_dash(c)
+    and [at - 1, at + 1].any(near => literal.get(near) is some(next) and has_letter(next))
+
+  is_divider(c) and not is_in_word
 }
 
 fn count_periods(literal: [Text]) -> Size {
@@ -148,21 +173,28 @@ pub fn Layout.fill(self, values: [Text]) -> Text {
 }
 
 fn Group.fill(self, values: [Text], groups: [Text]) -> Text {
-  var text = "", separator: Str? = none
+  var text = "", separator: Str = ""
   for item in @items {
-    // Of the separators around absent items, the strongest stays, or the last of equals.
-    if separator is not some(kept) or strength(item.separator) >= strength(kept) {
-      separator = item.separator
-    }
-
+    separator = stronger(separator, item.gap.separator)
     value = match item.body {
       :field(at) => values[at][..]
       :group(at) => groups[at][..]
     }
 
-    if value.is_empty() { continue }
-    before = separator.take() else panic("it was just set")
-    text.add(if text.is_empty() { @opening } else { before })
+    if value.is_empty() {
+      separator = stronger(separator, item.gap.after_word)
+      continue
+    }
+
+    if text.is_empty() {
+      text.add(@opening)
+    } else {
+      text.add(separator)
+      text.add(item.gap.word)
+      text.add(item.gap.after_word)
+    }
+
+    separator = ""
     text.add(item.prefix)
     text.add(value)
 
@@ -172,6 +204,11 @@ fn Group.fill(self, values: [Text], groups: [Text]) -> Text {
 
   if not text.is_empty() { text.add(@closing) }
   text
+}
+
+// Of the separators around absent items, the strongest stays, or the last of equals.
+fn stronger(earlier: Str, later: Str) -> Str {
+  if earlier.is_empty() or strength(later) >= strength(earlier) { later } else { earlier }
 }
 
 // A comma or a spaced dash divides a name more than a space does, and a space more than a hyphen.

@@ -33,6 +33,17 @@ test "the strongest separator around an absent field stays" {
 test "a word between fields goes with the one after it" {
   expect filled(`{A} {_} bin {B}`) == "A bin B"
   expect filled(`{A} y {_} {B}`) == "A B"
+  expect filled(`{_} bin {B}`) == "B"
+}
+
+test "a word goes with its field even beside a stronger or a weaker separator" {
+  expect filled(`{A}, née {_} {B}`) == "A, B"
+  expect filled(`{A} y {_}-{B}`) == "A B"
+  expect filled(`{A} de la {_}{B}`) == "A B"
+  expect filled(`{A} alias: {_} {B}`) == "A: B"
+  expect filled(`{A}, {_} bin {B}`) == "A, bin B"
+  expect filled(`{A}, {_} de la {B}`) == "A, de la B"
+  expect filled(`{A}, {_} * {B}`) == "A, B"
 }
 
 test "what touches a field goes with it" {
