@@ -104,7 +104,13 @@ fn tidy(part: Str) -> Text {
   if unicode.trim_where(part, is_filler).is_empty() { "" } else { unicode.trim(part) }
 }
 
-fn is_filler(c: Char) -> Bool {
+// Whether the character is punctuation or can't be seen. Unicode counts the braille blank as a
+// symbol.
+pub fn is_filler(c: Char) -> Bool {
   kind = unicode.category(c)
-  c.is_space() or unicode.is_default_ignorable(c) or kind is :control or kind.label.starts_with("P")
+  c.is_space()
+    or unicode.is_default_ignorable(c)
+    or c == '\u{2800}'
+    or kind is :control
+    or kind.label.starts_with("P")
 }

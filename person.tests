@@ -7,7 +7,7 @@ test "parts are trimmed, and otherwise kept as they were written" {
 }
 
 test "a blank or a placeholder isn't a name" {
-  filler = each("", " ", "\u{3000}", "\u{200b}", ".", "-", "_", " — ", "?", "()", "“”")
+  filler = each("", " ", "\u{3000}", "\u{200b}", "\u{2800}", ".", "-", "_", " — ", "?", "()", "“”")
   expect Name(Person { given: "Sukarno", family: [filler] }).single() == "Sukarno"
   expect Name(Person { given: filler, family: ["Sukarno"] }).single() == "Sukarno"
   expect Name(Person { title: "Dr.", given: filler, suffix: "Jr." }) fails NoName {}

@@ -1,5 +1,6 @@
 // The changes that a pattern can ask for in a part: initials and capitals.
 import unicode
+import ./person { is_filler }
 
 // How a locale writes initials and capitals.
 pub data Spelling {
@@ -11,8 +12,11 @@ pub data Spelling {
   has_dotted_i: Bool = false,
 }
 
-// Returns the part's first letter, with its accents. It's only empty if the part is.
-pub fn letter(part: Str) -> Str { find_letter(part) else unicode.first_graphemes(part, 1) }
+// Returns the part's first letter with its accents, or else its first symbol. It's only empty if
+// the part is.
+pub fn letter(part: Str) -> Str {
+  find_letter(part) else find_symbol(part) else unicode.first_graphemes(part, 1)
+}
 
 // Returns an initial for each word. Hyphens stay, so "Jean-Paul Marie" becomes "J.-P. M.".
 pub fn Spelling.initials(self, part: Str) -> Text {
@@ -46,13 +50,21 @@ fn is_between_words(c: Char) -> Bool { c.is_space() or c is '.' | '・' }
 
 fn is_hyphen(c: Char) -> Bool { unicode.category(c) is :dash_punctuation }
 
-// This skips quotation marks, and letters that look like them, such as the ʻ of "ʻIolani".
 fn find_letter(text: Str) -> Str? {
-  unicode.graphemes(text).first_where(grapheme => {
-    grapheme.char_list().any(c => {
-      unicode.is_digit(c) or (unicode.is_letter(c) and unicode.category(c) != :modifier_letter)
-    })
-  })
+  unicode.graphemes(text).first_where(grapheme => grapheme.char_list().any(can_be_initial))
+}
+
+// This skips letters that look like quotation marks, such as the ʻ of "ʻIolani", and those that are
+// invisible, such as the Hangul filler.
+fn can_be_initial(c: Char) -> Bool {
+  unicode.is_digit(c)
+    or (unicode.is_letter(c)
+      and unicode.category(c) != :modifier_letter
+      and not unicode.is_default_ignorable(c))
+}
+
+fn find_symbol(text: Str) -> Str? {
+  unicode.graphemes(text).first_where(grapheme => not grapheme.char_list().all(is_filler))
 }
 
 pub fn Spelling.upper(self, text: Str) -> Text {

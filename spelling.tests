@@ -28,6 +28,20 @@ test "a letter is whole" {
   expect letter("👩‍🚀🚀") == "👩‍🚀"
 }
 
+test "an initial is never invisible, or just punctuation" {
+  expect letter(each("\u{200b}★", "(★)", "-★")) == "★"
+  expect letter("\u{3164}Ada") == "A"
+  expect Spelling {}.initials("\u{3164} Ada") == "A."
+  expect Spelling {}.initials("(★)") == "★"
+}
+
+test "a part that says something has an initial that does too" (before: Text, part: Text) {
+  text = before.char_list().filter(is_filler).map(c => "{c}").join("") + part
+  if text.char_list().all(is_filler) { return }
+  expect not letter(text).char_list().all(is_filler)
+  expect not Spelling {}.initials(text).char_list().all(is_filler)
+}
+
 test "a part that's present always has a letter and initials" (part: Text) {
   expect letter(part).is_empty() == part.is_empty() and part.contains(letter(part))
   expect Spelling {}.initials(part).is_empty() == part.is_empty()
