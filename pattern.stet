@@ -61,17 +61,26 @@ fn Slot.is_whole_name(self) -> Bool { @is_name() and @shortening is none }
 
 // Returns the part of the name that the slot is for, which is empty if it's absent.
 fn Slot.part(self, name: Name) -> Text {
-  others = max(name.family.size - 1, 0)
   match @field {
     :title => name.title
     :given => name.given
     :middle => name.middle
-    :family => name.family.join(" ")
-    :first_family => name.family.first_items(1).join(" ")
-    :later_family => name.family.last_items(others).join(" ")
-    :last_family => name.family.last_items(1).join(" ")
-    :earlier_family => name.family.first_items(others).join(" ")
     :suffix => name.suffix
+    :family | :first_family | :later_family | :last_family | :earlier_family =>
+      @family_names(name).join(" ")
+  }
+}
+
+// Returns those of the family names that the slot is for.
+fn Slot.family_names(self, name: Name) -> [Text] {
+  others = max(name.family.size - 1, 0)
+  match @field {
+    :title | :given | :middle | :suffix => name.family[..0]
+    :family => name.family
+    :first_family => name.family.first_items(1)
+    :later_family => name.family.last_items(others)
+    :last_family => name.family.last_items(1)
+    :earlier_family => name.family.first_items(others)
   }
 }
 
@@ -115,7 +124,11 @@ pub fn Pattern.can_name(self, name: Name) -> Bool {
 }
 
 fn Slot.is_preferred(self, name: Name) -> Bool {
-  @part(name) == name.preferred or (@field is :family and name.family.has(name.preferred))
+  family = @family_names(name)
+
+  // One letter only stands for the first of several names.
+  shown = if @shortening is some(:letter) { family.first_items(1) } else { family }
+  @part(name) == name.preferred or shown.has(name.preferred)
 }
 
 // Whether the pattern shows the name that the person prefers, if only as an initial.

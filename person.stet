@@ -56,7 +56,7 @@ pub fn Name.new(person: Person) -> Name fails NoName {
     } else {
       result.middle == ""
         and (result.given == result.preferred
-          or (result.given == "" and result.family.has(result.preferred)))
+          or (result.given == "" and is_family_name(result.preferred, result.family)))
     }
   }
 
@@ -65,7 +65,7 @@ pub fn Name.new(person: Person) -> Name fails NoName {
   var given = tidy(person.given), middle = tidy(person.middle)
   if preferred != "" and preferred != given {
     // Many people go by a middle or a family name, which mustn't then be shown twice.
-    given = if family.has(preferred) { "" } else { preferred }
+    given = if family.has(preferred) or family.join(" ") == preferred { "" } else { preferred }
     middle = ""
   }
 
@@ -96,6 +96,11 @@ pub spec fn Name.is_just(self, only: Str) -> Bool {
   (@given == only and @middle == "" and @family.size == 0)
     or (@given == "" and @middle == only and @family.size == 0)
     or (@given == "" and @middle == "" and @family.size == 1 and @family[0] == only)
+}
+
+// Whether the name is one of the family names, or all of them together.
+pub spec fn is_family_name(name: Str, family: [Text]) -> Bool {
+  family.has(name) or (family.size > 0 and family.join(" ") == name)
 }
 
 // Trims a part, and makes it empty if it says nothing. Forms that insist on a family name lead

@@ -66,6 +66,11 @@ test "a pattern spells out a preferred name that's one of several family names" 
   expect forms(conventions, gabo)[1] == "García Márquez-san"
 }
 
+test "a preferred name that's all of the family names isn't doubled" {
+  gabo = Person { given: "Gabriel", family: ["García", "Márquez"], preferred: "García Márquez" }
+  expect forms(english(), gabo).all(form => form == "García Márquez")
+}
+
 test "someone whom no pattern can name gets all their names" {
   expect forms(english(), Person { family: ["García", "Márquez"] })[1] == "García Márquez"
   expect forms(japanese(), Person { given: "Siti", middle: "Aminah" })[1] == "Siti Aminah"

@@ -84,6 +84,23 @@ test "a preferred name that's one of several family names grows into them all" {
     == distinct(["García Márquez", "Márquez"])
 }
 
+test "another family name's initial doesn't stand for the preferred one" {
+  var conventions = english()
+  conventions.given_first.short = [`{family:letter}`]
+  gabo = Person { given: "Gabriel", family: ["García", "Márquez"], preferred: "Márquez" }
+  expect Locale(conventions).short_forms([Name(gabo), Name(Person { ..gabo, preferred: "García" })])
+    == distinct(["Márquez", "G"])
+}
+
+test "a step with only some of the family names can use the preferred one" {
+  (step, longer) = each((`{later_family}`, "Santos Silva"), (`{earlier_family}`, "Dias Santos"))
+  var conventions = english()
+  conventions.given_first.short = [`{given}`, step]
+  jose = Name(Person { given: "José", family: ["Dias", "Santos", "Silva"], preferred: "Santos" })
+  expect Locale(conventions).short_forms([jose, named("", "Santos")])
+    == distinct([longer, "Santos"])
+}
+
 test "steps that can't name someone are skipped" {
   group = [Name(Person { family: ["García", "Márquez"] })]
   var conventions = english()
