@@ -1,0 +1,321 @@
+// Compares the public calls with a slow model of README.md and NOTES.md, which shares no code with
+// the package. Each list of patterns is drawn separately, so that using the wrong one shows. Fields
+// are only divided by spaces here, since layout.tests and rules.tests try the punctuation.
+import names { Conventions, Locale, Name, Order, Patterns, Person, ShortForm, Spelling }
+
+type Field =
+  | given
+  | family
+  | middle
+  | title
+  | first_family
+  | later_family
+  | last_family
+  | earlier_family
+  | suffix
+
+type Modifier = plain | initials | letter | upper | lower | upper_letter
+data Slot { field: Field, modifier: Modifier }
+type Slots = List<Slot> where 1 <= it.size <= 3
+type Choices = List<Slots> where 1 <= it.size <= 3
+data Lists { formal: Choices, informal: Choices, sorted: Choices, short: Choices }
+data Culture { default_order: Order, given_first: Lists, family_first: Lists, is_turkish: Bool }
+
+fn Slot.is_name(self) -> Bool { @field is not :title | :suffix }
+fn Slot.is_family(self) -> Bool { @is_name() and @field is not :given | :middle }
+fn Slot.is_one_letter(self) -> Bool { @modifier is :letter | :upper_letter }
+fn Slot.is_spelled_out(self) -> Bool { @is_name() and @modifier is :plain | :upper | :lower }
+
+// Makes drawn slots into patterns that a locale accepts: each has a name, and is in the order.
+fn valid(choices: Choices, order: Order?) -> List<List<Slot>> {
+  choices.map(drawn => {
+    var slots: List<Slot> = drawn
+    if not slots.any(slot => slot.is_name()) {
+      slots.push(Slot { field: :given, modifier: :plain })
+    }
+
+    if order is some(first) {
+      slots.sort_by(slot => slot.is_family() == (first is :given_first))
+    }
+
+    slots
+  })
+}
+
+fn sources(choices: Choices, order: Order?) -> List<Text> {
+  modifiers = ["", ":initials", ":letter", ":upper", ":lower", ":letter:upper"]
+  valid(choices, order).map(slots => {
+    slots.map(slot => "\{{slot.field.name}{modifiers[Int(slot.modifier)]}}").join(" ")
+  })
+}
+
+fn Lists.patterns(self, order: Order) -> Patterns {
+  Patterns {
+    formal: sources(@formal, order),
+    informal: sources(@informal, order),
+    sorted: sources(@sorted, none),
+    short: sources(@short, order),
+  }
+}
+
+fn Culture.locale(self) -> Locale {
+  Locale(Conventions {
+    default_order: @default_order,
+    given_first: @given_first.patterns(:given_first),
+    family_first: @family_first.patterns(:family_first),
+    spelling: if @is_turkish {
+      Spelling { initial_mark: "·", initial_separator: "", has_dotted_i: true }
+    } else {
+      Spelling {}
+    },
+  })
+}
+
+type Pick = Int where 0 <= it <= 2
+type Preference = nothing | nickname | given | middle | last_family | whole_family
+
+data Sketch {
+  has_title: Bool,
+  given: Pick,
+  has_middle: Bool,
+  family: [Pick; 3],
+  has_suffix: Bool,
+  preference: Preference,
+  order: Order?,
+}
+
+// The person as a form might record them, with stray spaces and placeholders.
+fn Sketch.typed(self) -> Person {
+  given = ["-", "Gil ", "gia Mei"][@given]
+  middle = if @has_middle { " Mia" } else { " " }
+  family = @family.map(pick => [".", " Finn", "de Vries"][pick]).map(part => "{part}")
+  Person {
+    title: if @has_title { "Sir " } else { "." },
+    given,
+    middle,
+    family,
+    suffix: if @has_suffix { " ii" } else { " " },
+    preferred: match @preference {
+      :nothing => "."
+      :nickname => "Pip "
+      :given => given
+      :middle => middle
+      :last_family => family[2]
+      :whole_family => family.map(cleaned).filter(part => part != "").join(" ")
+    },
+    order: @order,
+  }
+}
+
+fn cleaned(part: Str) -> Text {
+  if part.trim() is "." | "-" { "" } else { part.trim() }
+}
+
+// The person as they're to be shown.
+fn Sketch.shown(self) -> Person {
+  typed = @typed()
+  var person = Person {
+    title: cleaned(typed.title),
+    given: cleaned(typed.given),
+    middle: cleaned(typed.middle),
+    family: typed.family.map(cleaned).filter(part => part != ""),
+    suffix: cleaned(typed.suffix),
+    preferred: cleaned(typed.preferred),
+    order: typed.order,
+  }
+
+  if person.preferred != "" and person.preferred != person.given {
+    person.given = if @preference is :last_family | :whole_family { "" } else { person.preferred }
+    person.middle = ""
+  }
+
+  person
+}
+
+fn names_of(person: Person) -> List<Text> {
+  ([person.given, person.middle].map(part => "{part}") + person.family).filter(part => part != "")
+}
+
+// One person in one culture.
+data Model { person: Person, order: Order, lists: Lists, is_turkish: Bool }
+
+fn Model.new(culture: Culture, sketch: Sketch) -> Model {
+  order = sketch.order else culture.default_order
+  lists = if order is :given_first { culture.given_first } else { culture.family_first }
+  Model { person: sketch.shown(), order, lists, is_turkish: culture.is_turkish }
+}
+
+fn Model.parts(self, slot: Slot) -> List<Text> {
+  var parts = List<Text>()
+  for at, part in @person.family {
+    is_last = at == @person.family.size - 1
+    is_shown = match slot.field {
+      :family => true
+      :first_family => at == 0
+      :later_family => at > 0
+      :last_family => is_last
+      :earlier_family => not is_last
+      else => false
+    }
+
+    if is_shown { parts.push(part) }
+  }
+
+  if slot.field is :title { parts.push(@person.title) }
+  if slot.field is :given { parts.push(@person.given) }
+  if slot.field is :middle { parts.push(@person.middle) }
+  if slot.field is :suffix { parts.push(@person.suffix) }
+  parts.filter(part => part != "")
+}
+
+fn Model.has(self, slot: Slot) -> Bool { not @parts(slot).is_empty() }
+
+fn Model.spell(self, slot: Slot) -> Text {
+  part = @parts(slot).join(" ")
+  (mark, between, capital_i) = if @is_turkish { ("·", "", "İ") } else { (".", " ", "I") }
+  match slot.modifier {
+    :plain => part
+    :initials => part.words().map(word => "{word[..1]}{mark}").join(between)
+    :letter => part[..1]
+    :upper => part.replace("i", capital_i).upper_ascii()
+    :lower => part.lower_ascii()
+    :upper_letter => part[..1].replace("i", capital_i).upper_ascii()
+  }
+}
+
+fn Model.words(self, slots: [Slot]) -> List<Text> {
+  slots.filter(slot => @has(slot)).map(slot => @spell(slot))
+}
+
+fn Model.fill(self, slots: [Slot]) -> Text { @words(slots).join(" ") }
+
+fn Model.can_name(self, slots: [Slot]) -> Bool {
+  spelled_out = slots.filter(slot => slot.is_spelled_out())
+  needed = if spelled_out.is_empty() { slots.filter(slot => slot.is_name()) } else { spelled_out }
+  needed.any(slot => @has(slot))
+}
+
+fn Model.shows_preferred(self, slot: Slot) -> Bool {
+  parts = @parts(slot)
+  slot.is_name()
+    and (parts.join(" ") == @person.preferred
+      or parts.first_items(if slot.is_one_letter() { 1 } else { 3 }).has(@person.preferred))
+}
+
+fn Model.all_names(self) -> List<Slot> {
+  fields: [Field; 3] = if @order is :given_first {
+    [:given, :middle, :family]
+  } else {
+    [:family, :given, :middle]
+  }
+
+  fields.map(field => Slot { field, modifier: :plain })
+}
+
+fn Model.best(self, patterns: [List<Slot>]) -> List<Slot> {
+  usable = patterns.filter(slots => @can_name(slots))
+  usable.first_where(slots => slots.all(slot => @has(slot))) else usable.last() else @all_names()
+}
+
+fn Model.formal(self) -> Text {
+  if names_of(@person) is [only] { return only }
+  @fill(@best(valid(@lists.formal, @order)))
+}
+
+fn Model.informal(self) -> Text {
+  if names_of(@person) is [only] { return only }
+  patterns = valid(@lists.informal, @order)
+  if @person.preferred == "" { return @fill(@best(patterns)) }
+
+  greetings =
+    patterns.filter(slots => slots.any(slot => slot.is_spelled_out() and @shows_preferred(slot)))
+  if greetings.is_empty() { @person.preferred } else { @fill(@best(greetings)) }
+}
+
+fn Model.sorted(self) -> Text {
+  if names_of(@person) is [only] { return only }
+  @fill(@best(valid(@lists.sorted, none)))
+}
+
+fn Model.sort_parts(self) -> List<Text> {
+  if names_of(@person).size == 1 { return names_of(@person) }
+  @words(@best(valid(@lists.sorted, none)).filter(slot => slot.is_name()))
+}
+
+fn Model.ladder(self) -> List<Text> {
+  if names_of(@person).size == 1 { return names_of(@person) }
+  steps = valid(@lists.short, @order)
+  var forms = steps.filter(slots => @suits(slots)).map(slots => @fill(slots))
+  if @person.preferred != "" and not @suits(steps[0]) { forms.insert(0, @person.preferred) }
+  if forms.is_empty() { forms.push(@fill(@all_names())) }
+  forms
+}
+
+fn Model.suits(self, slots: [Slot]) -> Bool {
+  @can_name(slots) and (@person.preferred == "" or slots.any(slot => @shows_preferred(slot)))
+}
+
+test "one person's forms agree with the model" (culture: Culture, sketches: [Sketch; 4]) {
+  locale = culture.locale()
+  for sketch in sketches {
+    if names_of(sketch.shown()).is_empty() {
+      expect Name(sketch.typed()) fails _
+      continue
+    }
+
+    name = Name(sketch.typed())
+    model = Model(culture, sketch)
+    expect locale.format(name, :formal) == model.formal()
+    expect locale.format(name, :informal) == model.informal()
+    expect locale.format(name, :sorted) == model.sorted()
+    expect locale.sort_parts(name) == model.sort_parts()
+  }
+}
+
+type Group = List<Sketch> where it.size <= 6
+
+// In each round, everyone moves on whose form reads like one that someone else has or has had.
+fn short_forms(ladders: [List<Text>]) -> List<ShortForm> {
+  keys = ladders.map(ladder => ladder.map(form => form.lower_ascii()))
+  var steps = ladders.map(_ => 0)
+  for _ in 0..ladders.sum(ladder => ladder.size) {
+    steps = List.filled_by(ladders.size, who => {
+      var others = List.filled_by(ladders.size, other => keys[other][..steps[other] + 1])
+      _ = others.remove(who)
+      is_shared = others.any(had => had.has(keys[who][steps[who]]))
+      if is_shared { min(steps[who] + 1, ladders[who].size - 1) } else { steps[who] }
+    })
+  }
+
+  ends = List.filled_by(ladders.size, who => keys[who][steps[who]])
+  List.filled_by(ladders.size, who => {
+    form = ladders[who][steps[who]]
+    first = ends.find(ends[who]) else panic("it's in the list")
+    if ends.count(end => end == ends[who]) > 1 { :ambiguous(form, first) } else { :distinct(form) }
+  })
+}
+
+test "a group's short forms agree with the model" (culture: Culture, drawn: Group) {
+  // The first member has a twin, so that someone always goes through all of their forms.
+  named = drawn.filter(sketch => not names_of(sketch.shown()).is_empty())
+  sketches = named + named.first_items(1)
+  expect culture.locale().short_forms(sketches.map(sketch => Name(sketch.typed())))
+    == short_forms(sketches.map(sketch => Model(culture, sketch).ladder()))
+}
+
+// The words are in ASCII, apart from the capital of i and the marks after initials.
+fn filed(part: Str) -> Text {
+  part.replace("İ", "i").lower_ascii().replace(".", "").replace("·", "")
+}
+
+test "a group's sorted order agrees with the model" (culture: Culture, drawn: Group) {
+  sketches = drawn.filter(sketch => not names_of(sketch.shown()).is_empty())
+  var rows = List.filled_by(sketches.size, who => {
+    model = Model(culture, sketches[who])
+    (model.sort_parts().map(filed), model.sorted(), Size(who))
+  })
+
+  rows.sort_with((a, b) => a < b)
+  expect culture.locale().sort_order(sketches.map(sketch => Name(sketch.typed())))
+    == rows.map(row => row.2)
+}
