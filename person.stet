@@ -31,6 +31,11 @@ pub type Name {
   claim @given != "" or @middle != "" or @family.size > 0
   claim every part in @family { part != "" }
 
+  // A preferred name is the given one, or else it's a family name and there's no other kind.
+  claim @preferred == ""
+    or @given == @preferred
+    or (@given == "" and @middle == "" and is_family_name(@preferred, @family))
+
 // The person has no given, middle, family or preferred name.
 pub data NoName {}
 
@@ -49,6 +54,15 @@ pub fn Name.new(person: Person) -> Name fails NoName {
     result.order == person.order and result.preferred == tidy(person.preferred)
   }
 
+  // The other parts are only tidied, and no family name is lost or moved.
+  claim if succeeds {
+    result.title == tidy(person.title) and result.suffix == tidy(person.suffix)
+  }
+
+  claim if succeeds {
+    result.family == person.family.map(tidy).filter(part => part != "")
+  }
+
   // The names that a preferred one replaces are gone.
   claim if succeeds {
     if result.preferred == "" or result.preferred == tidy(person.given) {
@@ -61,7 +75,7 @@ pub fn Name.new(person: Person) -> Name fails NoName {
   }
 
   preferred = tidy(person.preferred)
-  family = person.family.map(part => tidy(part)).filter(part => part != "")
+  family = person.family.map(tidy).filter(part => part != "")
   var given = tidy(person.given), middle = tidy(person.middle)
   if preferred != "" and preferred != given {
     // Many people go by a middle or a family name, which mustn't then be shown twice.
@@ -106,7 +120,13 @@ pub spec fn is_family_name(name: Str, family: [Text]) -> Bool {
 // Trims a part, and makes it empty if it says nothing. Forms that insist on a family name lead
 // people who have none to type "." or "-".
 fn tidy(part: Str) -> Text {
-  if unicode.trim_where(part, is_filler).is_empty() { "" } else { unicode.trim(part) }
+  claim if every c in part.chars { is_filler(c) } {
+    result == ""
+  } else {
+    result == unicode.trim(part)
+  }
+
+  if part.chars.all(is_filler) { "" } else { unicode.trim(part) }
 }
 
 // Whether the character is punctuation or can't be seen. Unicode counts the braille blank as a
