@@ -1,17 +1,24 @@
 // Works out which of a pattern's punctuation belongs to which field, so that it can be left out
 // with that field. It knows nothing of names.
 import unicode
+import ./in_turn { shows_in_turn, shows_more, shows_one, shows_padded }
 import ./problem { PatternError }
 
 // `fields` has the text between each pair of braces. A group comes after those that are inside it,
 // so the last is the whole pattern.
 pub type Layout { pub readonly fields: List<Text>, groups: List<Group> }
+  claim are_nested(@groups, @fields.size)
+  claim @groups.last() is some(whole) and whole.span.start == 0 and whole.span.end == @fields.size
+
+// The positions of the fields that are in some part of a pattern.
+spec data Span { start: Int, end: Int }
 
 // The whole pattern, or a part in brackets or quotes. It's shown if any of its items is.
-type Group { opening: Text, items: List<Item>, closing: Text }
+type Group { opening: Text, items: List<Item>, closing: Text, span: ProofOnly<Span> }
+  claim covers(@items, @span)
 
 // The prefix and suffix touch the item, and are shown only with it. The gap comes before it.
-type Item { gap: Gap, prefix: Text, body: Body, suffix: Text = "" }
+type Item { gap: Gap, prefix: Text, body: Body, suffix: Text = "", span: ProofOnly<Span> }
 type Body = field(Size) | group(Size)
 
 // What's between two items. A word such as "y" is only shown before its own item, but the separator
@@ -20,28 +27,78 @@ type Gap { separator: Text = "", word: Text = "", after_word: Text = "" }
 
 // A group whose end hasn't been read. `literal` is the text since its last item, in pieces that
 // can't be split: a character, or brackets with no field in them.
-type Draft { opener: Char?, opening: Text = "", items: List<Item> = [], literal: List<Text> = [] }
+type Draft {
+  opener: Char?,
+  opening: Text = "",
+  items: List<Item> = [],
+  literal: List<Text> = [],
+  span: ProofOnly<Span>,
+}
+  claim covers(@items, @span)
+
+// Whether the items have each field of the span once, in order.
+spec fn covers(items: [Item], span: Span) -> Bool {
+  0 <= span.start <= span.end
+    and span.end == next_field(items, span, items.size)
+    and every at, item in items {
+      item.span.start == next_field(items, span, at)
+        and span.start <= item.span.start <= item.span.end <= span.end
+        and if item.body is :field(field) {
+          item.span.start == field and item.span.end == field + 1
+        }
+    }
+}
+
+// The field that comes after the first `count` items.
+spec fn next_field(items: [Item], span: Span, count: Int) -> Int {
+  if 0 < count <= items.size { items[count - 1].span.end } else { span.start }
+}
+
+// Whether each item in brackets is one of the first `count` groups.
+spec fn refers_to(items: [Item], groups: [Group], count: Int) -> Bool {
+  every item in items {
+    if item.body is :group(at) {
+      at < count and at < groups.size and groups[at].span == item.span
+    }
+  }
+}
+
+spec fn are_nested(groups: [Group], field_count: Int) -> Bool {
+  every at, group in groups {
+    group.span.end <= field_count and refers_to(group.items, groups, at)
+  }
+}
 
 pub fn Layout.parse(pattern: Str) -> Layout fails PatternError {
-  var layout = Layout { fields: [], groups: [] }
-  var draft = Draft { opener: none }, outer = List<Draft>()
+  var fields = List<Text>(), groups = List<Group>()
+  var draft = Draft.new(none, 0), outer = List<Draft>()
   var rest = unicode.trim(pattern)
   while rest.next_char() is some(c) {
+    invariant are_nested(groups, fields.size)
+    invariant draft.span.end == fields.size and refers_to(draft.items, groups, groups.size)
+    invariant (draft.opener is none) == (outer.size == 0)
+    invariant draft.span.start == if outer.size == 0 { 0 } else { outer[outer.size - 1].span.end }
+    invariant every at, open in outer {
+      refers_to(open.items, groups, groups.size)
+        and (open.opener is none) == (at == 0)
+        and open.span.start == if at == 0 { 0 } else { outer[at - 1].span.end }
+    }
+
     if c == '{' {
       (field, after) = rest.cut('}')
       rest = after else fail unmatched(pattern, c)
-      draft.add(:field(layout.fields.size))
-      layout.fields.push(field)
+      draft.add(:field(fields.size), fields.size + 1)
+      fields.push(field)
     } else if draft.opener is some(opener) and closes(opener, c) {
       inner = replace(edit draft, outer.pop() else panic("a bracket is inside the pattern"))
       if inner.items.is_empty() {
         draft.literal.push("{opener}{inner.literal.join("")}{c}")
       } else {
-        draft.add(:group(layout.groups.size))
-        layout.groups.push(inner.finish("{opener}", "{c}"))
+        draft.add(:group(groups.size), fields.size)
+        groups.push(inner.finish("{opener}", "{c}"))
       }
     } else if opens(c, rest) {
-      outer.push(replace(edit draft, Draft { opener: c }))
+      outer.push(replace(edit draft, Draft.new(c, fields.size)))
     } else if unicode.category(c) is :close_punctuation {
       fail unmatched(pattern, c)
     } else {
@@ -50,31 +107,57 @@ pub fn Layout.parse(pattern: Str) -> Layout fails PatternError {
   }
 
   if draft.opener is some(opener) { fail unmatched(pattern, opener) }
-  layout.groups.push(draft.finish("", ""))
-  layout
+  groups.push(draft.finish("", ""))
+  Layout { fields, groups }
 }
 
 fn unmatched(pattern: Str, mark: Char) -> PatternError {
   PatternError { pattern, problem: :unmatched(mark) }
 }
 
+fn Draft.new(opener: Char?, first_field: Size) -> Draft {
+  Draft { opener, span: proof_only(Span { start: first_field, end: first_field }) }
+}
+
 // Shares out the text before a new item among the last item, the gap and the new item.
-fn Draft.add(edit self, body: Body) {
+fn Draft.add(edit self, body: Body, field_count: Int) {
+  proved require @span.end <= field_count
+  proved require if body is :field(at) { at == @span.end and field_count == at + 1 }
+
+  claim @opener == old @opener and @span.start == old @span.start and @span.end == field_count
+  claim @items.size == old @items.size + 1
+  claim every at, item in old @items {
+    @items[at].body == item.body and @items[at].span == item.span
+  }
+
+  claim @items.last() is some(added)
+    and added.body == body
+    and added.span.start == old @span.end
+    and added.span.end == field_count
+
+  span: ProofOnly<Span> = proof_only(Span { start: @span.end, end: field_count })
   literal = replace(edit @literal, [])
   dividers = find_dividers(literal)
   if edit @items.last() is some(last) {
     (start, end) = dividers else (count_periods(literal), literal.size)
     last.suffix = literal[..start].join("")
     gap = Gap.parse(literal[start..end])
-    @items.push(Item { gap, prefix: literal[end..].join(""), body })
+    @items.push(Item { gap, prefix: literal[end..].join(""), body, span })
   } else {
     (_, end) = dividers else (0, 0)
     @opening = literal[..end].join("")
-    @items.push(Item { gap: Gap {}, prefix: literal[end..].join(""), body })
+    @items.push(Item { gap: Gap {}, prefix: literal[end..].join(""), body, span })
   }
+
+  @span = proof_only(Span { start: @span.start, end: field_count })
 }
 
 fn Draft.finish(take self, opener: Str, closer: Str) -> Group {
+  claim result.span == old @span and result.items.size == old @items.size
+  claim every at, item in old @items {
+    result.items[at].body == item.body and result.items[at].span == item.span
+  }
+
   (start, _) = find_dividers(@literal) else (@literal.size, @literal.size)
 
   // A word at the end, such as "-san" or "様", is for the whole name and not for its last field.
@@ -86,7 +169,12 @@ fn Draft.finish(take self, opener: Str, closer: Str) -> Group {
 
   var items = @items
   if edit items.last() is some(last) { last.suffix = @literal[..end].join("") }
-  Group { opening: opener + @opening, items, closing: @literal[end..].join("") + closer }
+  Group {
+    opening: opener + @opening,
+    items,
+    closing: @literal[end..].join("") + closer,
+    span: @span,
+  }
 }
 
 fn Gap.parse(literal: [Text]) -> Gap {
@@ -167,21 +255,55 @@ fn closes(opener: Char, c: Char) -> Bool {
 pub fn Layout.fill(self, values: [Text]) -> Text {
   require values.size == @fields.size
 
+  // Each value is shown exactly as it is, in its field's turn.
+  claim shows_in_turn(result, values)
+
   var filled = List<Text>()
-  for group in @groups { filled.push(group.fill(values, filled)) }
+  for at, group in @groups {
+    invariant filled.size == at
+    invariant every done, text in filled { shows_span(text, values, @groups[done].span) }
+
+    filled.push(group.fill(values, filled))
+  }
+
   filled.pop() else panic("the whole pattern is a group")
 }
 
+spec fn shows_span(text: [u8], values: [Text], span: Span) -> Bool {
+  0 <= span.start <= span.end <= values.size and shows_in_turn(text, values[span.start..span.end])
+}
+
 fn Group.fill(self, values: [Text], groups: [Text]) -> Text {
+  proved require @span.end <= values.size
+  proved require every item in @items {
+    if item.body is :group(at) {
+      at < groups.size and shows_span(groups[at], values, item.span)
+    }
+  }
+
+  claim shows_span(result, values, @span)
+
   var text = "", separator: Str = ""
-  for item in @items {
+  for done, item in @items {
+    invariant shows_span(text, values, Span {
+      start: @span.start,
+      end: next_field(@items, @span, done),
+    })
+
     separator = stronger(separator, item.gap.separator)
     value = match item.body {
       :field(at) => values[at][..]
       :group(at) => groups[at][..]
     }
 
+    spec earlier = values[@span.start..item.span.start]
+    spec own = values[item.span.start..item.span.end]
+    spec before = text
+    prove shows_in_turn(value, own) by { shows_one(value) }
+    prove earlier + own == values[@span.start..item.span.end]
     if value.is_empty() {
+      proof shows_more(text, earlier, value, own)
+      prove text + value == text
       separator = stronger(separator, item.gap.after_word)
       continue
     }
@@ -196,13 +318,19 @@ fn Group.fill(self, values: [Text], groups: [Text]) -> Text {
 
     separator = ""
     text.add(item.prefix)
+    proof shows_padded(before, text, earlier)
+    proof shows_more(text, earlier, value, own)
     text.add(value)
+    spec with_value = text
 
     // "Jr." doesn't get a second period.
     text.add(if value.ends_with(".") { item.suffix.trim_prefix(".") } else { item.suffix })
+    proof shows_padded(with_value, text, earlier + own)
   }
 
+  spec inside = text
   if not text.is_empty() { text.add(@closing) }
+  proof shows_padded(inside, text, values[@span.start..@span.end])
   text
 }
 
