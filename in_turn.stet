@@ -51,3 +51,53 @@ pub proof fn shows_more(text: [u8], values: [Text], more_text: [u8], more: [Text
     prove (values + more)[..values.size + more.size - 1] == values + rest
   }
 }
+
+pub proof fn shows_each(text: [u8], values: [Text]) {
+  require shows_in_turn(text, values)
+  decreases values.size
+
+  claim every value in values { text.contains(value) }
+
+  last = values.last() else return
+  rest = values[..values.size - 1]
+  prove every at in 0..=text.size {
+    if shows_in_turn(text[..at], rest) {
+      every value in rest { text.contains(value) }
+    }
+  } by {
+    shows_each(text[..at], rest)
+    prove appears_at(text, text[..at], 0)
+    prove every value in rest { text.contains(value) } by { contains_part(text, text[..at], value) }
+  }
+}
+
+pub proof fn contains_part(text: [u8], part: [u8], piece: [u8]) {
+  require text.contains(part), part.contains(piece)
+
+  claim text.contains(piece)
+
+  prove every at in 0..=text.size {
+    every within in 0..=part.size {
+      if appears_at(text, part, at) and appears_at(part, piece, within) {
+        appears_at(text, piece, at + within)
+      }
+    }
+  }
+}
+
+pub proof fn joined_has(parts: [Text], part: Text) {
+  require parts.has(part)
+  decreases parts.size
+
+  claim parts.join(" ").contains(part)
+
+  joined = parts.join(" ")
+  rest = parts[..parts.size - 1]
+  if parts[parts.size - 1] == part {
+    prove appears_at(joined, part, joined.size - part.size)
+  } else {
+    joined_has(rest, part)
+    prove appears_at(joined, rest.join(" "), 0)
+    contains_part(joined, rest.join(" "), part)
+  }
+}

@@ -1,4 +1,5 @@
 // One pattern, such as "{family}, {given}", and the choice among several.
+import ./in_turn { contains_part, joined_has, shows_each, shows_in_turn }
 import ./layout { Layout }
 import ./person { Name, Order }
 import ./problem { PatternError }
@@ -24,6 +25,7 @@ type Casing = upper | lower
 type Slot { field: Field, shortening: Shortening? = none, casing: Casing? = none }
 
 pub type Pattern { slots: List<Slot>, layout: Layout }
+  claim @slots.size == @layout.fields.size
 
 pub fn Pattern.parse(source: Str) -> Pattern fails PatternError {
   layout = Layout.parse(source)
@@ -73,6 +75,17 @@ fn Slot.part(self, name: Name) -> Text {
 
 // Returns those of the family names that the slot is for.
 fn Slot.family_names(self, name: Name) -> [Text] {
+  spec count = name.family.size
+
+  claim match @field {
+    :family => result == name.family
+    :first_family if count > 0 => result == [name.family[0]]
+    :later_family if count > 0 => result == name.family[1..]
+    :last_family if count > 0 => result == [name.family[count - 1]]
+    :earlier_family if count > 0 => result == name.family[..count - 1]
+    else => result.size == 0
+  }
+
   others = max(name.family.size - 1, 0)
   match @field {
     :title | :given | :middle | :suffix => name.family[..0]
@@ -85,6 +98,9 @@ fn Slot.family_names(self, name: Name) -> [Text] {
 }
 
 fn Slot.format(self, name: Name, rules: Spelling) -> Text {
+  // A part only changes if the pattern asks.
+  claim if @shortening is none and @casing is none { result == @part(name) }
+
   part = @part(name)
   text = match @shortening {
     none => part
@@ -100,7 +116,39 @@ fn Slot.format(self, name: Name, rules: Spelling) -> Text {
 }
 
 pub fn Pattern.format(self, name: Name, rules: Spelling) -> Text {
-  @layout.fill(@slots.map(slot => slot.format(name, rules)))
+  claim @is_shown_by(result, name, rules)
+
+  // A pattern that spells out the preferred name really does.
+  claim if name.preferred != "" and @spells_preferred(name) and @keeps_case() {
+    result.contains(name.preferred)
+  }
+
+  values = @slots.map(slot => slot.format(name, rules))
+  text = @layout.fill(values)
+  proof shows_each(text, values)
+  prove every at, slot in @slots {
+    if slot.is_whole_name() and slot.is_preferred(name) and slot.casing is none {
+      text.contains(name.preferred)
+    }
+  } by {
+    prove values[at] == slot.part(name) and text.contains(values[at])
+    if slot.part(name) != name.preferred {
+      prove slot.family_names(name).has(name.preferred)
+      joined_has(slot.family_names(name), name.preferred)
+      contains_part(text, values[at], name.preferred)
+    }
+  }
+
+  text
+}
+
+// Whether the text has what each of the pattern's fields makes of the name, in the pattern's order.
+pub spec fn Pattern.is_shown_by(self, text: Str, name: Name, rules: Spelling) -> Bool {
+  shows_in_turn(text, @slots.map(slot => slot.format(name, rules)))
+}
+
+pub spec fn Pattern.keeps_case(self) -> Bool {
+  every slot in @slots { slot.casing is none }
 }
 
 // Returns the names that the pattern shows, without a title, a suffix or punctuation between them.
@@ -168,6 +216,10 @@ pub spec fn Pattern.is_in(self, order: Order) -> Bool {
 // Of the patterns that are allowed and can name the person, returns the position of the first
 // that's complete, or else of the last.
 pub fn choose(patterns: [Pattern], name: Name, is_allowed: fn(Pattern) -> Bool) -> Size? {
+  claim (result is none)
+    == every pattern in patterns { not (is_allowed(pattern) and pattern.can_name(name)) }
+  claim if result is some(at) { is_choice(at, patterns, name, is_allowed) }
+
   var chosen: Size? = none
   for at, pattern in patterns {
     if not (is_allowed(pattern) and pattern.can_name(name)) { continue }
@@ -176,4 +228,22 @@ pub fn choose(patterns: [Pattern], name: Name, is_allowed: fn(Pattern) -> Bool) 
   }
 
   chosen
+}
+
+// Whether `choose` is to return this position.
+pub spec fn is_choice(
+  at: Int,
+  patterns: [Pattern],
+  name: Name,
+  is_allowed: fn(Pattern) -> Bool,
+) -> Bool {
+  0 <= at < patterns.size
+    and is_allowed(patterns[at])
+    and patterns[at].can_name(name)
+    and every other, pattern in patterns {
+      if is_allowed(pattern) and pattern.can_name(name) {
+        (other >= at or not pattern.is_complete(name))
+          and (other <= at or patterns[at].is_complete(name))
+      }
+    }
 }
