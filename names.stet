@@ -4,7 +4,7 @@ pub module
 
 import ./compare { filing_key, reading_key }
 import ./lengthen { Ladder, choose_steps, find_clashes, is_contested }
-import ./pattern { Pattern, choose }
+import ./pattern { Pattern, choose, is_choice }
 import ./person
 import ./problem
 import ./spelling
@@ -70,7 +70,28 @@ spec fn PatternSet.is_in(self, order: Order) -> Bool {
     and every pattern in @short { pattern.is_in(order) }
 }
 
+// Whether each list has the patterns that the caller supplied for it, in the same order.
+spec fn PatternSet.is_read_from(self, patterns: Patterns) -> Bool {
+  are_read_from(@formal, patterns.formal)
+    and are_read_from(@informal, patterns.informal)
+    and are_read_from(@sorted, patterns.sorted)
+    and are_read_from(@short, patterns.short)
+}
+
+spec fn are_read_from(patterns: [Pattern], sources: [Text]) -> Bool {
+  patterns.size == sources.size and every at, source in sources {
+    if Pattern.parse(source) returns parsed { identical(patterns[at], parsed) }
+  }
+}
+
 pub fn Locale.new(conventions: Conventions) -> Locale fails PatternError | MissingPatterns {
+  claim if succeeds {
+    result.default_order == conventions.default_order
+      and result.spelling == conventions.spelling
+      and result.given_first.is_read_from(conventions.given_first)
+      and result.family_first.is_read_from(conventions.family_first)
+  }
+
   Locale {
     default_order: conventions.default_order,
     given_first: PatternSet.parse(conventions.given_first, :given_first),
@@ -80,7 +101,7 @@ pub fn Locale.new(conventions: Conventions) -> Locale fails PatternError | Missi
 }
 
 fn PatternSet.parse(patterns: Patterns, order: Order) -> PatternSet {
-  claim if succeeds { result.is_in(order) }
+  claim if succeeds { result.is_in(order) and result.is_read_from(patterns) }
 
   for (list, sources) in [
     ("formal", patterns.formal[..]),
@@ -117,6 +138,14 @@ fn parse_in_order(source: Str, order: Order) -> Pattern {
 
 fn Locale.patterns_for(self, name: Name) -> read PatternSet {
   claim result.is_in(name.order else @default_order)
+  claim identical(
+    result,
+    if name.order == :given_first or (name.order is none and @default_order is :given_first) {
+      @given_first
+    } else {
+      @family_first
+    },
+  )
 
   match name.order else @default_order {
     :given_first => @given_first
@@ -129,6 +158,31 @@ pub fn Locale.format(self, name: Name, style: Style) -> Text {
     if name.is_just(only) { result == only }
   }
 
+  // Anyone else gets the style's best pattern for their order, in the locale's spelling.
+  claim if name.has_several() {
+    own = @patterns_for(name)
+    match style {
+      :formal => result == own.best(own.formal, name).format(name, @spelling)
+      :sorted => result == own.best(own.sorted, name).format(name, @spelling)
+      :informal if name.preferred == "" =>
+        result == own.best(own.informal, name).format(name, @spelling)
+      :informal => match own.find_greeting(name) {
+        some(at) => result == own.informal[at].format(name, @spelling)
+        none => result == name.preferred
+      }
+    }
+  }
+
+  // Nobody is addressed with their names the wrong way around.
+  claim style is :sorted or @is_in_own_order(result, name)
+
+  // Nobody with a preferred name is greeted without it, spelled as they wrote it.
+  claim if style is :informal
+      and name.preferred != ""
+      and every each in @patterns_for(name).informal { each.keeps_case() } {
+    result.contains(name.preferred)
+  }
+
   if name.single() is some(only) { return only }
 
   set = @patterns_for(name)
@@ -137,20 +191,65 @@ pub fn Locale.format(self, name: Name, style: Style) -> Text {
     :sorted => set.best(set.sorted, name).format(name, @spelling)
     :informal if name.preferred == "" => set.best(set.informal, name).format(name, @spelling)
     :informal => {
-      at = choose(set.informal, name, each => each.spells_preferred(name))
-        else return name.preferred
+      at = set.find_greeting(name) else return name.preferred
       set.informal[at].format(name, @spelling)
     }
   }
 }
 
+// Whether the text is just one of the person's names, or else one of the locale's patterns shows
+// their parts in the order that they've stated, or in the default one if they haven't.
+spec fn Locale.is_in_own_order(self, text: Str, name: Name) -> Bool {
+  own = @patterns_for(name)
+  name.is_just(text)
+    or (name.preferred != "" and text == name.preferred)
+    or @shows_in_order(own.plain, text, name)
+    or (any pattern in own.formal { @shows_in_order(pattern, text, name) })
+    or (any pattern in own.informal { @shows_in_order(pattern, text, name) })
+    or any pattern in own.short { @shows_in_order(pattern, text, name) }
+}
+
+spec fn Locale.shows_in_order(self, pattern: Pattern, text: Str, name: Name) -> Bool {
+  pattern.is_in(name.order else @default_order)
+    and text == pattern.format(name, @spelling)
+    and pattern.is_shown_by(text, name, @spelling)
+}
+
 fn PatternSet.best(self, patterns: [Pattern], name: Name) -> read Pattern {
+  claim if any pattern in patterns { pattern.can_name(name) } {
+    any at, pattern in patterns {
+      is_choice(at, patterns, name, _ => true) and identical(result, pattern)
+    }
+  } else {
+    identical(result, @plain)
+  }
+
   if choose(patterns, name, _ => true) is some(at) { patterns[at] } else { @plain }
+}
+
+// Returns the position of the best informal pattern that spells out the person's preferred name.
+fn PatternSet.find_greeting(self, name: Name) -> Size? {
+  claim match result {
+    some(at) => is_choice(at, @informal, name, each => each.spells_preferred(name))
+    none => every each in @informal { not (each.spells_preferred(name) and each.can_name(name)) }
+  }
+
+  choose(@informal, name, each => each.spells_preferred(name))
 }
 
 // Returns the names that a person is filed under, most significant first, as in ["King", "Ada"].
 // To sort by one language's alphabet, give these to its collator.
 pub fn Locale.sort_parts(self, name: Name) -> List<Text> {
+  claim every only: Text {
+    if name.is_just(only) { result == [only] }
+  }
+
+  // Anyone else is filed by the same pattern that makes their sorted form.
+  claim if name.has_several() {
+    own = @patterns_for(name)
+    result == own.best(own.sorted, name).names_shown(name, @spelling)
+  }
+
   if name.single() is some(only) { return [only] }
 
   set = @patterns_for(name)

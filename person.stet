@@ -112,6 +112,10 @@ pub spec fn Name.is_just(self, only: Str) -> Bool {
     or (@given == "" and @middle == "" and @family.size == 1 and @family[0] == only)
 }
 
+pub spec fn Name.has_several(self) -> Bool {
+  [@given, @middle].count(part => part != "") + @family.size > 1
+}
+
 // Whether the name is one of the family names, or all of them together.
 pub spec fn is_family_name(name: Str, family: [Text]) -> Bool {
   family.has(name) or (family.size > 0 and family.join(" ") == name)
