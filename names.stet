@@ -284,6 +284,15 @@ pub fn Locale.short_forms(self, group: [Name]) -> List<ShortForm> {
   claim result.size == group.size
   claim every who, form in result { @ladder(group[who]).has(form.text()) }
 
+  // The rules on single names and on order hold in any group.
+  claim every who, form in result {
+    every only: Text {
+      if group[who].is_just(only) { form.text() == only }
+    }
+  }
+
+  claim every who, form in result { @is_in_own_order(form.text(), group[who]) }
+
   // Exactly those whose forms read the same are reported, and they're reported together.
   claim every who, form in result {
     (form is :ambiguous(_, _))
@@ -342,11 +351,23 @@ fn Locale.ladder(self, name: Name) -> Ladder {
     if name.is_just(only) { result == [only] }
   }
 
+  // Anyone else has a form for each step that suits them, or else just one with all their names.
+  claim if name.has_several() {
+    own = @patterns_for(name)
+    forms = @forms_for(own.short, name)
+    if forms.size > 0 { result == forms } else { result == [own.plain.format(name, @spelling)] }
+  }
+
+  claim every form in result { @is_in_own_order(form, name) }
+
   if name.single() is some(only) { return [only] }
 
   set = @patterns_for(name)
   var forms = List<Text>()
   for at, step in set.short {
+    invariant forms == @forms_for(set.short[..at], name)
+    invariant every form in forms { @is_in_own_order(form, name) }
+
     if step.can_name(name) and (name.preferred == "" or step.uses_preferred(name)) {
       forms.push(step.format(name, @spelling))
     } else if at == 0 and name.preferred != "" {
@@ -356,4 +377,16 @@ fn Locale.ladder(self, name: Name) -> Ladder {
 
   if forms.is_empty() { forms.push(set.plain.format(name, @spelling)) }
   forms
+}
+
+// The forms that some steps give. If the first step doesn't suit someone who has a preferred name,
+// that name alone takes its place.
+spec fn Locale.forms_for(self, steps: [Pattern], name: Name) -> [Text] {
+  forms = steps.filter(step => suits(step, name)).map(step => step.format(name, @spelling))
+  is_replaced = name.preferred != "" and steps.size > 0 and not suits(steps[0], name)
+  if is_replaced { [name.preferred] + forms } else { forms }
+}
+
+spec fn suits(step: Pattern, name: Name) -> Bool {
+  step.can_name(name) and if name.preferred != "" { step.uses_preferred(name) }
 }
