@@ -24,11 +24,15 @@ pub fn choose_steps(ladders: [Ladder]) -> List<Size> {
     step == ladders[who].size - 1 or not is_contested(ladders, result, who, ladders[who][step])
   }
 
+  // There's no other way to settle the group in which anyone stops sooner.
+  claim is_settled(ladders, result) and is_least(ladders, result)
+
   var steps = List.filled(ladders.size, Size(0))
   var visitors = Map<Text, Visitors>()
   var arriving = List.filled_by(ladders.size, who => Size(who))
   while arriving.pop() is some(who) {
     invariant is_consistent(ladders, steps, visitors, arriving)
+    invariant is_least(ladders, steps)
 
     form = ladders[who][steps[who]]
     earlier = visitors.put(form, :several) else {
@@ -106,6 +110,24 @@ pub spec fn is_contested(ladders: [Ladder], steps: [Size], who: Int, form: Str) 
   any other in 0..ladders.size {
     other != who and any step in 0..ladders[other].size {
       other < steps.size and step <= steps[other] and ladders[other][step] == form
+    }
+  }
+}
+
+// Whether everyone is at their last form, or at one that nobody else has come to.
+pub spec fn is_settled(ladders: [Ladder], steps: [Size]) -> Bool {
+  steps.size == ladders.size and every who, step in steps {
+    step < ladders[who].size
+      and (step == ladders[who].size - 1
+        or not is_contested(ladders, steps, who, ladders[who][step]))
+  }
+}
+
+// Whether everyone has to go at least this far, however the group is settled.
+pub spec fn is_least(ladders: [Ladder], steps: [Size]) -> Bool {
+  steps.size == ladders.size and every settled: List<Size> {
+    if is_settled(ladders, settled) {
+      every who, step in steps { step <= settled[who] }
     }
   }
 }

@@ -3,7 +3,7 @@
 pub module
 
 import ./compare { filing_key, reading_key }
-import ./lengthen { Ladder, choose_steps, find_clashes, is_contested }
+import ./lengthen { Ladder, choose_steps, find_clashes, is_contested, is_least, is_settled }
 import ./pattern { Pattern, choose, is_choice }
 import ./person
 import ./problem
@@ -307,6 +307,15 @@ pub fn Locale.short_forms(self, group: [Name]) -> List<ShortForm> {
     }
   }
 
+  // The number is the position of the first member with that form.
+  claim every form in result {
+    if form is :ambiguous(_, first) {
+      first < result.size
+        and reads_same(form, result[first])
+        and every earlier in 0..first { not reads_same(form, result[earlier]) }
+    }
+  }
+
   // Nobody is reported while their form could still grow.
   claim every who, form in result {
     if form is :ambiguous(text, _) { @ladder(group[who]).last() == text }
@@ -321,8 +330,16 @@ pub fn Locale.short_forms(self, group: [Name]) -> List<ShortForm> {
     }
   }
 
-  ladders = group.map(name => @ladder(name))
-  keys = ladders.map(ladder => Ladder(ladder.map(form => reading_key(form))))
+  // Each form has grown until nobody else has needed it, and no further than it had to.
+  claim any stops: List<Size> {
+    all_keys = reading_keys(@ladders(group))
+    is_settled(all_keys, stops)
+      and is_least(all_keys, stops)
+      and every who, form in result { @ladder(group[who]).get(stops[who]) == form.text() }
+  }
+
+  ladders = @ladders(group)
+  keys = reading_keys(ladders)
   steps = choose_steps(keys)
   prove every who, step in steps {
     step == 0 or any other in 0..group.size {
@@ -339,6 +356,21 @@ pub fn Locale.short_forms(self, group: [Name]) -> List<ShortForm> {
     form = ladders[who][steps[who]]
     if clashes[who] is some(first) { :ambiguous(form, first) } else { :distinct(form) }
   })
+}
+
+fn Locale.ladders(self, group: [Name]) -> List<Ladder> {
+  claim result.size == group.size and every who, forms in result { forms == @ladder(group[who]) }
+
+  group.map(name => @ladder(name))
+}
+
+fn reading_keys(ladders: [Ladder]) -> List<Ladder> {
+  claim result.size == ladders.size and every who, keys in result {
+    keys.size == ladders[who].size
+      and every at, key in keys { key == reading_key(ladders[who][at]) }
+  }
+
+  ladders.map(ladder => Ladder(ladder.map(form => reading_key(form))))
 }
 
 pub spec fn reads_same(a: ShortForm, b: ShortForm) -> Bool {
