@@ -38,3 +38,37 @@ fn is_apostrophe(c: Char) -> Bool { c is '\'' | '’' | '‘' | 'ʼ' | 'ʻ' }
 fn is_invisible(c: Char) -> Bool {
   unicode.is_default_ignorable(c) or (unicode.category(c) is :control and not c.is_space())
 }
+
+// The filing keys of someone's names, and then their exact sorted form to break a tie.
+pub type SortKey = (List<Text>, Text)
+
+// Returns the keys' positions in order. Equal keys stay in the order given.
+pub fn filing_order(keys: [SortKey]) -> List<Size> {
+  claim result.size == keys.size and every at in 0..keys.size { result.has(at) }
+  claim every at in result { at < keys.size }
+  claim every later, b in result {
+    every a in result[..later] { keys[a] < keys[b] or (keys[a] == keys[b] and a < b) }
+  }
+
+  var order = List.filled_by(keys.size, at => Size(at))
+  prove every a in order {
+    every b in order {
+      every c in order {
+        not (keys[a] < keys[b] and keys[b] < keys[a])
+          and (keys[a] < keys[b] or keys[b] < keys[a] or keys[a] == keys[b])
+          and (not keys[a] < keys[c] or keys[a] < keys[b] or keys[b] < keys[c])
+      }
+    }
+  } by {
+    keys_are_ordered(keys[a], keys[b], keys[c])
+  }
+
+  order.sort_with((a, b) => keys[a] < keys[b])
+  order
+}
+
+proof fn keys_are_ordered(a: SortKey, b: SortKey, c: SortKey) {
+  claim not (a < b and b < a)
+  claim a < b or b < a or a == b
+  claim not a < c or a < b or b < c
+}

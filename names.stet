@@ -2,7 +2,7 @@
 
 pub module
 
-import ./compare { filing_key, reading_key }
+import ./compare { SortKey, filing_key, filing_order, reading_key }
 import ./lengthen { Ladder, choose_steps, find_clashes, is_contested, is_least, is_settled }
 import ./pattern { Pattern, choose, is_choice }
 import ./person
@@ -261,11 +261,23 @@ pub fn Locale.sort_parts(self, name: Name) -> List<Text> {
 pub fn Locale.sort_order(self, group: [Name]) -> List<Size> {
   claim result.size == group.size and every who in 0..group.size { result.has(who) }
 
-  keys =
-    group.map(name => (@sort_parts(name).map(part => filing_key(part)), @format(name, :sorted)))
-  var order = List.filled_by(group.size, who => Size(who))
-  order.sort_with((a, b) => keys[a] < keys[b])
-  order
+  // Nobody is listed after someone who's filed later, and ties stay in the order given.
+  claim every later, b in result {
+    every a in result[..later] {
+      a < group.size
+        and b < group.size
+        and (@sort_key(group[a]) < @sort_key(group[b])
+          or (@sort_key(group[a]) == @sort_key(group[b]) and a < b))
+    }
+  }
+
+  filing_order(group.map(name => @sort_key(name)))
+}
+
+fn Locale.sort_key(self, name: Name) -> SortKey {
+  claim result.0 == @sort_parts(name).map(filing_key) and result.1 == @format(name, :sorted)
+
+  (@sort_parts(name).map(filing_key), @format(name, :sorted))
 }
 
 // An ambiguous form is as long as it can get, and still reads the same as someone else's. Its
