@@ -178,10 +178,12 @@ fn Draft.finish(take self, opener: Str, closer: Str) -> Group {
 }
 
 fn Gap.parse(literal: [Text]) -> Gap {
-  if not literal.any(piece => has_letter(piece)) { return Gap { separator: literal.join("") } }
+  // A symbol with no letters, such as "*", is part of the separator.
+  word = find_span(literal.size, at => not divides(literal, at))
+  if word is not some((start, end)) or not literal[start..end].any(piece => has_letter(piece)) {
+    return Gap { separator: literal.join("") }
+  }
 
-  (start, end) =
-    find_span(literal.size, at => not divides(literal, at)) else panic("a letter isn't a divider")
   Gap {
     separator: literal[..start].join(""),
     word: literal[start..end].join(""),
@@ -205,6 +207,8 @@ fn find_span(size: Size, matches: fn(Size) -> Bool) -> (Size, Size)? {
 }
 
 fn divides(literal: [Text], at: Size) -> Bool {
+  require at < literal.size
+
   [c] = literal[at].char_list() else return false
 
   // A dash that touches a letter is part of a word, as in "al-" or "-san".

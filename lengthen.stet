@@ -48,6 +48,8 @@ pub fn choose_steps(ladders: [Ladder]) -> List<Size> {
 }
 
 fn move_on(ladders: [Ladder], who: Size, edit steps: List<Size>, edit arriving: List<Size>) {
+  require who < steps.size and who < ladders.size
+
   if steps[who] + 1 < ladders[who].size {
     steps[who] += 1
     arriving.push(who)

@@ -2,6 +2,9 @@
 
 pub module
 
+// Names and patterns come from users, so none of them may be able to cause a panic.
+must not panic
+
 import ./compare { SortKey, filing_key, filing_order, reading_key }
 import ./lengthen { Ladder, choose_steps, find_clashes, is_contested, is_least, is_settled }
 import ./pattern { Pattern, choose, is_choice }
