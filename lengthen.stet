@@ -33,6 +33,7 @@ pub fn choose_steps(ladders: [Ladder]) -> List<Size> {
   while arriving.pop() is some(who) {
     invariant is_consistent(ladders, steps, visitors, arriving)
     invariant is_least(ladders, steps)
+    decreases arriving.size + ladders.sum(ladder => ladder.size) - steps.sum()
 
     form = ladders[who][steps[who]]
     earlier = visitors.put(form, :several) else {

@@ -88,6 +88,7 @@ spec fn are_read_from(patterns: [Pattern], sources: [Text]) -> Bool {
 }
 
 pub fn Locale.new(conventions: Conventions) -> Locale fails PatternError | MissingPatterns {
+  claim terminates
   claim if succeeds {
     result.default_order == conventions.default_order
       and result.spelling == conventions.spelling
@@ -157,6 +158,7 @@ fn Locale.patterns_for(self, name: Name) -> read PatternSet {
 }
 
 pub fn Locale.format(self, name: Name, style: Style) -> Text {
+  claim terminates
   claim every only: Text {
     if name.is_just(only) { result == only }
   }
@@ -243,6 +245,7 @@ fn PatternSet.find_greeting(self, name: Name) -> Size? {
 // Returns the names that a person is filed under, most significant first, as in ["King", "Ada"].
 // To sort by one language's alphabet, give these to its collator.
 pub fn Locale.sort_parts(self, name: Name) -> List<Text> {
+  claim terminates
   claim every only: Text {
     if name.is_just(only) { result == [only] }
   }
@@ -262,6 +265,7 @@ pub fn Locale.sort_parts(self, name: Name) -> List<Text> {
 // Returns the positions of the names, in the order of their sorted forms. They're compared part by
 // part, ignoring case, accents and punctuation except to break a tie.
 pub fn Locale.sort_order(self, group: [Name]) -> List<Size> {
+  claim terminates
   claim result.size == group.size and every who in 0..group.size { result.has(who) }
 
   // Nobody is listed after someone who's filed later, and ties stay in the order given.
@@ -296,6 +300,7 @@ pub fn ShortForm.text(self) -> Str {
 
 // Returns a form for each member of the group, in the same order.
 pub fn Locale.short_forms(self, group: [Name]) -> List<ShortForm> {
+  claim terminates
   claim result.size == group.size
   claim every who, form in result { @ladder(group[who]).has(form.text()) }
 

@@ -44,6 +44,7 @@ NoName is Shown {
 }
 
 pub fn Name.new(person: Person) -> Name fails NoName {
+  claim terminates
   claim fails
     == (tidy(person.given) == ""
       and tidy(person.middle) == ""

@@ -31,6 +31,8 @@ pub fn Spelling.initials(self, part: Str) -> Text {
 fn Spelling.hyphenated_initials(self, word: Str) -> Text {
   var initials = "", rest = word, hyphen: Str = ""
   while not rest.is_empty() {
+    decreases rest.size
+
     (piece, after) = unicode.split_prefix_where(rest, c => not is_hyphen(c))
     if find_letter(piece) is some(first) {
       if not initials.is_empty() { initials.add(hyphen) }
