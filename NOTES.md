@@ -4,6 +4,7 @@
 - **Does someone with a single name keep their title?** SPEC.md says that they always get that name, so they get it and nothing else: Dr. Sukarno is "Sukarno" even in formal use, and even under a pattern that adds an honorific or asks for capitals.
 - **Does a preferred name apply in formal and sorted use too?** It does, since showing a name that someone has dropped does more harm than being too familiar. For a legal name, leave `preferred` out.
 - **May a sorted form turn a stated order around?** It may. The stated order picks the sorted patterns, and those for given-first names are usually "Lovelace, Ada".
+- **May a title or a suffix decide where someone is filed?** They're never compared as names, but having one can pick another sorted pattern, and the position follows the form that's shown. With the patterns `{title} {given} {family}` and `{family}, {given}`, "Sir Al Young" is under A and "Young, Al" is under Y.
 
 ## Rules that must always hold
 1. If I have a single name, I get exactly that name, whatever the pattern.
@@ -26,4 +27,4 @@
 - A word between two fields, such as "y" or "bin", goes with the field after it. It's left out too if no field before it is shown.
 - Initials keep their case, so "van Gogh" gives "v. G.".
 - A short form that two people have needed is left by both, if they can. One who has no longer form keeps it, and isn't reported unless someone else ends there too.
-- Titles and suffixes don't affect a sorted position, except that ties go by the exact sorted form, and then by the order given.
+- Beyond picking a pattern, titles and suffixes don't affect a sorted position, except that ties go by the exact sorted form, and then by the order given.

@@ -5,6 +5,8 @@ test "forms that read the same have the same key" {
     ("Ann Lee", "Ann\u{a0} Lee"),
     ("Sam", "S\u{200b}a\u{0}m"),
     ("O'Neil", "O’Neil"),
+    ("O'Neil", "O‘Neil"),
+    ("O'Neil", "OʼNeil"),
     ("Jo-Beth", "Jo‑Beth"),
     ("ケン", "ｹﾝ"),
     ("Ann Lee", "Ann\tLee"),
@@ -14,6 +16,12 @@ test "forms that read the same have the same key" {
 }
 
 test "forms that a reader can tell apart don't" {
-  (a, b) = each(("José", "Jose"), ("Ann Lee", "Annlee"), ("Jo Beth", "Jo-Beth"), ("Sam", "Sam S."))
+  (a, b) = each(
+    ("José", "Jose"),
+    ("Ann Lee", "Annlee"),
+    ("Jo Beth", "Jo-Beth"),
+    ("Sam", "Sam S."),
+    ("D'Ann", "Dann"),
+  )
   expect reading_key(a) != reading_key(b)
 }

@@ -30,6 +30,23 @@ test "the strongest separator around an absent field stays" {
   expect filled(`{A}・{_}・{B}`) == "A・B"
 }
 
+test "of two separators that are as strong, the later stays" {
+  expect filled(`{A}; {_}, {B}`) == "A, B"
+  expect filled(`{A}-{_}/{B}`) == "A/B"
+}
+
+test "every kind of pause beats a space, which beats every kind of joiner" {
+  for pause in ",;:!?、，；：！？،؛".chars {
+    expect filled("\{A}{pause}\{_} \{B}") == "A{pause}B"
+    expect filled("\{A}{pause}\{_}") == "A"
+  }
+
+  for joiner in "-–/|·•・･‧＝".chars {
+    expect filled("\{A} \{_}{joiner}\{B}") == "A B"
+    expect filled("\{A}{joiner}\{_}") == "A"
+  }
+}
+
 test "a word between fields goes with the one after it" {
   expect filled(`{A} {_} bin {B}`) == "A bin B"
   expect filled(`{A} y {_} {B}`) == "A B"
@@ -55,6 +72,7 @@ test "what touches a field goes with it" {
   expect filled(`{_} al-{A}`) == "al-A"
   expect filled(`{A} d'{_}`) == "A"
   expect filled(`{_}-san {A}`) == "A"
+  expect filled(`{A}-san {_}`) == "A-san"
 }
 
 test "words at either end stay" {
@@ -62,6 +80,7 @@ test "words at either end stay" {
   expect filled(`{A} {_}様`) == "A様"
   expect filled(`{A} {_}.-san`) == "A-san"
   expect filled(`{A} {_} 님`) == "A 님"
+  expect filled(`{A} {_}(guest)`) == "A(guest)"
 }
 
 test "brackets and quotes stay while they hold something" {
@@ -76,6 +95,9 @@ test "brackets and quotes stay while they hold something" {
     ("„", "“"),
     ("”", "”"),
     ("‘", "’"),
+    ("‚", "‘"),
+    ("‹", "›"),
+    ("›", "‹"),
     ("«", "»"),
     ("»", "«"),
     ("« ", " »"),

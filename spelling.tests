@@ -5,6 +5,7 @@ test "each word has an initial, in the case that it was written in" {
     ("Jean-Paul Marie", "J.-P. M."),
     ("Ki‑moon", "K.‑m."),
     ("J.-P.", "J.-P."),
+    ("ジョン・ポール", "ジ. ポ."),
     ("-Ann--Lee-", "A.-L."),
     ("van Gogh", "v. G."),
     ("O'Neil", "O."),
@@ -51,6 +52,7 @@ test "capitals follow the locale" {
   turkish = Spelling { has_dotted_i: true }
   expect Spelling {}.upper("Weiß") == "WEISS"
   expect Spelling {}.lower("ΝΙΚΟΣ") == "νικος"
+  expect Spelling {}.upper("Iris") == "IRIS" and Spelling {}.lower("IRIS") == "iris"
   expect turkish.upper("Çelik Işık") == "ÇELİK IŞIK"
   expect turkish.lower("İPEK I\u{307}PEK IŞIK") == "ipek ipek ışık"
 }

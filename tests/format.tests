@@ -1,6 +1,6 @@
 import names {
-  Conventions, Locale, MissingPatterns, Name, Order, PatternError, Patterns, Person, Spelling,
-  Style,
+  Conventions, Locale, MissingPatterns, Name, NoName, Order, PatternError, Patterns, Person,
+  Spelling, Style,
 }
 import ./samples { english, japanese, named }
 
@@ -123,4 +123,46 @@ test "a locale needs patterns for both orders" {
   var conventions = english()
   conventions.family_first.sorted = []
   expect Locale(conventions) fails MissingPatterns { order: :family_first, list: "sorted" }
+}
+
+test "each empty list is named, in words that say what to mend" {
+  (order, list) = (each(Order.all), each("formal", "informal", "sorted", "short"))
+  var conventions = english()
+  edit patterns = if order is :given_first {
+    conventions.given_first
+  } else {
+    conventions.family_first
+  }
+
+  match list {
+    "formal" => patterns.formal = []
+    "informal" => patterns.informal = []
+    "sorted" => patterns.sorted = []
+    else => patterns.short = []
+  }
+
+  expect refusal(conventions) == "{order.name}.{list} needs at least one pattern"
+}
+
+test "a refused pattern is quoted, with the reason" {
+  (source, reason) = each(
+    (`({given}`, "has an unmatched ("),
+    (`{surname}`, `has the unknown field "surname"`),
+    (`{given:tiny}`, `has the unknown or conflicting modifier "tiny"`),
+    (`{title}`, "has no given, middle or family name"),
+    (`{family} {given}`, "shows names in the opposite order to the one that it's listed for"),
+  )
+
+  var conventions = english()
+  conventions.given_first.short.push(source)
+  expect refusal(conventions) == "the pattern \"{source}\" {reason}"
+}
+
+test "a person with no name is told which parts count" {
+  expect "{NoName {}}" == "a person needs a given, middle, family or preferred name"
+}
+
+fn refusal(conventions: Conventions) -> Text {
+  _ = Locale(conventions) catch e { return "{e}" }
+  "accepted"
 }

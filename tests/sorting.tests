@@ -49,6 +49,13 @@ test "a title doesn't move a name, and a suffix or an accent only breaks a tie" 
   ])
 }
 
+test "someone whose title picks another pattern is filed as that pattern shows them" {
+  var conventions = english()
+  conventions.given_first.sorted = [`{title} {given} {family}`, `{family}, {given}`]
+  al = Person { given: "Al", family: ["Young"] }
+  expect_order(conventions, [Name(Person { ..al, title: "Sir" }), named("Jon", "Stone"), Name(al)])
+}
+
 test "equal names keep their order" {
   group = [named("Sam", "Smith"), named("Ada", "King"), named("Sam", "Smith")]
   expect Locale(english()).sort_order(group) == [1, 0, 2]
