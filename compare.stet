@@ -51,6 +51,8 @@ pub fn filing_order(keys: [SortKey]) -> List<Size> {
   }
 
   var order = List.filled_by(keys.size, at => Size(at))
+
+  // The sort needs to know that this is a valid order.
   prove every a in order {
     every b in order {
       every c in order {
@@ -59,16 +61,8 @@ pub fn filing_order(keys: [SortKey]) -> List<Size> {
           and (not keys[a] < keys[c] or keys[a] < keys[b] or keys[b] < keys[c])
       }
     }
-  } by {
-    keys_are_ordered(keys[a], keys[b], keys[c])
   }
 
   order.sort_with((a, b) => keys[a] < keys[b])
   order
-}
-
-proof fn keys_are_ordered(a: SortKey, b: SortKey, c: SortKey) {
-  claim not (a < b and b < a)
-  claim a < b or b < a or a == b
-  claim not a < c or a < b or b < c
 }

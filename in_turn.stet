@@ -10,23 +10,16 @@ pub spec fn shows_in_turn(text: [u8], values: [Text]) -> Bool {
   }
 }
 
-pub proof fn shows_one(value: Text) {
-  claim shows_in_turn(value, [value])
+pub proof fn shows_one(value: Text) { claim shows_in_turn(value, [value]) }
 
-  prove appears_at(value, value, 0)
-}
-
+// More text at the end does no harm.
 pub proof fn shows_padded(text: [u8], longer: [u8], values: [Text]) {
   require text.is_prefix_of(longer), shows_in_turn(text, values)
 
   claim shows_in_turn(longer, values)
-
-  last = values.last() else return
-  prove every at in 0..=text.size {
-    if appears_at(text, last, at) { appears_at(longer, last, at) and longer[..at] == text[..at] }
-  }
 }
 
+// Two texts together show the values of the first and then those of the second.
 pub proof fn shows_more(text: [u8], values: [Text], more_text: [u8], more: [Text]) {
   require shows_in_turn(text, values), shows_in_turn(more_text, more)
   decreases more.size
@@ -47,11 +40,10 @@ pub proof fn shows_more(text: [u8], values: [Text], more_text: [u8], more: [Text
   } by {
     shows_more(text, values, more_text[..at], rest)
     prove appears_at(text + more_text, last, text.size + at)
-    prove (text + more_text)[..text.size + at] == text + more_text[..at]
-    prove (values + more)[..values.size + more.size - 1] == values + rest
   }
 }
 
+// Each value can be found in the text.
 pub proof fn shows_each(text: [u8], values: [Text]) {
   require shows_in_turn(text, values)
   decreases values.size
@@ -66,25 +58,10 @@ pub proof fn shows_each(text: [u8], values: [Text]) {
     }
   } by {
     shows_each(text[..at], rest)
-    prove appears_at(text, text[..at], 0)
-    prove every value in rest { text.contains(value) } by { contains_part(text, text[..at], value) }
   }
 }
 
-pub proof fn contains_part(text: [u8], part: [u8], piece: [u8]) {
-  require text.contains(part), part.contains(piece)
-
-  claim text.contains(piece)
-
-  prove every at in 0..=text.size {
-    every within in 0..=part.size {
-      if appears_at(text, part, at) and appears_at(part, piece, within) {
-        appears_at(text, piece, at + within)
-      }
-    }
-  }
-}
-
+// Parts that are joined by spaces can each be found in the result.
 pub proof fn joined_has(parts: [Text], part: Text) {
   require parts.has(part)
   decreases parts.size
@@ -97,7 +74,5 @@ pub proof fn joined_has(parts: [Text], part: Text) {
     prove appears_at(joined, part, joined.size - part.size)
   } else {
     joined_has(rest, part)
-    prove appears_at(joined, rest.join(" "), 0)
-    contains_part(joined, rest.join(" "), part)
   }
 }

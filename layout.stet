@@ -74,6 +74,7 @@ pub fn Layout.parse(pattern: Str) -> Layout fails PatternError {
   var draft = Draft.new(none, 0), outer = List<Draft>()
   var rest = unicode.trim(pattern)
   while rest.next_char() is some(c) {
+    // The open drafts share out the fields so far, and only refer to groups that are finished.
     invariant are_nested(groups, fields.size)
     invariant draft.span.end == fields.size and refers_to(draft.items, groups, groups.size)
     invariant (draft.opener is none) == (outer.size == 0)

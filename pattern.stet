@@ -1,5 +1,5 @@
 // One pattern, such as "{family}, {given}", and the choice among several.
-import ./in_turn { contains_part, joined_has, shows_each, shows_in_turn }
+import ./in_turn { joined_has, shows_each, shows_in_turn }
 import ./layout { Layout }
 import ./person { Name, Order }
 import ./problem { PatternError }
@@ -132,11 +132,7 @@ pub fn Pattern.format(self, name: Name, rules: Spelling) -> Text {
     }
   } by {
     prove values[at] == slot.part(name) and text.contains(values[at])
-    if slot.part(name) != name.preferred {
-      prove slot.family_names(name).has(name.preferred)
-      joined_has(slot.family_names(name), name.preferred)
-      contains_part(text, values[at], name.preferred)
-    }
+    if slot.part(name) != name.preferred { joined_has(slot.family_names(name), name.preferred) }
   }
 
   text
