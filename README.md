@@ -77,15 +77,32 @@ A million names take about half a second to format, and 2 to 4 seconds to shorte
 | `{family} {given} {middle}様` | King Ada様 | A word at the end is for the whole name. |
 
 ## What's proved
-- Someone with a single name gets exactly that name, in every style and as their only short form.
-- A `Name` doesn't keep the given and middle names that a preferred one replaces, so no pattern can show them. Only a person with no name is refused.
-- The formal, informal and short patterns that are looked up for a person all have their fields in that person's stated order, or else in the default one. Choosing one of them and filling it in is only tested.
-- Each member of a group gets one of their own forms, and is reported exactly when it reads the same as another member's. Those who clash get the same number, and other clashes get other numbers.
-- Only a person's last form is ever reported, and they keep their first unless it reads the same as a form that someone else could have.
-- `sort_order` lists each member once.
+The proofs start from a pattern's list of fields, so they don't show that its text was read as you meant it. They assume that Stet's own libraries do what they claim.
+
+**Names**
+- Only a person with no name is refused. A part with only filler characters in it is dropped, any other part that's kept is just trimmed, and family names stay in order. Which characters are filler is only tested.
+- A `Name` doesn't keep the given and middle names that a preferred one replaces, so no pattern can show them.
+- Someone with a single name gets exactly that name: in every style, as their only sort part, and as their short form in any group.
+
+**Forms**
+- Anyone else's forms and sort parts come from the patterns that you supplied for that style and for their stated order, or else the default one, with the locale's spelling. Of the patterns that can name them, a style uses the first that's complete, or else the last. For someone with a preferred name, the informal style only counts those that spell it out, and is that name alone if none does. Whether a pattern is complete or can name someone is only tested, as is the form that lists all their names when none can.
+- A form has each of its pattern's fields, in the pattern's order, and a field with no modifier is its part, byte for byte. Which part each field stands for, and what comes between the fields, are only tested.
+- A formal, informal or short form is a single or preferred name alone, or else comes from a pattern that has its fields in the person's order.
+- The informal form has the preferred name in it, exactly as written, provided that no informal pattern for that order has `:upper` or `:lower`.
+
+**Groups**
+- A person's possible short forms are those of the steps that suit them, in order, with their preferred name in place of a first step that doesn't. Someone who is left with none gets all their names. Which steps suit them is only tested.
+- Each member gets one of their own forms, and is reported exactly when it reads the same as another member's. The number is the position of the first member with that form.
+- Each member stops at a form that nobody else has come to, or at their last, and only a last form is reported. No way of doing that lets anyone stop sooner.
+- `sort_order` lists each member once, in order of their sort parts' keys, then of their sorted forms, and then as they were given.
+
+**Any input.** No call panics or runs forever, though one could run out of memory.
 
 ## What's only tested
-- What counts as a blank part, and as reading the same. That ignores case, spacing, encoding and invisible characters, but not accents. Look-alike letters from different alphabets count as different.
-- Reading patterns, choosing among them, and the forms that they make: punctuation, initials, spelling, and greeting by a preferred name.
-- That short forms grow no further than they need to and don't depend on the group's order, which is compared with a slow model.
-- The order of a sorted list.
+tests/model.tests compares the calls with a slow model, on generated locales, people and groups. Examples and other generated tests cover the punctuation and Unicode.
+- Reading patterns, and which ones a locale accepts. That a pattern's fields are in its list's order is checked when the locale is made.
+- That an absent part leaves no punctuation, and that nobody is shown as a blank or a bare title.
+- Initials and capitals.
+- What counts as reading the same. That ignores case, spacing, encoding and invisible characters, but not accents. Look-alike letters from different alphabets count as different, and case follows Unicode's default rules even in a Turkish locale, so "IŞIK" differs from "Işık".
+- Which of a pattern's fields become sort parts, and the keys that ignore their case, accents and punctuation.
+- That a group's short forms don't depend on its order, and that a group of 200,000 is handled in good time.

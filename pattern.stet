@@ -1,7 +1,7 @@
 // One pattern, such as "{family}, {given}", and the choice among several.
 import ./in_turn { joined_has, shows_each, shows_in_turn }
 import ./layout { Layout }
-import ./person { Name, Order }
+import ./person { Name, Order, is_family_name }
 import ./problem { PatternError }
 import ./spelling { Spelling, letter }
 
@@ -168,6 +168,14 @@ pub fn Pattern.can_name(self, name: Name) -> Bool {
 }
 
 fn Slot.is_preferred(self, name: Name) -> Bool {
+  // It's found wherever a Name keeps it. Pattern.format claims that what's found is really shown.
+  claim if @field is :given and name.given == name.preferred { result }
+  claim if @field is :family
+      and @shortening is none
+      and is_family_name(name.preferred, name.family) {
+    result
+  }
+
   family = @family_names(name)
 
   // One letter only stands for the first of several names.
