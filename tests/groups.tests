@@ -116,3 +116,8 @@ test "monograms grow too" {
   expect Locale(conventions).short_forms([bob, named("Bea", "Ross"), named("Ada", "King")])
     == distinct(["BH", "BR", "A"])
 }
+
+test "a braille blank doesn't tell two people apart" {
+  group = [named("Sam", "Smith"), named("Sam\u{2800}", "Jones")]
+  expect Locale(english()).short_forms(group) == distinct(["Sam S.", "Sam\u{2800} J."])
+}
