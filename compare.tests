@@ -1,3 +1,9 @@
+import ./person { is_filler }
+
+fn every_char() -> List<Char> {
+  List.filled_by(0x110000, code => u32(code)).filter_map(Char.of)
+}
+
 test "forms that read the same have the same key" {
   (a, b) = each(
     ("Sam", "SAM"),
@@ -24,4 +30,12 @@ test "forms that a reader can tell apart don't" {
     ("D'Ann", "Dann"),
   )
   expect reading_key(a) != reading_key(b)
+}
+
+test "a character that's too faint to be a name never tells two forms apart" {
+  for c in every_char() {
+    if is_filler(c) and not unicode.category(c).label.starts_with("P") {
+      expect reading_key("{c}Ann {c}Lee{c}") == reading_key("Ann Lee")
+    }
+  }
 }
