@@ -1,6 +1,7 @@
 // Decides which names a reader would take to be the same, and where they'd look for one in a list.
 import text_search
 import unicode
+import ./marks { is_blank, is_invisible }
 
 // Two forms have the same key if they differ only in case, spacing, invisible characters, the kind
 // of hyphen or apostrophe, or how a letter was encoded. Accents count, since a reader sees them.
@@ -11,6 +12,8 @@ pub fn reading_key(form: Str) -> Text {
       visible.push('\'')
     } else if unicode.category(c) is :dash_punctuation {
       visible.push('-')
+    } else if is_blank(c) {
+      visible.push(' ')
     } else if not is_invisible(c) {
       visible.push_char(c)
     }
@@ -34,10 +37,6 @@ pub fn filing_key(part: Str) -> Text {
 }
 
 fn is_apostrophe(c: Char) -> Bool { c is '\'' | '’' | '‘' | 'ʼ' | 'ʻ' }
-
-fn is_invisible(c: Char) -> Bool {
-  unicode.is_default_ignorable(c) or (unicode.category(c) is :control and not c.is_space())
-}
 
 // The filing keys of someone's names, and then their exact sorted form to break a tie.
 pub type SortKey = (List<Text>, Text)

@@ -1,4 +1,4 @@
-import ./person { is_filler }
+import ./marks { is_filler }
 
 fn every_char() -> List<Char> {
   List.filled_by(0x110000, code => u32(code)).filter_map(Char.of)

@@ -1,5 +1,6 @@
 // What a caller knows about someone's name, and the name that's shown for them.
 import unicode
+import ./marks { is_filler }
 
 pub type Order = given_first | family_first
 
@@ -132,15 +133,4 @@ fn tidy(part: Str) -> Text {
   }
 
   if part.chars.all(is_filler) { "" } else { unicode.trim(part) }
-}
-
-// Whether the character is punctuation or can't be seen. Unicode counts the braille blank as a
-// symbol.
-pub fn is_filler(c: Char) -> Bool {
-  kind = unicode.category(c)
-  c.is_space()
-    or unicode.is_default_ignorable(c)
-    or c == '\u{2800}'
-    or kind is :control
-    or kind.label.starts_with("P")
 }

@@ -1,6 +1,6 @@
 // The changes that a pattern can ask for in a part: initials and capitals.
 import unicode
-import ./person { is_filler }
+import ./marks { is_blank, is_filler }
 
 // How a locale writes initials and capitals.
 pub data Spelling {
@@ -48,7 +48,7 @@ fn Spelling.hyphenated_initials(self, word: Str) -> Text {
 }
 
 // A period divides words, so that "J.R.R." keeps all three initials.
-fn is_between_words(c: Char) -> Bool { c.is_space() or c is '.' | '・' }
+fn is_between_words(c: Char) -> Bool { is_blank(c) or c is '.' | '・' }
 
 fn is_hyphen(c: Char) -> Bool { unicode.category(c) is :dash_punctuation }
 

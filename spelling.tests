@@ -1,6 +1,7 @@
 test "each word has an initial, in the case that it was written in" {
   (part, initials) = each(
     ("John Ronald  Reuel", "J. R. R."),
+    ("Ann\u{2800}Lee", "A. L."),
     ("J.R.R.", "J. R. R."),
     ("Jean-Paul Marie", "J.-P. M."),
     ("Ki‑moon", "K.‑m."),

@@ -1,0 +1,16 @@
+// The kinds of character that aren't part of a name's words. Tidying, comparing and spelling have
+// to agree on these.
+import unicode
+
+// Whether the character is punctuation or can't be seen.
+pub fn is_filler(c: Char) -> Bool {
+  is_blank(c) or is_invisible(c) or unicode.category(c).label.starts_with("P")
+}
+
+// Whether it's drawn as a space. Unicode counts the braille blank as a symbol.
+pub fn is_blank(c: Char) -> Bool { c.is_space() or c == '\u{2800}' }
+
+// Whether it isn't drawn at all.
+pub fn is_invisible(c: Char) -> Bool {
+  unicode.is_default_ignorable(c) or (unicode.category(c) is :control and not c.is_space())
+}
