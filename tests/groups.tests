@@ -121,3 +121,9 @@ test "a braille blank doesn't tell two people apart" {
   group = [named("Sam", "Smith"), named("Sam\u{2800}", "Jones")]
   expect Locale(english()).short_forms(group) == distinct(["Sam S.", "Sam\u{2800} J."])
 }
+
+test "another way to type an apostrophe or a hyphen doesn't tell two people apart" {
+  (a, b) = each(("O'Neil", "O\u{b4}Neil"), ("O'Neil", "O`Neil"), ("Lee-Roy", "Lee\u{2212}Roy"))
+  expect Locale(english()).short_forms([named("Jo", a), named("Jo", b)])
+    == [:ambiguous("Jo {a}", 0), :ambiguous("Jo {b}", 0)]
+}

@@ -87,3 +87,8 @@ test "a single name is filed whole, whatever the pattern" {
   name = each(named("Björk", ""), named("", "Björk"))
   expect Locale(conventions).sort_parts(name) == ["Björk"]
 }
+
+test "another way to type an apostrophe doesn't move a name" {
+  families = ["ʿAbbas", "Baker", "Maʾmun", "Mazur", "Oates", "O\u{b4}Neil", "Owen"]
+  expect_order(english(), families.map(family => named("Ann", family)))
+}
