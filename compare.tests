@@ -39,3 +39,29 @@ test "a character that's too faint to be a name never tells two forms apart" {
     }
   }
 }
+
+fn expect_same_keys(a: Str, b: Str) {
+  expect reading_key(a) == reading_key(b)
+  expect filing_key(a) == filing_key(b)
+}
+
+test "whatever Unicode calls a dash is a hyphen" {
+  ranges = unicode.property_ranges("Dash") else panic("it's a property")
+  for range in ranges.chunks(2) {
+    for code in range[0]..=range[1] {
+      dash = Char.of(u32(code)) else panic("it's a character")
+      expect_same_keys("Jo{dash}Beth", "Jo-Beth")
+      expect is_filler(dash)
+    }
+  }
+}
+
+test "every encoding of a mark that's typed for an apostrophe is one" {
+  // Quotation marks, accents and primes, then letters of Hawaiian, Arabic, Nahuatl and Hebrew
+  // names.
+  typed = "'‘’\u{201b}`\u{b4}\u{2032}\u{2b9}ʼʻ\u{2bd}ʾʿ\u{a78c}\u{5f3}"
+  plain_forms = typed.char_list().map(c => unicode.nfkd("{c}"))
+  for c in every_char() {
+    if plain_forms.has(unicode.nfkd("{c}")) { expect_same_keys("O{c}Neil", "O'Neil") }
+  }
+}
