@@ -26,5 +26,6 @@
 - A pattern's period isn't added after a part that ends with one.
 - A word between two fields, such as "y" or "bin", goes with the field after it. It's left out too if no field before it is shown.
 - Initials keep their case, so "van Gogh" gives "v. G.". A part with no letter or digit has its first symbol as its initial, with no mark after it.
+- In comparing and sorting, every kind of hyphen is the same, and so is every kind of apostrophe, including ´, ` and the ʻ and ʿ of Hawaiian and romanized Arabic.
 - A short form that two people have needed is left by both, if they can. One who has no longer form keeps it, and isn't reported unless someone else ends there too.
 - Beyond picking a pattern, titles and suffixes don't affect a sorted position, except that ties go by the exact sorted form, and then by the order given.

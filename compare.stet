@@ -1,16 +1,18 @@
 // Decides which names a reader would take to be the same, and where they'd look for one in a list.
 import text_search
 import unicode
-import ./marks { is_blank, is_invisible }
+import ./marks { is_blank, is_dash, is_invisible }
 
 // Two forms have the same key if they differ only in case, spacing, invisible characters, the kind
 // of hyphen or apostrophe, or how a letter was encoded. Accents count, since a reader sees them.
 pub fn reading_key(form: Str) -> Text {
+  // A lone acute accent stands for an apostrophe, and its normal form is a space with an accent.
+  normal = unicode.nfkc(form).replace(" \u{301}", "'")
   var visible = ""
-  for c in form.chars {
+  for c in normal.chars {
     if is_apostrophe(c) {
       visible.push('\'')
-    } else if unicode.category(c) is :dash_punctuation {
+    } else if is_dash(c) {
       visible.push('-')
     } else if is_blank(c) {
       visible.push(' ')
@@ -19,7 +21,7 @@ pub fn reading_key(form: Str) -> Text {
     }
   }
 
-  unicode.name_key(unicode.words(unicode.nfkc(visible)).join(" "))
+  unicode.name_key(visible.words().list().join(" "))
 }
 
 // Filing also ignores accents and punctuation, so "O'Neil" is beside "Oneil". A hyphen is a space.
@@ -36,7 +38,13 @@ pub fn filing_key(part: Str) -> Text {
   key.words().list().join(" ")
 }
 
-fn is_apostrophe(c: Char) -> Bool { c is '\'' | '’' | '‘' | 'ʼ' | 'ʻ' }
+// People type an apostrophe for any of these, or one of these for an apostrophe.
+fn is_apostrophe(c: Char) -> Bool {
+  is_quote_or_prime = c is '\'' | '‘' | '’' | '\u{201b}' | '`' | '\u{2032}' | '\u{2b9}'
+
+  // The ʻokina, the rings of romanized Arabic, the saltillo and the geresh.
+  is_quote_or_prime or c is '\u{2bb}'..='\u{2bf}' | '\u{a78b}' | '\u{a78c}' | '\u{5f3}'
+}
 
 // The filing keys of someone's names, and then their exact sorted form to break a tie.
 pub type SortKey = (List<Text>, Text)

@@ -1,4 +1,4 @@
-import ./marks { is_filler }
+import ./marks { is_dash, is_filler }
 
 fn every_char() -> List<Char> {
   List.filled_by(0x110000, code => u32(code)).filter_map(Char.of)
@@ -34,7 +34,7 @@ test "forms that a reader can tell apart don't" {
 
 test "a character that's too faint to be a name never tells two forms apart" {
   for c in every_char() {
-    if is_filler(c) and not unicode.category(c).label.starts_with("P") {
+    if is_filler(c) and not is_dash(c) and not unicode.category(c).label.starts_with("P") {
       expect reading_key("{c}Ann {c}Lee{c}") == reading_key("Ann Lee")
     }
   }

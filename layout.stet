@@ -2,6 +2,7 @@
 // with that field. It knows nothing of names.
 import unicode
 import ./in_turn { shows_in_turn, shows_more, shows_one, shows_padded }
+import ./marks { is_dash }
 import ./problem { PatternError }
 
 // `fields` has the text between each pair of braces. A group comes after those that are inside it,
@@ -234,8 +235,6 @@ fn is_pause(c: Char) -> Bool {
 fn is_joiner(c: Char) -> Bool {
   is_dash(c) or c is '/' | '|' | '·' | '•' | '・' | '･' | '‧' | '＝'
 }
-
-fn is_dash(c: Char) -> Bool { unicode.category(c) is :dash_punctuation }
 
 // A straight single quote only opens before a field, since anywhere else it's an apostrophe.
 fn opens(c: Char, rest: Str) -> Bool {

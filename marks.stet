@@ -4,7 +4,7 @@ import unicode
 
 // Whether the character is punctuation or can't be seen.
 pub fn is_filler(c: Char) -> Bool {
-  is_blank(c) or is_invisible(c) or unicode.category(c).label.starts_with("P")
+  is_blank(c) or is_invisible(c) or is_dash(c) or unicode.category(c).label.starts_with("P")
 }
 
 // Whether it's drawn as a space. Unicode counts the braille blank as a symbol.
@@ -13,4 +13,9 @@ pub fn is_blank(c: Char) -> Bool { c.is_space() or c == '\u{2800}' }
 // Whether it isn't drawn at all.
 pub fn is_invisible(c: Char) -> Bool {
   unicode.is_default_ignorable(c) or (unicode.category(c) is :control and not c.is_space())
+}
+
+// Whether it's a hyphen or a dash, or else a swung dash or a minus sign, which are typed for one.
+pub fn is_dash(c: Char) -> Bool {
+  unicode.category(c) is :dash_punctuation or c is '⁓' | '\u{2212}' | '⁻' | '₋'
 }

@@ -1,6 +1,6 @@
 // The changes that a pattern can ask for in a part: initials and capitals.
 import unicode
-import ./marks { is_blank, is_filler }
+import ./marks { is_blank, is_dash, is_filler }
 
 // How a locale writes initials and capitals.
 pub data Spelling {
@@ -33,7 +33,7 @@ fn Spelling.hyphenated_initials(self, word: Str) -> Text {
   while not rest.is_empty() {
     decreases rest.size
 
-    (piece, after) = unicode.split_prefix_where(rest, c => not is_hyphen(c))
+    (piece, after) = unicode.split_prefix_where(rest, c => not is_dash(c))
     if find_letter(piece) is some(first) {
       if not initials.is_empty() { initials.add(hyphen) }
       initials.add(first)
@@ -49,8 +49,6 @@ fn Spelling.hyphenated_initials(self, word: Str) -> Text {
 
 // A period divides words, so that "J.R.R." keeps all three initials.
 fn is_between_words(c: Char) -> Bool { is_blank(c) or c is '.' | '・' }
-
-fn is_hyphen(c: Char) -> Bool { unicode.category(c) is :dash_punctuation }
 
 fn find_letter(text: Str) -> Str? {
   unicode.graphemes(text).first_where(grapheme => grapheme.char_list().any(can_be_initial))
