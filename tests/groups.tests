@@ -1,4 +1,4 @@
-import names { Locale, Name, Person, ShortForm }
+import names { Conventions, Locale, Name, Person, ShortForm, Spelling }
 import ./samples { english, japanese, named }
 
 fn distinct(forms: [Str]) -> List<ShortForm> { forms.map(form => ShortForm.distinct(form)) }
@@ -126,4 +126,16 @@ test "another way to type an apostrophe or a hyphen doesn't tell two people apar
   (a, b) = each(("O'Neil", "O\u{b4}Neil"), ("O'Neil", "O`Neil"), ("Lee-Roy", "Lee\u{2212}Roy"))
   expect Locale(english()).short_forms([named("Jo", a), named("Jo", b)])
     == [:ambiguous("Jo {a}", 0), :ambiguous("Jo {b}", 0)]
+}
+
+test "a Turkish locale compares forms by its own capitals" {
+  turkish = Locale(Conventions { ..english(), spelling: Spelling { has_dotted_i: true } })
+  expect turkish.short_forms([named("Işık", "Kaya"), named("IŞIK", "DEMİR")])
+    == distinct(["Işık K.", "IŞIK D."])
+  expect turkish.short_forms([named("Ali", "Çelik"), named("ALİ", "ÇELİK")])
+    == [:ambiguous("Ali Çelik", 0), :ambiguous("ALİ ÇELİK", 0)]
+
+  // There, I is the capital of another letter than i.
+  expect turkish.short_forms([named("Ilgın", ""), named("ilgın", "")])
+    == distinct(["Ilgın", "ilgın"])
 }
