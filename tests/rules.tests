@@ -1,7 +1,7 @@
 // Tries the rules in NOTES.md on generated patterns, people and groups.
-import names { Conventions, Locale, Name, Order, Patterns, Person, ShortForm, Style }
+import names { Conventions, Locale, Name, Order, Patterns, Person, ShortForm, Spelling, Style }
 import unicode
-import ./samples { english, japanese }
+import ./samples { english, japanese, named }
 
 // Each part has its own words, so a test can tell from the output which were shown.
 type Given = Int where 0 <= it <= 2
@@ -127,6 +127,24 @@ test "a group's forms don't depend on its order, and clashes are reported" (
     is_shared = texts.count(other => other == text) > 1
     expect forms[who] == if is_shared { ShortForm.ambiguous(text, first) } else { :distinct(text) }
   }
+}
+
+type Letters = List<u8> where 1 <= it.size <= 6
+
+test "a name isn't told apart from the locale's own capitals or small letters" (
+  letters: Letters,
+  has_dotted_i: Bool,
+) {
+  // Only a locale that has ı can get it back from its capital.
+  alphabet = (if has_dotted_i { "ıiIİîÎşŞkß" } else { "iIİîÎşŞkßςΣ" }).char_list()
+  given = letters.map(pick => "{alphabet[Int(pick) % alphabet.size]}").join("")
+
+  var conventions = Conventions { ..english(), spelling: Spelling { has_dotted_i } }
+  conventions.given_first.informal = [each(`{given:upper}`, `{given:lower}`)]
+  locale = Locale(conventions)
+  recased = locale.format(named(given, "Kaya"), :informal)
+  expect locale.short_forms([named(given, ""), named(recased, "")])
+    == [:ambiguous(given, 0), :ambiguous(recased, 0)]
 }
 
 test "a sorted list doesn't depend on the order that it came in" (sketches: List<Sketch>) {
