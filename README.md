@@ -103,6 +103,6 @@ tests/model.tests compares the calls with a slow model, on generated locales, pe
 - Reading patterns, and which ones a locale accepts. That a pattern's fields are in its list's order is checked when the locale is made.
 - That an absent part leaves no punctuation, and that nobody is shown as a blank or a bare title.
 - Initials and capitals.
-- What counts as reading the same. That ignores case, spacing, encoding and invisible characters, but not accents. Look-alike letters from different alphabets count as different, and case follows Unicode's default rules even in a Turkish locale, so "IŞIK" differs from "Işık".
+- What counts as reading the same. That ignores case, spacing, encoding and invisible characters, but not accents. Look-alike letters from different alphabets count as different. Case follows the locale's spelling, so with Turkish capitals "IŞIK" is "Işık", but "ALI" isn't "Ali".
 - Which of a pattern's fields become sort parts, and the keys that ignore their case, accents and punctuation.
 - That a group's short forms don't depend on its order, and that a group of 200,000 is handled in good time.

@@ -2,10 +2,17 @@
 import text_search
 import unicode
 import ./marks { is_blank, is_dash, is_invisible }
+import ./spelling { Spelling }
 
 // Two forms have the same key if they differ only in case, spacing, invisible characters, the kind
 // of hyphen or apostrophe, or how a letter was encoded. Accents count, since a reader sees them.
-pub fn reading_key(form: Str) -> Text {
+pub fn reading_key(form: Str, rules: Spelling) -> Text {
+  plain = with_plain_marks(form)
+  unicode.name_key(if rules.has_dotted_i { rules.lower(plain) } else { plain })
+}
+
+// Returns the form in one encoding, with one kind of space, hyphen and apostrophe.
+fn with_plain_marks(form: Str) -> Text {
   // A lone acute accent stands for an apostrophe, and its normal form is a space with an accent.
   normal = unicode.nfkc(form).replace(" \u{301}", "'")
   var visible = ""
@@ -21,13 +28,13 @@ pub fn reading_key(form: Str) -> Text {
     }
   }
 
-  unicode.name_key(visible.words().list().join(" "))
+  visible.words().list().join(" ")
 }
 
 // Filing also ignores accents and punctuation, so "O'Neil" is beside "Oneil". A hyphen is a space.
 pub fn filing_key(part: Str) -> Text {
   var key = ""
-  for c in text_search.fold(reading_key(part)).chars {
+  for c in text_search.fold(unicode.name_key(with_plain_marks(part))).chars {
     if c == '-' {
       key.push(' ')
     } else if not unicode.is_punctuation_or_symbol(c) {

@@ -1,5 +1,7 @@
 import ./marks { is_dash, is_filler }
 
+fn key(form: Str) -> Text { reading_key(form, Spelling {}) }
+
 fn every_char() -> List<Char> {
   List.filled_by(0x110000, code => u32(code)).filter_map(Char.of)
 }
@@ -18,7 +20,7 @@ test "forms that read the same have the same key" {
     ("Ann Lee", "Ann\tLee"),
   )
 
-  expect reading_key(a) == reading_key(b)
+  expect key(a) == key(b)
 }
 
 test "forms that a reader can tell apart don't" {
@@ -29,19 +31,19 @@ test "forms that a reader can tell apart don't" {
     ("Sam", "Sam S."),
     ("D'Ann", "Dann"),
   )
-  expect reading_key(a) != reading_key(b)
+  expect key(a) != key(b)
 }
 
 test "a character that's too faint to be a name never tells two forms apart" {
   for c in every_char() {
     if is_filler(c) and not is_dash(c) and not unicode.category(c).label.starts_with("P") {
-      expect reading_key("{c}Ann {c}Lee{c}") == reading_key("Ann Lee")
+      expect key("{c}Ann {c}Lee{c}") == key("Ann Lee")
     }
   }
 }
 
 fn expect_same_keys(a: Str, b: Str) {
-  expect reading_key(a) == reading_key(b)
+  expect key(a) == key(b)
   expect filing_key(a) == filing_key(b)
 }
 

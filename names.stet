@@ -316,13 +316,13 @@ pub fn Locale.short_forms(self, group: [Name]) -> List<ShortForm> {
   // Exactly those whose forms read the same are reported, and they're reported together.
   claim every who, form in result {
     (form is :ambiguous(_, _))
-      == any other in 0..result.size { other != who and reads_same(form, result[other]) }
+      == any other in 0..result.size { other != who and @reads_same(form, result[other]) }
   }
 
   claim every a in result {
     every b in result {
       if a is :ambiguous(_, first) and b is :ambiguous(_, second) {
-        (first == second) == reads_same(a, b)
+        (first == second) == @reads_same(a, b)
       }
     }
   }
@@ -331,8 +331,8 @@ pub fn Locale.short_forms(self, group: [Name]) -> List<ShortForm> {
   claim every form in result {
     if form is :ambiguous(_, first) {
       first < result.size
-        and reads_same(form, result[first])
-        and every earlier in 0..first { not reads_same(form, result[earlier]) }
+        and @reads_same(form, result[first])
+        and every earlier in 0..first { not @reads_same(form, result[earlier]) }
     }
   }
 
@@ -345,26 +345,26 @@ pub fn Locale.short_forms(self, group: [Name]) -> List<ShortForm> {
   claim every who, form in result {
     form.text() == @ladder(group[who])[0] or any other in 0..group.size {
       other != who and any theirs in @ladder(group[other]) {
-        reading_key(theirs) == reading_key(@ladder(group[who])[0])
+        @reading_key(theirs) == @reading_key(@ladder(group[who])[0])
       }
     }
   }
 
   // Each form has grown until nobody else has needed it, and no further than it had to.
   claim any stops: List<Size> {
-    all_keys = reading_keys(@ladders(group))
+    all_keys = @reading_keys(@ladders(group))
     is_settled(all_keys, stops)
       and is_least(all_keys, stops)
       and every who, form in result { @ladder(group[who]).get(stops[who]) == form.text() }
   }
 
   ladders = @ladders(group)
-  keys = reading_keys(ladders)
+  keys = @reading_keys(ladders)
   steps = choose_steps(keys)
   prove every who, step in steps {
     step == 0 or any other in 0..group.size {
       other != who and any at in 0..ladders[other].size {
-        reading_key(ladders[other][at]) == reading_key(ladders[who][0])
+        @reading_key(ladders[other][at]) == @reading_key(ladders[who][0])
       }
     }
   } by {
@@ -384,17 +384,20 @@ fn Locale.ladders(self, group: [Name]) -> List<Ladder> {
   group.map(name => @ladder(name))
 }
 
-fn reading_keys(ladders: [Ladder]) -> List<Ladder> {
+fn Locale.reading_keys(self, ladders: [Ladder]) -> List<Ladder> {
   claim result.size == ladders.size and every who, keys in result {
     keys.size == ladders[who].size
-      and every at, key in keys { key == reading_key(ladders[who][at]) }
+      and every at, key in keys { key == @reading_key(ladders[who][at]) }
   }
 
-  ladders.map(ladder => Ladder(ladder.map(form => reading_key(form))))
+  ladders.map(ladder => Ladder(ladder.map(form => @reading_key(form))))
 }
 
-pub spec fn reads_same(a: ShortForm, b: ShortForm) -> Bool {
-  reading_key(a.text()) == reading_key(b.text())
+// Forms are compared by the locale's own rules for capitals.
+fn Locale.reading_key(self, form: Str) -> Text { reading_key(form, @spelling) }
+
+pub spec fn Locale.reads_same(self, a: ShortForm, b: ShortForm) -> Bool {
+  @reading_key(a.text()) == @reading_key(b.text())
 }
 
 // Returns the forms that a person can have, without the steps that don't suit them.

@@ -276,7 +276,8 @@ type Group = List<Sketch> where it.size <= 6
 
 // In each round, everyone moves on whose form reads like one that someone else has or has had.
 fn short_forms(ladders: [List<Text>]) -> List<ShortForm> {
-  keys = ladders.map(ladder => ladder.map(form => form.lower_ascii()))
+  // İ only comes from a Turkish locale, and I only from another.
+  keys = ladders.map(ladder => ladder.map(form => form.replace("İ", "i").lower_ascii()))
   var steps = ladders.map(_ => 0)
   for _ in 0..ladders.sum(ladder => ladder.size) {
     steps = List.filled_by(ladders.size, who => {
