@@ -166,3 +166,22 @@ fn refusal(conventions: Conventions) -> Text {
   _ = Locale(conventions) catch e { return "{e}" }
   "accepted"
 }
+
+test "a single name isn't doubled by preferring it in other capitals or another encoding" {
+  (recorded, preferred) =
+    each(("SUKARNO", "Sukarno"), ("José", "Jose\u{301}"), ("O'Neil", "O’Neil"), ("IŞIK", "Işık"))
+
+  expect forms(english(), Person { family: [recorded], preferred }).all(form => form == preferred)
+}
+
+test "a preferred name respells the name that it reads the same as" {
+  gabo = Person { given: "GABRIEL", middle: "José", family: ["GARCÍA", "MÁRQUEZ"] }
+  (preferred, formal) = each(
+    ("Gabriel", "Gabriel José GARCÍA MÁRQUEZ"),
+    ("Márquez", "GARCÍA Márquez"),
+    ("García Márquez", "García Márquez"),
+    ("Marquez", "Marquez GARCÍA MÁRQUEZ"),
+  )
+
+  expect forms(english(), Person { ..gabo, preferred })[0] == formal
+}
