@@ -11,6 +11,12 @@ pub fn reading_key(form: Str, rules: Spelling) -> Text {
   unicode.name_key(if rules.has_dotted_i { rules.lower(plain) } else { plain })
 }
 
+// The key for comparing one person's names with each other. A Name has no locale, so i and ı are
+// one letter here, whichever capital they have.
+pub fn own_name_key(name: Str) -> Text {
+  unicode.name_key(with_plain_marks(name)).replace("i\u{307}", "i").replace("ı", "i")
+}
+
 // Returns the form in one encoding, with one kind of space, hyphen and apostrophe.
 fn with_plain_marks(form: Str) -> Text {
   // A lone acute accent stands for an apostrophe, and its normal form is a space with an accent.

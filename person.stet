@@ -1,5 +1,6 @@
 // What a caller knows about someone's name, and the name that's shown for them.
 import unicode
+import ./compare { own_name_key }
 import ./marks { is_filler }
 
 pub type Order = given_first | family_first
@@ -76,6 +77,14 @@ pub fn Name.new(person: Person) -> Name fails NoName {
     }
   }
 
+  // A preferred name is never put beside a family name that reads the same, unless it was already
+  // there as the given name.
+  claim if succeeds and result.preferred != "" and result.given != "" {
+    is_same_name(result.given, tidy(person.given))
+      or not ((any part in result.family { is_same_name(result.given, part) })
+        or (result.family.size > 1 and is_same_name(result.given, result.family.join(" "))))
+  }
+
   preferred = tidy(person.preferred)
   family = person.family.map(tidy).filter(part => part != "")
   var given = tidy(person.given), middle = tidy(person.middle)
@@ -122,6 +131,8 @@ pub spec fn Name.has_several(self) -> Bool {
 pub spec fn is_family_name(name: Str, family: [Text]) -> Bool {
   family.has(name) or (family.size > 0 and family.join(" ") == name)
 }
+
+spec fn is_same_name(a: Str, b: Str) -> Bool { own_name_key(a) == own_name_key(b) }
 
 // Trims a part, and makes it empty if it says nothing. Forms that insist on a family name lead
 // people who have none to type "." or "-".
