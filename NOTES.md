@@ -19,6 +19,7 @@
 - Whitespace around a part is trimmed. A part with only punctuation or invisible characters, such as the "." that people type for a family name they don't have, is absent.
 - A title or a suffix isn't a name, and several words in one part are one name.
 - A preferred name that's the same as the given name leaves the middle name in place. Otherwise one that's the same as a family name, or as all of them together, is shown once, as the family name.
+- For that, "the same" ignores case, spacing and encoding, but not accents, and the preferred spelling wins: SUKARNO who prefers "Sukarno" is "Sukarno". If it respells all the family names together, they become one name.
 - If no informal pattern spells out a preferred name, the informal form is that name alone. A formal or sorted pattern with no `{given}`, as in "Dr. King", is used as it is.
 - Short steps that don't use a preferred name are skipped, and if the first doesn't, the preferred name alone takes its place.
 - A pattern that spells out a name is passed over for someone who would get only initials from it. Someone whom no pattern can name gets all their names, with spaces between.

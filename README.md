@@ -80,8 +80,8 @@ A million names take about half a second to format, and 2 to 4 seconds to shorte
 The proofs start from a pattern's list of fields, so they don't show that its text was read as you meant it. They assume that Stet's own libraries do what they claim.
 
 **Names**
-- Only a person with no name is refused. A part with only filler characters in it is dropped, any other part that's kept is just trimmed, and family names stay in order. Which characters are filler is only tested.
-- A `Name` doesn't keep the given and middle names that a preferred one replaces, so no pattern can show them.
+- Only a person with no name is refused. A part with only filler characters in it is dropped, any other part that's kept is just trimmed or takes the preferred name's spelling, and family names stay in order. Which characters are filler is only tested.
+- A `Name` doesn't keep the given and middle names that a preferred one replaces, so no pattern can show them. Nor does it put a preferred name beside a family name that reads the same, unless the given name did too.
 - Someone with a single name gets exactly that name: in every style, as their only sort part, and as their short form in any group.
 
 **Forms**

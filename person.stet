@@ -63,13 +63,19 @@ pub fn Name.new(person: Person) -> Name fails NoName {
   }
 
   claim if succeeds {
-    result.family == person.family.map(tidy).filter(part => part != "")
+    written = person.family.map(tidy).filter(part => part != "")
+    result.family == written
+      or (result.preferred != ""
+        and result.given == ""
+        and is_respelled(written, result.family, result.preferred))
   }
 
   // The names that a preferred one replaces are gone.
   claim if succeeds {
-    if result.preferred == "" or result.preferred == tidy(person.given) {
+    if result.preferred == "" {
       result.given == tidy(person.given) and result.middle == tidy(person.middle)
+    } else if is_same_name(result.preferred, tidy(person.given)) {
+      result.given == result.preferred and result.middle == tidy(person.middle)
     } else {
       result.middle == ""
         and (result.given == result.preferred
@@ -80,18 +86,24 @@ pub fn Name.new(person: Person) -> Name fails NoName {
   // A preferred name is never put beside a family name that reads the same, unless it was already
   // there as the given name.
   claim if succeeds and result.preferred != "" and result.given != "" {
-    is_same_name(result.given, tidy(person.given))
-      or not ((any part in result.family { is_same_name(result.given, part) })
-        or (result.family.size > 1 and is_same_name(result.given, result.family.join(" "))))
+    is_same_name(result.given, tidy(person.given)) or not is_among(result.given, result.family)
   }
 
   preferred = tidy(person.preferred)
-  family = person.family.map(tidy).filter(part => part != "")
+  var family = person.family.map(tidy).filter(part => part != "")
   var given = tidy(person.given), middle = tidy(person.middle)
-  if preferred != "" and preferred != given {
-    // Many people go by a middle or a family name, which mustn't then be shown twice.
-    given = if family.has(preferred) or family.join(" ") == preferred { "" } else { preferred }
-    middle = ""
+  if preferred != "" {
+    if own_name_key(preferred) == own_name_key(given) {
+      given = preferred
+    } else if respell(family, preferred) is some(respelled) {
+      // Many people go by a family name, which mustn't then be shown twice.
+      family = respelled
+      given = ""
+      middle = ""
+    } else {
+      given = preferred
+      middle = ""
+    }
   }
 
   if given == "" and middle == "" and family.is_empty() { fail NoName {} }
@@ -104,6 +116,35 @@ pub fn Name.new(person: Person) -> Name fails NoName {
     preferred,
     order: person.order,
   }
+}
+
+// If the preferred name is one of the family names, or all of them together, returns them with its
+// spelling.
+fn respell(family: [Text], preferred: Str) -> List<Text>? {
+  claim match result {
+    some(names) => is_family_name(preferred, names) and is_respelled(family, names, preferred)
+    none => not is_among(preferred, family)
+  }
+
+  all = family.join(" ")
+  var names = copy family
+  if family.has(preferred) or (family.size > 1 and all == preferred) { return names }
+
+  key = own_name_key(preferred)
+  if family.find_where(part => own_name_key(part) == key) is some(at) {
+    names[at] = preferred
+    return names
+  }
+
+  if family.size > 1 and own_name_key(all) == key { [preferred] } else { none }
+}
+
+// Whether the only change is that the preferred name has taken the place of what reads the same.
+spec fn is_respelled(before: [Text], after: [Text], preferred: Str) -> Bool {
+  (before.size > 1 and after == [preferred] and is_same_name(preferred, before.join(" ")))
+    or (after.size == before.size and every at, part in after {
+      part == before[at] or (part == preferred and is_same_name(preferred, before[at]))
+    })
 }
 
 // Returns the name of someone who has only one. A title or a suffix isn't a name.
@@ -130,6 +171,12 @@ pub spec fn Name.has_several(self) -> Bool {
 // Whether the name is one of the family names, or all of them together.
 pub spec fn is_family_name(name: Str, family: [Text]) -> Bool {
   family.has(name) or (family.size > 0 and family.join(" ") == name)
+}
+
+// Whether it reads the same as one of the family names, or as all of them together.
+spec fn is_among(name: Str, family: [Text]) -> Bool {
+  (any part in family { is_same_name(name, part) })
+    or (family.size > 1 and is_same_name(name, family.join(" ")))
 }
 
 spec fn is_same_name(a: Str, b: Str) -> Bool { own_name_key(a) == own_name_key(b) }
