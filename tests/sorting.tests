@@ -92,3 +92,13 @@ test "another way to type an apostrophe doesn't move a name" {
   families = ["ʿAbbas", "Baker", "Maʾmun", "Mazur", "Oates", "O\u{b4}Neil", "Owen"]
   expect_order(english(), families.map(family => named("Ann", family)))
 }
+
+test "a second family name doesn't put someone in the middle of another family" {
+  var conventions = english()
+  conventions.given_first.sorted = [`{first_family} y {later_family}, {given}`]
+  expect_order(conventions, [
+    named("Ana", "García"),
+    named("Zoe", "García"),
+    Name(Person { given: "Ana", family: ["García", "Márquez"] }),
+  ])
+}
