@@ -155,6 +155,30 @@ test "a sorted list doesn't depend on the order that it came in" (sketches: List
     == locale.sort_order(backward).map(who => locale.format(backward[who], :sorted))
 }
 
+// The given names fall on both sides of the family ones in the alphabet.
+type Relative = (Given, [Given; 3])
+
+test "a list that's filed by family names keeps each family together" (relatives: List<Relative>) {
+  var conventions = english()
+  conventions.given_first.sorted = [
+    each(
+      `{family}, {given}`,
+      `{first_family} {later_family}, {given}`,
+      `{earlier_family}-{last_family} {title} {given}`,
+      `{last_family:upper} ({earlier_family}), {given}`,
+    ),
+  ]
+
+  group = relatives.map(((given, family)) => Name(Person {
+    given: ["Ana", "Mia", "Zoe"][given],
+    family: ["Diaz"] + family.map(pick => "{["", "Diaz", "Ruiz"][pick]}"),
+  }))
+
+  var families = Locale(conventions).sort_order(group).map(who => group[who].family)
+  families.dedup()
+  expect families.size == Set.of(families).size
+}
+
 test "any text at all can be a name, and is never shown as a blank" (person: Person) {
   name = Name(person) catch _ { return }
   locale = Locale(each(english(), japanese()))
