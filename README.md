@@ -56,7 +56,7 @@ demo/main.stet is a longer example, which `stet run demo/main.stet` runs. tests/
 | `locale.format(name, style)` | Returns the `:formal`, `:informal` or `:sorted` form. |
 | `locale.short_forms(group)` | Returns `:distinct(text)` or `:ambiguous(text, first)` for each member. `first` is the position of the first member with that form. |
 | `locale.sort_order(group)` | Returns the members' positions in sorted order, comparing name by name and ignoring case, accents and punctuation. |
-| `locale.sort_parts(name)` | Returns the names that someone is filed under, such as `["Stone", "Sam"]`. `sort_order` knows no language's alphabet, so give these to a collator if Å has to follow Z. |
+| `locale.sort_parts(name)` | Returns the names that someone is filed under, such as `["Stone", "Sam"]`. Family fields in a row make one name. `sort_order` knows no language's alphabet, so give these to a collator if Å has to follow Z. |
 
 A million names take about half a second to format, and 2 to 4 seconds to shorten or sort.
 

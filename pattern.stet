@@ -148,11 +148,22 @@ pub spec fn Pattern.keeps_case(self) -> Bool {
 }
 
 // Returns the names that the pattern shows, without a title, a suffix or punctuation between them.
+// Family fields in a row make one name, or one person's second family name would be compared with
+// another's given name.
 pub fn Pattern.names_shown(self, name: Name, rules: Spelling) -> List<Text> {
-  @slots
-    .filter(slot => slot.is_name())
-    .map(slot => slot.format(name, rules))
-    .filter(text => text != "")
+  var names = List<Text>(), family = ""
+  for slot in @slots {
+    text = slot.format(name, rules)
+    match slot.field.kind {
+      :personal => names.extend([replace(edit family, ""), text])
+      :family if text != "" => family = if family == "" { text } else { "{family} {text}" }
+      else => {}
+    }
+  }
+
+  names.push(family)
+  names.retain(text => text != "")
+  names
 }
 
 // Whether the person has every part that the pattern asks for.

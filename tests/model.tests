@@ -239,7 +239,14 @@ fn Model.sorted(self) -> Text {
 
 fn Model.sort_parts(self) -> List<Text> {
   if names_of(@person).size == 1 { return names_of(@person) }
-  @words(@best(valid(@lists.sorted, none)).filter(slot => slot.is_name()))
+  slots = @best(valid(@lists.sorted, none)).filter(slot => slot.is_name())
+  var runs = List<List<Slot>>()
+  for at, slot in slots {
+    if not (at > 0 and slot.is_family() and slots[at - 1].is_family()) { runs.push([]) }
+    runs[runs.size - 1].push(slot)
+  }
+
+  runs.map(run => @fill(run)).filter(part => part != "")
 }
 
 fn Model.ladder(self) -> List<Text> {
