@@ -30,6 +30,12 @@ test "the strongest separator around an absent field stays" {
   expect filled(`{A}・{_}・{B}`) == "A・B"
 }
 
+test "a hyphen or a dot stays if it's the only separator around an absent field" {
+  expect filled(`{A}-{_}{B}`) == "A-B"
+  expect filled(`{A}・{_}{B}`) == "A・B"
+  expect filled(`{A}/{_}.{B}`) == "A/B"
+}
+
 test "of two separators that are as strong, the later stays" {
   expect filled(`{A}; {_}, {B}`) == "A, B"
   expect filled(`{A}-{_}/{B}`) == "A/B"
