@@ -157,6 +157,30 @@ test "leaving out fields leaves no stray punctuation" (slots: List<(Separator, D
   expect text == expected.join("|")
 }
 
+table Link   | mark: Str | rank: Int {
+  nothing    | ""        | 0
+  hyphen     | "-"       | 1
+  dot        | "・"      | 1
+  underscore | "_"       | 1
+  space      | " "       | 2
+  comma      | ", "      | 3
+  dash       | " – "     | 3
+}
+
+test "just the strongest separator stays between two fields" (slots: List<(Link, Bool)>) {
+  var pattern = `{A}`, expected = "A", passed = List<Link>()
+  for (link, is_present) in slots {
+    pattern.add(link.mark + if is_present { `{B}` } else { `{_}` })
+    passed.push(link)
+    if is_present {
+      expected.add("{passed.sorted_by(each => each.rank)[passed.size - 1].mark}B")
+      passed.clear()
+    }
+  }
+
+  expect filled(pattern) == expected
+}
+
 test "any text is either refused or can be filled" (pattern: Text) {
   layout = Layout.parse(pattern) catch _ { return }
   expect layout.fill(layout.fields.map(_ => "")) == ""
