@@ -340,18 +340,20 @@ fn Group.fill(self, values: [Text], groups: [Text]) -> Text {
 
 // Of the separators around absent items, the strongest stays, or the last of equals.
 fn stronger(earlier: Str, later: Str) -> Str {
-  if earlier.is_empty() or strength(later) >= strength(earlier) { later } else { earlier }
+  if strength(later) >= strength(earlier) { later } else { earlier }
 }
 
 // A comma or a spaced dash divides a name more than a space does, and a space more than a hyphen.
 fn strength(separator: Str) -> Int {
+  if separator.is_empty() { return 0 }
+
   chars = separator.char_list()
   is_spaced = chars.any(c => c.is_space())
   if chars.any(is_pause) or (is_spaced and chars.any(is_joiner)) {
-    2
+    3
   } else if is_spaced {
-    1
+    2
   } else {
-    0
+    1
   }
 }
