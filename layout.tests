@@ -69,6 +69,12 @@ test "a word goes with its field even beside a stronger or a weaker separator" {
   expect filled(`{A}, {_} * {B}`) == "A, B"
 }
 
+test "the hyphen before a word goes with the absent field that it touches" {
+  expect filled(`{A} {_}-i-{B}`) == "A i-B"
+  expect filled(`{A}-{_}-al-{B}`) == "A-al-B"
+  expect filled(`{A} {B}-i-{C}`) == "A B-i-C"
+}
+
 test "what touches a field goes with it" {
   expect filled(`{A} {_}. {B}`) == "A B"
   expect filled(`{A}. {_}.`) == "A."
