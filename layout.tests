@@ -173,13 +173,15 @@ table Link   | mark: Str | rank: Int {
   dash       | " – "     | 3
 }
 
-test "just the strongest separator stays between two fields" (slots: List<(Link, Bool)>) {
+test "just the strongest separator stays between two fields" (slots: List<(Link, Bool, Bool)>) {
   var pattern = `{A}`, expected = "A", passed = List<Link>()
-  for (link, is_present) in slots {
-    pattern.add(link.mark + if is_present { `{B}` } else { `{_}` })
+  for (link, has_word, is_present) in slots {
+    // A word has the separator on both sides, and goes with the field after it.
+    word = if has_word { "y{link.mark}" } else { "" }
+    pattern.add(link.mark + word + if is_present { `{B}` } else { `{_}` })
     passed.push(link)
     if is_present {
-      expected.add("{passed.sorted_by(each => each.rank)[passed.size - 1].mark}B")
+      expected.add("{passed.sorted_by(each => each.rank)[passed.size - 1].mark}{word}B")
       passed.clear()
     }
   }
