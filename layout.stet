@@ -182,10 +182,13 @@ fn Draft.finish(take self, opener: Str, closer: Str) -> Group {
 fn Gap.parse(literal: [Text]) -> Gap {
   // A symbol with no letters, such as "*", is part of the separator.
   word = find_span(literal.size, at => not divides(literal, at))
-  if word is not some((start, end)) or not literal[start..end].any(piece => has_letter(piece)) {
+  if word is not some((first, end))
+      or literal[first..end].find_where(has_letter) is not some(lead) {
     return Gap { separator: literal.join("") }
   }
 
+  // So are the marks that tie a word to the item before it, such as the first hyphen of "-al-".
+  start = if first == 0 { lead } else { first }
   Gap {
     separator: literal[..start].join(""),
     word: literal[start..end].join(""),
