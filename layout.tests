@@ -120,6 +120,18 @@ test "brackets and quotes stay while they hold something" {
   expect filled(`{A} ` + open + `{_} {_}` + close + ` {B}`) == "A B"
 }
 
+test "an apostrophe isn't a quote, and a quote isn't an apostrophe" {
+  expect filled(`{A} d'{_} O'{B}`) == "A O'B"
+  expect filled(`{A} d'{B} '{_}'`) == "A d'B"
+  expect filled(`{A} (d'{B}) '{C}'`) == "A (d'B) 'C'"
+  expect filled(`{A} ‘{_} d’{B}’`) == "A ‘d’B’"
+  expect filled(`{A} 'née {B} {_}'`) == "A 'née B'"
+  expect filled(`{A} ’{B} {_}’`) == "A ’B’"
+  expect filled(`{A} van 't {B} '{_}'`) == "A van 't B"
+  expect filled(`{A}'s {_} {B}'s`) == "A's B's"
+  expect filled(`{A}氏'{B} {_}さん'様`) == "A氏'Bさん'様"
+}
+
 test "brackets nest, and take their words with them" {
   expect filled(`{A} (née {_})`) == "A"
   expect filled(`{A} (née {_} {B})`) == "A (née B)"
