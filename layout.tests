@@ -201,6 +201,40 @@ test "just the strongest separator stays between two fields" (slots: List<(Link,
   expect filled(pattern) == expected
 }
 
+table Quote | open: Str  | close: Str {
+  bare      | ""         | ""
+  straight  | "'"        | "'"
+  curly     | "‘"        | "’"
+  german    | "‚"        | "‘"
+  swedish   | "’"        | "’"
+  double    | "\""       | "\""
+  wide      | "\u{ff02}" | "\u{ff02}"
+  brackets  | "("        | ")"
+}
+
+table Particle | text: Str {
+  nothing      | ""
+  straight     | "d'"
+  curly        | "O’"
+}
+
+data Phrase { quote: Quote, has_word: Bool, fields: [(Particle, Bool); 2] }
+
+test "quotes stay in pairs, and each particle stays with its field" (phrases: List<Phrase>) {
+  var pattern = `{A}`, expected = "A"
+  for Phrase { quote, has_word, fields } in phrases {
+    word = if has_word and quote is not :bare { "alias l'aîné " } else { "" }
+    all = fields.map(field => field.0.text + if field.1 { `{B}` } else { `{_}` })
+    shown = fields.filter(field => field.1).map(field => "{field.0.text}B")
+    pattern.add(" {quote.open}{word}{all.join(" ")}{quote.close}")
+    if shown.size > 0 {
+      expected.add(" {quote.open}{word}{shown.join(" ")}{quote.close}")
+    }
+  }
+
+  expect filled(pattern) == expected
+}
+
 test "any text is either refused or can be filled" (pattern: Text) {
   layout = Layout.parse(pattern) catch _ { return }
   expect layout.fill(layout.fields.map(_ => "")) == ""
