@@ -26,6 +26,7 @@
 - A locale needs at least one pattern in each list, for both orders. A formal, informal or short pattern in the opposite order to its list is refused, as is one with no name field or with an unmatched bracket.
 - A pattern's period isn't added after a part that ends with one.
 - A word between two fields, such as "y" or "bin", goes with the field after it. It's left out too if no field before it is shown.
+- A ' or a ’ in a pattern is an apostrophe, as in `d'{family}`, unless it starts a word or a field and another one closes it.
 - Initials keep their case, so "van Gogh" gives "v. G.". A part with no letter or digit has its first symbol as its initial, with no mark after it.
 - In comparing and sorting, every kind of hyphen is the same, and so is every kind of apostrophe, including ´, ` and the ʻ and ʿ of Hawaiian and romanized Arabic.
 - A short form that two people have needed is left by both, if they can. One who has no longer form keeps it, and isn't reported unless someone else ends there too.

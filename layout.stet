@@ -73,7 +73,7 @@ spec fn are_nested(groups: [Group], field_count: Int) -> Bool {
 pub fn Layout.parse(pattern: Str) -> Layout fails PatternError {
   var fields = List<Text>(), groups = List<Group>()
   var draft = Draft.new(none, 0), outer = List<Draft>()
-  var rest = unicode.trim(pattern)
+  var rest = unicode.trim(pattern), last = ' '
   while rest.next_char() is some(c) {
     // The open drafts share out the fields so far, and only refer to groups that are finished.
     invariant are_nested(groups, fields.size)
@@ -86,11 +86,14 @@ pub fn Layout.parse(pattern: Str) -> Layout fails PatternError {
         and open.span.start == if at == 0 { 0 } else { outer[at - 1].span.end }
     }
 
+    before = replace(edit last, c)
     if c == '{' {
       (field, after) = rest.cut('}')
       rest = after else fail unmatched(pattern, c)
       draft.add(:field(fields.size), fields.size + 1)
       fields.push(field)
+    } else if is_elision(before, c, rest) {
+      draft.literal.push("{c}")
     } else if draft.opener is some(opener) and closes(opener, c) {
       inner = replace(edit draft, outer.pop() else panic("a bracket is inside the pattern"))
       if inner.items.is_empty() {
@@ -99,8 +102,9 @@ pub fn Layout.parse(pattern: Str) -> Layout fails PatternError {
         draft.add(:group(groups.size), fields.size)
         groups.push(inner.finish("{opener}", "{c}"))
       }
-    } else if opens(c, rest) {
+    } else if opens(before, c, rest) {
       outer.push(replace(edit draft, Draft.new(c, fields.size)))
+      last = ' '  // A word can start here.
     } else if unicode.category(c) is :close_punctuation {
       fail unmatched(pattern, c)
     } else {
@@ -239,15 +243,50 @@ fn is_joiner(c: Char) -> Bool {
   is_dash(c) or c is '/' | '|' | '·' | '•' | '・' | '･' | '‧' | '＝'
 }
 
-// A straight single quote only opens before a field, since anywhere else it's an apostrophe.
-fn opens(c: Char, rest: Str) -> Bool {
-  if c == '\'' { return rest.starts_with(`{`) and rest.contains("'") }
-  c is '"' | '“' | '”' | '‘' | '«' | '»' | '‹' | '›' or unicode.category(c) is :open_punctuation
+// Whether `c` is an apostrophe that ties a word to another or to a field, as in "d'{family}".
+// Scripts without capitals have none, and may put a quote between two letters.
+fn is_elision(before: Char, c: Char, rest: Str) -> Bool {
+  c is '\'' | '’'
+    and has_case(before)
+    and rest.chars.first() is some(next)
+    and (next == '{' or has_case(next))
+}
+
+fn has_case(c: Char) -> Bool { unicode.is_lower(c) or unicode.is_upper(c) }
+
+fn opens(before: Char, c: Char, rest: Str) -> Bool {
+  // These are apostrophes too, unless they start a word or a field and are closed later.
+  if c is '\'' | '’' {
+    return (is_divider(before) or rest.starts_with(`{`)) and is_closed_later(c, rest)
+  }
+
+  c is '"' | '\u{ff02}' | '“' | '”' | '‘' | '«' | '»' | '‹' | '›'
+    or unicode.category(c) is :open_punctuation
+}
+
+// Whether the next quote of this kind ends a word, and is inside the same brackets.
+fn is_closed_later(quote: Char, text: Str) -> Bool {
+  var rest = text, before = ' ', depth = 0
+  while rest.next_char() is some(c) {
+    if c == quote and not is_elision(before, c, rest) {
+      return depth == 0 and not before.is_space()
+    }
+
+    if c == '‘' and quote == '’' { return false }
+
+    // The low quotes count as opening brackets, but no bracket closes them.
+    if unicode.category(c) is :open_punctuation and c is not '„' | '‚' { depth += 1 }
+    if unicode.category(c) is :close_punctuation { depth -= 1 }
+    if depth < 0 { return false }
+    before = c
+  }
+
+  false
 }
 
 fn closes(opener: Char, c: Char) -> Bool {
   match opener {
-    '"' | '\'' => c == opener
+    '"' | '\u{ff02}' | '\'' | '’' => c == opener
     '“' | '„' | '”' => c is '“' | '”'
     '‘' | '‚' => c is '‘' | '’'
     '«' | '»' => c is '«' | '»'

@@ -128,6 +128,10 @@ test "an apostrophe isn't a quote, and a quote isn't an apostrophe" {
   expect filled(`{A} 'née {B} {_}'`) == "A 'née B'"
   expect filled(`{A} ’{B} {_}’`) == "A ’B’"
   expect filled(`{A} van 't {B} '{_}'`) == "A van 't B"
+  expect filled(`{A} van ’t {B} ‘{_}’`) == "A van ’t B"
+  expect filled(`{A} (van 't {_}) {B}'s`) == "A B's"
+  expect filled(`{A} van 't {B} ({_}'s)`) == "A van 't B"
+  expect filled(`{A} '„{B}“ {_}'`) == "A '„B“'"
   expect filled(`{A}'s {_} {B}'s`) == "A's B's"
   expect filled(`{A}氏'{B} {_}さん'様`) == "A氏'Bさん'様"
 }
