@@ -6,6 +6,9 @@ test "each word has an initial, in the case that it was written in" {
     ("Jean-Paul Marie", "J.-P. M."),
     ("Ki‑moon", "K.‑m."),
     ("J.-P.", "J.-P."),
+    ("J.‑P.", "J.‑P."),
+    ("Ｊ．Ｒ．", "Ｊ. Ｒ."),
+    ("ｼﾞｮﾝ･ﾎﾟｰﾙ", "ｼﾞ. ﾎﾟ."),
     ("ジョン・ポール", "ジ. ポ."),
     ("-Ann--Lee-", "A.-L."),
     ("van Gogh", "v. G."),
