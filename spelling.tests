@@ -60,3 +60,19 @@ test "capitals follow the locale" {
   expect turkish.upper("Çelik Işık") == "ÇELİK IŞIK"
   expect turkish.lower("İPEK I\u{307}PEK IŞIK") == "ipek ipek ışık"
 }
+
+test "a mark divides initials in the same way whatever its width" {
+  for code in 0xff01..=0xffee {
+    mark = Char.of(u32(code)) else panic("it's a character")
+    if not is_filler(mark) { continue }
+    part = "Ann{mark}Lee"
+    expect unicode.nfkc(Spelling {}.initials(part)) == Spelling {}.initials(unicode.nfkc(part))
+  }
+}
+
+test "a name that's written as its initials has the same ones" (marks: List<u8>) {
+  between = " .・-‐‑–゠－".char_list()
+  part = marks.map(pick => "Ann{between[Int(pick) % between.size]}").join("") + "Lee"
+  initials = Spelling {}.initials(part)
+  expect Spelling {}.initials(initials) == initials
+}
