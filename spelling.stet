@@ -20,12 +20,23 @@ pub fn letter(part: Str) -> Str {
 
 // Returns an initial for each word. Hyphens stay, so "Jean-Paul Marie" becomes "J.-P. M.".
 pub fn Spelling.initials(self, part: Str) -> Text {
-  joined = part.replace(".-", "-")  // "J.-P." is one word.
+  joined = without_periods_before_dashes(part)  // "J.-P." is one word.
   words = unicode.split_where(joined, is_between_words)
     .map(word => @hyphenated_initials(word))
     .filter(initials => initials != "")
 
   if words.is_empty() { letter(part) } else { words.join(@initial_separator) }
+}
+
+fn without_periods_before_dashes(part: Str) -> Text {
+  var kept = "", rest = part
+  while rest.next_char() is some(c) {
+    if not (is_period(c) and rest.chars.first() is some(next) and is_dash(next)) {
+      kept.push_char(c)
+    }
+  }
+
+  kept
 }
 
 fn Spelling.hyphenated_initials(self, word: Str) -> Text {
@@ -48,7 +59,9 @@ fn Spelling.hyphenated_initials(self, word: Str) -> Text {
 }
 
 // A period divides words, so that "J.R.R." keeps all three initials.
-fn is_between_words(c: Char) -> Bool { is_blank(c) or c is '.' | '・' }
+fn is_between_words(c: Char) -> Bool { is_blank(c) or is_period(c) or c is '・' | '･' }
+
+fn is_period(c: Char) -> Bool { c is '.' | '．' }
 
 fn find_letter(text: Str) -> Str? {
   unicode.graphemes(text).first_where(grapheme => grapheme.char_list().any(can_be_initial))
