@@ -5,6 +5,12 @@
 - **Does a preferred name apply in formal and sorted use too?** It does, since showing a name that someone has dropped does more harm than being too familiar. For a legal name, leave `preferred` out.
 - **May a sorted form turn a stated order around?** It may. The stated order picks the sorted patterns, and those for given-first names are usually "Lovelace, Ada".
 - **May a title or a suffix decide where someone is filed?** They're never compared as names, but having one can pick another sorted pattern, and the position follows the form that's shown. With the patterns `{title} {given} {family}` and `{family}, {given}`, "Sir Al Young" is under A and "Young, Al" is under Y.
+- **May a preferred name include the family name?** It only replaces the given and middle names, so Robert Hall who prefers "Bob Hall" is formally "Bob Hall Hall". Likewise a single name that's recorded as the family one stays beside another preferred name, as in "Karno Sukarno". Dropping the family name instead would be wrong for a Mary Lee Lee.
+- **Should a short form grow past the locale's last step?** It doesn't. If no step has `{middle}`, Siti Aminah and Siti Nur are both reported as "Siti". Going on to all their names would tell them apart, but would show names that the patterns leave out.
+- **Must short forms stand up to someone who's imitating another?** They don't. "Sam" with a Cyrillic а, or "maS" after a right-to-left override, is distinct from "Sam". Catching the first needs Unicode's table of look-alikes, and the second needs such names to be refused.
+- **Is a lone symbol a placeholder?** It's a name, so that "★" can be one. But then someone who types "~", "+" or "ー" for a family name is filed as "~, Sukarno". Nor is a repeated name a placeholder, so one that's typed in both fields is shown twice.
+- **Should other marks in a pattern count as brackets or separators?** `<`, `>`, `*` and a period go with the field that they touch. So `<{family} {suffix}>` can give "<King", and `{given}.{middle}.{family}` can give "Siti.Aminah.". Those marks have other uses, as in `{family}<<{given}` and `{given:letter}.{family:letter}`.
+- **Can patterns come from people you don't trust?** Their size has no limit, and the cost of a contrived one grows with its square. One of 80 KB took 1.7 GB to fill, and one of 440 KB took 9 seconds. If they can, a limit on a pattern's size would stop both.
 
 ## Rules that must always hold
 1. If I have a single name, I get exactly that name, whatever the pattern.

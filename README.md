@@ -81,11 +81,11 @@ The proofs start from a pattern's list of fields, so they don't show that its te
 
 **Names**
 - Only a person with no name is refused. A part with only filler characters in it is dropped, any other part that's kept is just trimmed or takes the preferred name's spelling, and family names stay in order. Which characters are filler is only tested.
-- A `Name` doesn't keep the given and middle names that a preferred one replaces, so no pattern can show them. Nor does it put a preferred name beside a family name that reads the same, unless the given name did too.
+- A `Name` doesn't keep the given and middle names that a preferred one replaces, so no pattern can show them. Nor does it put a preferred name beside a family name that reads the same, unless the given name did too. Whether a preferred name reads the same as one of their others is only tested.
 - Someone with a single name gets exactly that name: in every style, as their only sort part, and as their short form in any group.
 
 **Forms**
-- Anyone else's forms and sort parts come from the patterns that you supplied for that style and for their stated order, or else the default one, with the locale's spelling. Of the patterns that can name them, a style uses the first that's complete, or else the last. For someone with a preferred name, the informal style only counts those that spell it out, and is that name alone if none does. Whether a pattern is complete or can name someone is only tested, as is the form that lists all their names when none can.
+- Anyone else's forms and sort parts come from the patterns that you supplied for that style and for their stated order, or else the default one, with the locale's spelling. Of the patterns that can name them, a style uses the first that's complete, or else the last. For someone with a preferred name, the informal style only counts those that spell it out, and is that name alone if none does. Whether a pattern is complete, can name someone or spells out their preferred name is only tested, as is the form that lists all their names when none can.
 - A form has each of its pattern's fields, in the pattern's order, and a field with no modifier is its part, byte for byte. Which part each field stands for, and what comes between the fields, are only tested.
 - A formal, informal or short form is a single or preferred name alone, or else comes from a pattern that has its fields in the person's order.
 - The informal form has the preferred name in it, exactly as written, provided that no informal pattern for that order has `:upper` or `:lower`.
@@ -103,6 +103,6 @@ tests/model.tests compares the calls with a slow model, on generated locales, pe
 - Reading patterns, and which ones a locale accepts. That a pattern's fields are in its list's order is checked when the locale is made.
 - That an absent part leaves no punctuation, and that nobody is shown as a blank or a bare title.
 - Initials and capitals.
-- What counts as reading the same. That ignores case, spacing, encoding and invisible characters, but not accents. Look-alike letters from different alphabets count as different. Case follows the locale's spelling, so with Turkish capitals "IŞIK" is "Işık", but "ALI" isn't "Ali".
+- What counts as reading the same. That ignores case, spacing, encoding, invisible characters and the kind of hyphen or apostrophe, but not accents. Look-alike letters from different alphabets count as different. Case follows the locale's spelling, so with Turkish capitals "IŞIK" is "Işık", but "ALI" isn't "Ali".
 - Which of a pattern's fields become sort parts, and the keys that ignore their case, accents and punctuation.
 - That a group's short forms don't depend on its order, and that a group of 200,000 is handled in good time.
