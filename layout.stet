@@ -382,7 +382,7 @@ fn Group.fill(self, values: [Text], groups: [Text]) -> Text {
 
 // Of the separators around absent items, the strongest stays, or the last of equals.
 fn stronger(earlier: Str, later: Str) -> Str {
-  if strength(later) >= strength(earlier) { later } else { earlier }
+  if earlier.is_empty() or strength(later) >= strength(earlier) { later } else { earlier }
 }
 
 // A comma or a spaced dash divides a name more than a space does, and a space more than a hyphen.
