@@ -2,7 +2,7 @@ import names {
   Conventions, Locale, MissingPatterns, Name, NoName, Order, PatternError, Patterns, Person,
   Spelling, Style,
 }
-import ./samples { english, japanese, named }
+import ./samples { english, japanese, named, readme }
 
 // The formal, informal and sorted forms.
 fn forms(conventions: Conventions, person: Person) -> List<Text> {
@@ -184,4 +184,48 @@ test "a preferred name respells the name that it reads the same as" {
   )
 
   expect forms(english(), Person { ..gabo, preferred })[0] == formal
+}
+
+test "a family name that ends a preferred name is shown once" {
+  family = each("Hall", "HALL")
+  bob = Person { given: "Robert", middle: "James", family: [family], preferred: "Bob Hall" }
+  expect forms(readme(), bob) == ["Bob Hall", "Bob Hall", "Hall, Bob"]
+  expect Locale(readme()).sort_parts(Name(bob)) == ["Hall", "Bob"]
+  expect forms(readme(), Person { ..bob, title: "Mr." })[0] == "Mr. Hall"
+  expect forms(readme(), Person { ..bob, preferred: "Robert Hall" })[0] == "Robert Hall"
+}
+
+test "a preferred name can begin with the family name, or have just one of several" {
+  wei = Person { given: "Wei", family: ["Li"], order: :family_first, preferred: "Li Wei" }
+  expect forms(readme(), wei) == ["Li Wei", "Li Wei", "Li Wei"]
+
+  gabo = Person { given: "Gabriel", family: ["García", "Márquez"], preferred: "Gabo García" }
+  expect forms(readme(), gabo) == ["Gabo García Márquez", "Gabo García", "García Márquez, Gabo"]
+
+  ken = Person { given: "健一", family: ["田中"], preferred: "田中\u{3000}ケン" }
+  expect forms(japanese(), ken) == ["田中 ケン様", "田中\u{3000}ケン", "田中 ケン"]
+}
+
+test "all the family names are tried before one, then the end first, and then the longest" {
+  (family, preferred, sorted) = each(
+    ("García|Márquez", "García Márquez Gabo García", "García Márquez, Gabo García"),
+    ("García|Márquez", "García Gabo Márquez", "García Márquez, García Gabo"),
+    ("Lee", "Lee Ann Lee", "Lee, Lee Ann"),
+    ("Cruz|de la Cruz", "Ana de la Cruz", "Cruz de la Cruz, Ana"),
+  )
+
+  person = Person { family: family.split('|').map(part => "{part}"), preferred }
+  expect forms(readme(), person)[2] == sorted
+}
+
+test "a preferred name is kept whole unless it's a family name and another, with a space between" {
+  preferred = each("Bob Marshall", "Bob Hall Jr.", "Bob-Hall", "Hall, Bob", "- Hall", "Hall ?")
+  bob = Person { given: "Robert", middle: "James", family: ["Hall"], preferred }
+  expect forms(readme(), bob)[..2] == ["{preferred} Hall", preferred]
+}
+
+test "a family name that's also a given or a middle name is still shown twice" {
+  mary = each(Person { given: "Mary", middle: "Lee" }, Person { given: "Mary Lee" })
+  expect forms(readme(), Person { ..mary, family: ["Lee"], preferred: "Mary Lee" })[..2]
+    == ["Mary Lee Lee", "Mary Lee"]
 }

@@ -1,5 +1,5 @@
 import names { Conventions, Locale, Name, Person, ShortForm, Spelling }
-import ./samples { english, japanese, named }
+import ./samples { english, japanese, named, readme }
 
 fn distinct(forms: [Str]) -> List<ShortForm> { forms.map(form => ShortForm.distinct(form)) }
 
@@ -138,4 +138,39 @@ test "a Turkish locale compares forms by its own capitals" {
   // There, I is the capital of another letter than i.
   expect turkish.short_forms([named("Ilgın", ""), named("ilgın", "")])
     == distinct(["Ilgın", "ilgın"])
+}
+
+test "a preferred name with the family name in it grows without repeating it" {
+  var conventions = readme()
+  conventions.given_first.short = [
+    `{given}`,
+    `{given} {family:letter}.`,
+    `{given} {family}`,
+    `{given} {family}, {suffix}`,
+  ]
+
+  locale = Locale(conventions)
+  bob = Person { given: "Robert", family: ["Hall"], preferred: "Bob Hall" }
+  halls = ["Jr.", "III"].map(suffix => Name(Person { ..bob, suffix }))
+  expect locale.short_forms(halls + [named("Bob", "Stone")])
+    == distinct(["Bob Hall, Jr.", "Bob Hall, III", "Bob"])
+  expect locale.short_forms([Name(bob), Name(bob), named("Bob", "Stone")])
+    == [:ambiguous("Bob Hall", 0), :ambiguous("Bob Hall", 0), :distinct("Bob")]
+}
+
+test "it only grows by a later step that spells out both of its pieces" {
+  (preferred, step, longest) = each(
+    ("Gabo García", `{given} {first_family:upper}`, "Gabo GARCÍA"),
+    ("Gabo García", `{given} {last_family}`, "Gabo García"),
+    ("Gabo García", `{given:initials} {family}`, "Gabo García"),
+    ("Gabo García", `{given} {family:initials}`, "Gabo García"),
+    ("Gabo García Márquez", `{given} {first_family}`, "Gabo García Márquez"),
+    ("Gabo García Márquez", `{given} {first_family} y {later_family}`, "Gabo García y Márquez"),
+  )
+
+  var conventions = readme()
+  conventions.given_first.short = [`{given} {family:upper}`, step]
+  gabo = Name(Person { given: "Gabriel", family: ["García", "Márquez"], preferred })
+  expect Locale(conventions).short_forms([gabo]) == distinct([preferred])
+  expect Locale(conventions).short_forms([gabo, gabo])[0] == :ambiguous(longest, 0)
 }

@@ -24,6 +24,25 @@ pub fn english() -> Conventions {
   }
 }
 
+// The locale in README.md.
+pub fn readme() -> Conventions {
+  Conventions {
+    default_order: :given_first,
+    given_first: Patterns {
+      formal: [`{title} {family}`, `{given} {middle:initials} {family}, {suffix}`],
+      informal: [`{given}`],
+      sorted: [`{family}, {given} {middle}, {suffix}`],
+      short: [`{given}`, `{given} {family:letter}.`, `{given} {family}`],
+    },
+    family_first: Patterns {
+      formal: [`{title} {family}`, `{family} {middle} {given}`],
+      informal: [`{given}`],
+      sorted: [`{family} {middle} {given}`],
+      short: [`{given}`, `{family} {given}`],
+    },
+  }
+}
+
 pub fn japanese() -> Conventions {
   Conventions {
     default_order: :family_first,
