@@ -72,7 +72,19 @@ fn Culture.locale(self) -> Locale {
 }
 
 type Pick = Int where 0 <= it <= 2
-type Preference = nothing | nickname | given | middle | last_family | whole_family
+
+type Preference =
+  | nothing
+  | nickname
+  | given
+  | middle
+  | last_family
+  | whole_family
+  | before_last_family
+  | before_whole_family
+  | after_first_family
+  | after_whole_family
+  | between_family
 
 data Sketch {
   has_title: Bool,
@@ -89,6 +101,8 @@ fn Sketch.typed(self) -> Person {
   given = ["-", "Gil ", "gia Mei"][@given]
   middle = if @has_middle { " Mia" } else { " " }
   family = @family.map(pick => [".", " Finn", "de Vries"][pick]).map(part => "{part}")
+  (first, last) = (cleaned(family[0]), cleaned(family[2]))
+  whole = family.map(cleaned).filter(part => part != "").join(" ")
   Person {
     title: if @has_title { "Sir " } else { "." },
     given,
@@ -101,7 +115,12 @@ fn Sketch.typed(self) -> Person {
       :given => given
       :middle => middle
       :last_family => family[2]
-      :whole_family => family.map(cleaned).filter(part => part != "").join(" ")
+      :whole_family => whole
+      :before_last_family => "Pip {last}"
+      :before_whole_family => "Gil {whole}"
+      :after_first_family => "{first} Pip Jo"
+      :after_whole_family => "{whole} Pip"
+      :between_family => "{first} Pip {last}"
     },
     order: @order,
   }
@@ -111,10 +130,9 @@ fn cleaned(part: Str) -> Text {
   if part.trim() is "." | "-" { "" } else { part.trim() }
 }
 
-// The person as they're to be shown.
-fn Sketch.shown(self) -> Person {
+fn Sketch.tidied(self) -> Person {
   typed = @typed()
-  var person = Person {
+  Person {
     title: cleaned(typed.title),
     given: cleaned(typed.given),
     middle: cleaned(typed.middle),
@@ -123,7 +141,29 @@ fn Sketch.shown(self) -> Person {
     preferred: cleaned(typed.preferred),
     order: typed.order,
   }
+}
 
+// The family name at one end of the preferred name, and the rest of it.
+fn Sketch.pieces(self) -> (Text, Text)? {
+  if @preference is :last_family | :whole_family { return none }
+  person = @tidied()
+  for names in [List.filled(1, person.family.join(" ")), person.family] {
+    for name in names {
+      if person.preferred.strip_suffix(" {name}") is some(rest) { return (name, rest) }
+    }
+
+    for name in names {
+      if person.preferred.strip_prefix("{name} ") is some(rest) { return (name, rest) }
+    }
+  }
+
+  none
+}
+
+// The person as they're to be shown.
+fn Sketch.shown(self) -> Person {
+  var person = @tidied()
+  if @pieces() is some((_, rest)) { return Person { ..person, given: rest, middle: "" } }
   if person.preferred != "" and person.preferred != person.given {
     person.given = if @preference is :last_family | :whole_family { "" } else { person.preferred }
     person.middle = ""
@@ -136,13 +176,14 @@ fn names_of(person: Person) -> List<Text> {
   ([person.given, person.middle].map(part => "{part}") + person.family).filter(part => part != "")
 }
 
-// One person in one culture.
-data Model { person: Person, order: Order, lists: Lists, is_turkish: Bool }
+// One person in one culture. `piece` is the family name at one end of their preferred name.
+data Model { person: Person, piece: Text?, order: Order, lists: Lists, is_turkish: Bool }
 
 fn Model.new(culture: Culture, sketch: Sketch) -> Model {
   order = sketch.order else culture.default_order
   lists = if order is :given_first { culture.given_first } else { culture.family_first }
-  Model { person: sketch.shown(), order, lists, is_turkish: culture.is_turkish }
+  piece = sketch.pieces().map(pieces => pieces.0)
+  Model { person: sketch.shown(), piece, order, lists, is_turkish: culture.is_turkish }
 }
 
 fn Model.parts(self, slot: Slot) -> List<Text> {
@@ -224,6 +265,7 @@ fn Model.formal(self) -> Text {
 
 fn Model.informal(self) -> Text {
   if names_of(@person) is [only] { return only }
+  if @piece is not none { return @person.preferred }
   patterns = valid(@lists.informal, @order)
   if @person.preferred == "" { return @fill(@best(patterns)) }
 
@@ -252,6 +294,11 @@ fn Model.sort_parts(self) -> List<Text> {
 fn Model.ladder(self) -> List<Text> {
   if names_of(@person).size == 1 { return names_of(@person) }
   steps = valid(@lists.short, @order)
+  if @piece is some(piece) {
+    later = steps[1..].filter(slots => @spells_both(slots, piece))
+    return [@person.preferred] + later.map(slots => @fill(slots))
+  }
+
   var forms = steps.filter(slots => @suits(slots)).map(slots => @fill(slots))
   if @person.preferred != "" and not @suits(steps[0]) { forms.insert(0, @person.preferred) }
   if forms.is_empty() { forms.push(@fill(@all_names())) }
@@ -260,6 +307,15 @@ fn Model.ladder(self) -> List<Text> {
 
 fn Model.suits(self, slots: [Slot]) -> Bool {
   @can_name(slots) and (@person.preferred == "" or slots.any(slot => @shows_preferred(slot)))
+}
+
+fn Model.spells_both(self, slots: [Slot], piece: Str) -> Bool {
+  spelled_out = slots.filter(slot => slot.is_spelled_out())
+  family = spelled_out.filter(slot => slot.is_family()).flat_map(slot => @parts(slot))
+  spelled_out.any(slot => slot.field is :given)
+    and List.filled_by(family.size, at => at).any(at => {
+      family[at] == piece or family[at..].first_items(@person.family.size).join(" ") == piece
+    })
 }
 
 test "one person's forms agree with the model" (culture: Culture, sketches: [Sketch; 4]) {

@@ -186,3 +186,59 @@ test "any text at all can be a name, and is never shown as a blank" (person: Per
   expect locale.short_forms([name, name]).all(form => form is :ambiguous(text, 0) and text != "")
   expect locale.sort_order([name, name]) == [0, 1]
 }
+
+// Each family name is written in three ways that read the same.
+const spellings: List<List<Text>> = [
+  ["Hall", "HALL", "Ｈａｌｌ"],
+  ["O'Neil", "o’neil", "O \u{301}Neil"],
+  ["Işık", "IŞIK", "Is\u{327}ık"],
+  ["de Weiß", "DE  WEISS", "de\u{a0}Wei\u{200b}ß"],
+]
+
+type Spelled = Int where 0 <= it <= 2
+data Surname { is_held: Bool, is_typed: Bool, recorded: Spelled, typed: Spelled }
+
+table Space | text: Str {
+  plain     | " "
+  double    | "  "
+  wide      | "\u{3000}"
+  braille   | "\u{2800}"
+  unseen    | " \u{200b} "
+}
+
+test "whoever types their family name into their preferred one has each name shown once" (
+  surnames: [Surname; 4],
+  has_all: Bool,
+  space: Space,
+  is_at_end: Bool,
+) {
+  held = [0, 1, 2, 3].filter(at => surnames[at].is_held)
+  included = if has_all { held } else { held.filter(at => surnames[at].is_typed).first_items(1) }
+  if included.is_empty() { return }
+
+  typed = included.map(at => spellings[at][surnames[at].typed]).join(space.text)
+  preferred = if is_at_end {
+    "Bo D´Arcy{space.text}{typed}"
+  } else {
+    "{typed}{space.text}Bo D´Arcy"
+  }
+
+  recorded = held.map(at => spellings[at][surnames[at].recorded])
+  name = Name(Person { given: "Robert", middle: "James", family: recorded, preferred })
+
+  // What they typed keeps its spelling, and their other family names keep theirs.
+  family = if has_all {
+    typed
+  } else {
+    held
+      .map(at => if included.has(at) { typed } else { spellings[at][surnames[at].recorded] })
+      .join(" ")
+  }
+
+  locale = Locale(english())
+  expect locale.format(name, :formal) == "Bo D´Arcy {family}"
+  expect locale.format(name, :informal) == preferred
+  expect locale.format(name, :sorted) == "{family}, Bo D´Arcy"
+  expect locale.short_forms([name]) == [:distinct(preferred)]
+  expect locale.short_forms([name, name])[0] == :ambiguous("Bo D´Arcy {family}", 0)
+}
