@@ -5,7 +5,7 @@
 - **Does a preferred name apply in formal and sorted use too?** It does, since showing a name that someone has dropped does more harm than being too familiar. For a legal name, leave `preferred` out.
 - **May a sorted form turn a stated order around?** It may. The stated order picks the sorted patterns, and those for given-first names are usually "Lovelace, Ada".
 - **May a title or a suffix decide where someone is filed?** They're never compared as names, but having one can pick another sorted pattern, and the position follows the form that's shown. With the patterns `{title} {given} {family}` and `{family}, {given}`, "Sir Al Young" is under A and "Young, Al" is under Y.
-- **May a preferred name include the family name?** It only replaces the given and middle names, so Robert Hall who prefers "Bob Hall" is formally "Bob Hall Hall". Likewise a single name that's recorded as the family one stays beside another preferred name, as in "Karno Sukarno". Dropping the family name instead would be wrong for a Mary Lee Lee.
+- **Should a title or a suffix that's typed into a preferred name be recognized?** It isn't. The ticket leaves a preferred name whole "if the rest isn't a name", which is taken to mean a placeholder. So "Dr. Hall" is split like "Bob Hall", and is filed as "Hall, Dr.".
 - **Should a short form grow past the locale's last step?** It doesn't. If no step has `{middle}`, Siti Aminah and Siti Nur are both reported as "Siti". Going on to all their names would tell them apart, but would show names that the patterns leave out.
 - **Must short forms stand up to someone who's imitating another?** They don't. "Sam" with a Cyrillic а, or "maS" after a right-to-left override, is distinct from "Sam". Catching the first needs Unicode's table of look-alikes, and the second needs such names to be refused.
 - **Is a lone symbol a placeholder?** It's a name, so that "★" can be one. But then someone who types "~", "+" or "ー" for a family name is filed as "~, Sukarno". Nor is a repeated name a placeholder, so one that's typed in both fields is shown twice.
@@ -15,7 +15,7 @@
 ## Rules that must always hold
 1. If I have a single name, I get exactly that name, whatever the pattern.
 2. If I've said which of my names comes first, that's how I'm addressed, whatever the locale's default.
-3. If I have a preferred name, I'm greeted by it, and the given name that it replaces is never shown.
+3. If I have a preferred name, I'm greeted by it, and the given name that it replaces is never shown. If it includes my family name, I'm still greeted exactly as I wrote it.
 4. My name is spelled and capitalized as I wrote it, unless the pattern asks for a change.
 5. A part that I don't have leaves no punctuation behind, and I'm never shown as a blank or a bare title.
 6. Nobody in my group has the same short form as I do, unless we're both reported.
@@ -25,9 +25,11 @@
 - Whitespace around a part is trimmed. A part with only punctuation or invisible characters, such as the "." that people type for a family name they don't have, is absent.
 - A title or a suffix isn't a name, and several words in one part are one name.
 - A preferred name that's the same as the given name leaves the middle name in place. Otherwise one that's the same as a family name, or as all of them together, is shown once, as the family name.
-- For that, "the same" ignores case, spacing and encoding, but not accents, and the preferred spelling wins: SUKARNO who prefers "Sukarno" is "Sukarno". If it respells all the family names together, they become one name.
+- A preferred name is split where whole words at one end are the same as a family name. All the family names together are tried before one alone, then the end before the beginning, and then the longest name first. The middle name goes even if the rest is the given name.
+- It's left whole if the rest is a placeholder, or if all of it is the same as the given name, the given and middle names together, or one or all of the family names. So Mary Lee Lee may prefer "Mary Lee".
+- For those rules, "the same" ignores case, spacing and encoding, but not accents, and the preferred spelling wins: SUKARNO who prefers "Sukarno" is "Sukarno". If it respells all the family names together, they become one name.
 - If no informal pattern spells out a preferred name, the informal form is that name alone. A formal or sorted pattern with no `{given}`, as in "Dr. King", is used as it is.
-- Short steps that don't use a preferred name are skipped, and if the first doesn't, the preferred name alone takes its place.
+- Short steps that don't use a preferred name are skipped, and if the first doesn't, the preferred name alone takes its place. One that's split always takes the first step's place, and a later step may spell out its family names in several fields, or in capitals.
 - A pattern that spells out a name is passed over for someone who would get only initials from it. Someone whom no pattern can name gets all their names, with spaces between.
 - A locale needs at least one pattern in each list, for both orders. A formal, informal or short pattern in the opposite order to its list is refused, as is one with no name field or with an unmatched bracket.
 - A pattern's period isn't added after a part that ends with one.

@@ -61,7 +61,9 @@ demo/main.stet is a longer example, which `stet run demo/main.stet` runs. tests/
 A million names take about half a second to format, and 2 to 4 seconds to shorten or sort.
 
 ## Patterns
-**Fields** are `{title}`, `{given}`, `{middle}`, `{family}` and `{suffix}`. `{family}` is all of the family names. For some of them, use `{first_family}` and `{later_family}`, or `{earlier_family}` and `{last_family}`. A preferred name takes the place of `{given}` and `{middle}`.
+**Fields** are `{title}`, `{given}`, `{middle}`, `{family}` and `{suffix}`. `{family}` is all of the family names. For some of them, use `{first_family}` and `{later_family}`, or `{earlier_family}` and `{last_family}`.
+
+**A preferred name** takes the place of `{given}` and `{middle}`. If it begins or ends with a family name, or with all of them, it's split, and just the rest takes their place. So Robert Hall who prefers "Bob Hall" is filed as "Hall, Bob". His informal form and first short form are "Bob Hall", as he wrote it, and a later step is only used if it spells out both pieces. A family name in the middle, as in "Bob Hall Jr.", or with no space beside it, as in "田中ケン", isn't recognized.
 
 **Modifiers** follow a colon, as in `{family:letter:upper}`. `:initials` makes "J.-P. M." of "Jean-Paul Marie", and `:letter` makes "J". `:upper` and `:lower` change case. The conventions' `spelling` sets the marks after and between initials, and Turkish capitals.
 
@@ -80,18 +82,19 @@ A million names take about half a second to format, and 2 to 4 seconds to shorte
 The proofs start from a pattern's list of fields, so they don't show that its text was read as you meant it. They assume that Stet's own libraries do what they claim.
 
 **Names**
-- Only a person with no name is refused. A part with only filler characters in it is dropped, any other part that's kept is just trimmed or takes the preferred name's spelling, and family names stay in order. Which characters are filler is only tested.
-- A `Name` doesn't keep the given and middle names that a preferred one replaces, so no pattern can show them. Nor does it put a preferred name beside a family name that reads the same, unless the given name did too. Whether a preferred name reads the same as one of their others is only tested.
+- Only a person with no name is refused. A part with only filler characters in it is dropped, any other part that's kept is just trimmed or takes its spelling from the preferred name, and family names stay in order. Which characters are filler is only tested.
+- A `Name` doesn't keep the given and middle names that a preferred one replaces, so no pattern can show them. Nor does it put a whole preferred name beside a family name that reads the same, unless the given name did too. Whether a preferred name reads the same as one of their others is only tested.
+- If a preferred name is split, one end of it is the given name and the other is a family name, or all of them. One that reads as the given name, or as the given and middle names, is never split. Which others are split, and where, is only tested.
 - Someone with a single name gets exactly that name: in every style, as their only sort part, and as their short form in any group.
 
 **Forms**
-- Anyone else's forms and sort parts come from the patterns that you supplied for that style and for their stated order, or else the default one, with the locale's spelling. Of the patterns that can name them, a style uses the first that's complete, or else the last. For someone with a preferred name, the informal style only counts those that spell it out, and is that name alone if none does. Whether a pattern is complete, can name someone or spells out their preferred name is only tested, as is the form that lists all their names when none can.
+- Anyone else's forms and sort parts come from the patterns that you supplied for that style and for their stated order, or else the default one, with the locale's spelling. Of the patterns that can name them, a style uses the first that's complete, or else the last. For someone with a preferred name, the informal style only counts those that spell it out, and is that name alone if none does or if it's split. Whether a pattern is complete, can name someone or spells out their preferred name is only tested, as is the form that lists all their names when none can.
 - A form has each of its pattern's fields, in the pattern's order, and a field with no modifier is its part, byte for byte. Which part each field stands for, and what comes between the fields, are only tested.
 - A formal, informal or short form is a single or preferred name alone, or else comes from a pattern that has its fields in the person's order.
 - The informal form has the preferred name in it, exactly as written, provided that no informal pattern for that order has `:upper` or `:lower`.
 
 **Groups**
-- A person's possible short forms are those of the steps that suit them, in order, with their preferred name in place of a first step that doesn't. Someone who is left with none gets all their names. Which steps suit them is only tested.
+- A person's possible short forms are those of the steps that suit them, in order, with their preferred name in place of a first step that doesn't. A preferred name that's split is always the first form. Someone who is left with none gets all their names. Which steps suit them is only tested.
 - Each member gets one of their own forms, and is reported exactly when it reads the same as another member's. The number is the position of the first member with that form.
 - Each member stops at a form that nobody else has come to, or at their last, and only a last form is reported. No way of doing that lets anyone stop sooner.
 - `sort_order` lists each member once, in order of their sort parts' keys, then of their sorted forms, and then as they were given.
@@ -105,4 +108,4 @@ tests/model.tests compares the calls with a slow model, on generated locales, pe
 - Initials and capitals.
 - What counts as reading the same. That ignores case, spacing, encoding, invisible characters and the kind of hyphen or apostrophe, but not accents. Look-alike letters from different alphabets count as different. Case follows the locale's spelling, so with Turkish capitals "IŞIK" is "Işık", but "ALI" isn't "Ali".
 - Which of a pattern's fields become sort parts, and the keys that ignore their case, accents and punctuation.
-- That a group's short forms don't depend on its order, and that a group of 200,000 is handled in good time.
+- That a group's short forms don't depend on its order, and that a group of 200,000, or a name of as many words, is handled in good time.

@@ -17,6 +17,33 @@ pub fn own_name_key(name: Str) -> Text {
   unicode.name_key(with_plain_marks(name)).replace("i\u{307}", "i").replace("ı", "i")
 }
 
+// Splits a name at the spaces that became byte `at` of its own_name_key, and leaves them out.
+pub fn split_at_key(name: Str, at: Int) -> (Str, Str)? {
+  claim if result is some((before, after)) {
+    name.starts_with(before) and name.ends_with(after) and before.size + after.size < name.size
+  }
+
+  var cuts = List<(Str, Str)>(), rest = name
+  while rest.next_char() is some(c) {
+    invariant name.ends_with(rest)
+    invariant every done, cut in cuts {
+      name.starts_with(cut.0)
+        and name.ends_with(cut.1)
+        and cut.0.size < name.size - rest.size
+        and every earlier in cuts[..done + 1] { earlier.0.size + cut.1.size < name.size }
+    }
+
+    if is_blank(c) {
+      cuts.push((name[..name.size - rest.size - c.utf8_size()], rest))
+    }
+  }
+
+  // Making a key for every cut would take the square of the name's size.
+  first = cuts.partition_point(cut => own_name_key(cut.0).size < at)
+  end = cuts.partition_point(cut => own_name_key(cut.0).size <= at)
+  if first < end { (cuts[first].0, cuts[end - 1].1) } else { none }
+}
+
 // Returns the form in one encoding, with one kind of space, hyphen and apostrophe.
 fn with_plain_marks(form: Str) -> Text {
   // A lone acute accent stands for an apostrophe, and its normal form is a space with an accent.

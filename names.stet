@@ -64,6 +64,7 @@ type PatternSet {
   short: List<Pattern>,
   plain: Pattern,
 }
+  claim @short.size > 0
 
 // Whether every pattern that addresses someone has their names in this order.
 spec fn PatternSet.is_in(self, order: Order) -> Bool {
@@ -169,6 +170,7 @@ pub fn Locale.format(self, name: Name, style: Style) -> Text {
     match style {
       :formal => result == own.best(own.formal, name).format(name, @spelling)
       :sorted => result == own.best(own.sorted, name).format(name, @spelling)
+      :informal if name.is_split() => result == name.preferred
       :informal if name.preferred == "" =>
         result == own.best(own.informal, name).format(name, @spelling)
       :informal => match own.find_greeting(name) {
@@ -188,12 +190,16 @@ pub fn Locale.format(self, name: Name, style: Style) -> Text {
     result.contains(name.preferred)
   }
 
+  // If it's split into a given and a family name, no pattern adds to it or changes it.
+  claim if style is :informal and name.is_split() { result == name.preferred }
+
   if name.single() is some(only) { return only }
 
   set = @patterns_for(name)
   match style {
     :formal => set.best(set.formal, name).format(name, @spelling)
     :sorted => set.best(set.sorted, name).format(name, @spelling)
+    :informal if name.is_split() => name.preferred
     :informal if name.preferred == "" => set.best(set.informal, name).format(name, @spelling)
     :informal => {
       at = set.find_greeting(name) else return name.preferred
@@ -414,6 +420,7 @@ fn Locale.ladder(self, name: Name) -> Ladder {
   }
 
   claim every form in result { @is_in_own_order(form, name) }
+  claim if name.is_split() { result[0] == name.preferred }
 
   if name.single() is some(only) { return [only] }
 
@@ -423,7 +430,13 @@ fn Locale.ladder(self, name: Name) -> Ladder {
     invariant forms == @forms_for(set.short[..at], name)
     invariant every form in forms { @is_in_own_order(form, name) }
 
-    if step.can_name(name) and (name.preferred == "" or step.uses_preferred(name)) {
+    is_allowed = if name.is_split() {
+      at > 0 and step.spells_pieces(name)
+    } else {
+      name.preferred == "" or step.uses_preferred(name)
+    }
+
+    if step.can_name(name) and is_allowed {
       forms.push(step.format(name, @spelling))
     } else if at == 0 and name.preferred != "" {
       forms.push(name.preferred)
@@ -435,13 +448,20 @@ fn Locale.ladder(self, name: Name) -> Ladder {
 }
 
 // The forms that some steps give. If the first step doesn't suit someone who has a preferred name,
-// that name alone takes its place.
+// or theirs is split, that name alone takes its place.
 spec fn Locale.forms_for(self, steps: [Pattern], name: Name) -> [Text] {
-  forms = steps.filter(step => suits(step, name)).map(step => step.format(name, @spelling))
-  is_replaced = name.preferred != "" and steps.size > 0 and not suits(steps[0], name)
+  is_replaced =
+    name.preferred != "" and steps.size > 0 and (name.is_split() or not suits(steps[0], name))
+  used = if is_replaced { steps[1..] } else { steps }
+  forms = used.filter(step => suits(step, name)).map(step => step.format(name, @spelling))
   if is_replaced { [name.preferred] + forms } else { forms }
 }
 
 spec fn suits(step: Pattern, name: Name) -> Bool {
-  step.can_name(name) and if name.preferred != "" { step.uses_preferred(name) }
+  step.can_name(name)
+    and if name.is_split() {
+      step.spells_pieces(name)
+    } else {
+      name.preferred == "" or step.uses_preferred(name)
+    }
 }

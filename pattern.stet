@@ -204,6 +204,14 @@ pub fn Pattern.spells_preferred(self, name: Name) -> Bool {
   @slots.any(slot => slot.is_whole_name() and slot.is_preferred(name))
 }
 
+// Whether the pattern spells out both pieces of a preferred name that's split. Several family
+// fields may share the work.
+pub fn Pattern.spells_pieces(self, name: Name) -> Bool {
+  whole = @slots.filter(slot => slot.is_whole_name())
+  family = whole.flat_map(slot => slot.family_names(name)).join(" ")
+  whole.any(slot => slot.field is :given) and " {family} ".contains(" {name.preferred_family} ")
+}
+
 // Whether all the names that `order` puts first come before all those that it puts last.
 pub fn Pattern.keeps(self, order: Order) -> Bool {
   claim result == @is_in(order)

@@ -1,7 +1,7 @@
 // What a caller knows about someone's name, and the name that's shown for them.
 import unicode
-import ./compare { own_name_key }
-import ./marks { is_filler }
+import ./compare { own_name_key, split_at_key }
+import ./marks { is_blank, is_filler }
 
 pub type Order = given_first | family_first
 
@@ -13,7 +13,8 @@ pub data Person {
   // In the order that they're written, as in ["García", "Márquez"].
   family: List<Text> = [],
   suffix: Text = "",
-  // What they'd like to be called, in place of their given and middle names.
+  // What they'd like to be called, in place of their given and middle names. It may begin or end
+  // with their family name.
   preferred: Text = "",
   // The order that they've stated. If it's none, the locale decides.
   order: Order? = none,
@@ -28,15 +29,25 @@ pub type Name {
   pub readonly family: List<Text>,
   pub readonly suffix: Text,
   pub readonly preferred: Text,
+  // The family name that `preferred` begins or ends with, if it's split. The rest is in `given`.
+  internal readonly preferred_family: Text,
   pub readonly order: Order?,
 }
   claim @given != "" or @middle != "" or @family.size > 0
   claim every part in @family { part != "" }
 
-  // A preferred name is the given one, or else it's a family name and there's no other kind.
-  claim @preferred == ""
-    or @given == @preferred
-    or (@given == "" and @middle == "" and is_family_name(@preferred, @family))
+  // A preferred name is the given one, or it's a family name and there's no other kind, or else
+  // it's one of each.
+  claim if @preferred_family == "" {
+    @preferred == ""
+      or @given == @preferred
+      or (@given == "" and @middle == "" and is_family_name(@preferred, @family))
+  } else {
+    @given != ""
+      and @middle == ""
+      and is_family_name(@preferred_family, @family)
+      and has_ends(@preferred, @given, @preferred_family)
+  }
 
 // The person has no given, middle, family or preferred name.
 pub data NoName {}
@@ -46,6 +57,8 @@ NoName is Shown {
 }
 
 pub fn Name.new(person: Person) -> Name fails NoName {
+  spec written = person.family.map(tidy).filter(part => part != "")
+
   claim terminates
   claim fails
     == (tidy(person.given) == ""
@@ -63,11 +76,11 @@ pub fn Name.new(person: Person) -> Name fails NoName {
   }
 
   claim if succeeds {
-    written = person.family.map(tidy).filter(part => part != "")
     result.family == written
       or (result.preferred != ""
         and result.given == ""
         and is_respelled(written, result.family, result.preferred))
+      or (result.is_split() and is_respelled(written, result.family, result.preferred_family))
   }
 
   // The names that a preferred one replaces are gone.
@@ -79,6 +92,7 @@ pub fn Name.new(person: Person) -> Name fails NoName {
     } else {
       result.middle == ""
         and (result.given == result.preferred
+          or result.is_split()
           or (result.given == "" and is_family_name(result.preferred, result.family)))
     }
   }
@@ -86,12 +100,18 @@ pub fn Name.new(person: Person) -> Name fails NoName {
   // A preferred name is never put beside a family name that reads the same, unless it was already
   // there as the given name.
   claim if succeeds and result.preferred != "" and result.given != "" {
-    is_same_name(result.given, tidy(person.given)) or not is_among(result.given, result.family)
+    is_same_name(result.preferred, tidy(person.given)) or not is_among(result.preferred, written)
+  }
+
+  // It isn't split if it's someone's own given and middle names, as with Mary Lee Lee.
+  claim if succeeds and result.is_split() {
+    not is_same_name(result.preferred, tidy(person.given))
+      and not is_same_name(result.preferred, personal_names(person))
   }
 
   preferred = tidy(person.preferred)
   var family = person.family.map(tidy).filter(part => part != "")
-  var given = tidy(person.given), middle = tidy(person.middle)
+  var given = tidy(person.given), middle = tidy(person.middle), preferred_family = ""
   if preferred != "" {
     if own_name_key(preferred) == own_name_key(given) {
       given = preferred
@@ -100,7 +120,19 @@ pub fn Name.new(person: Person) -> Name fails NoName {
       family = respelled
       given = ""
       middle = ""
+    } else if split_off_family(preferred, family) is some((rest, words))
+        and tidy(rest) != ""
+        and tidy(words) != ""
+        and own_name_key(preferred) != own_name_key(personal_names(person))
+        and respell(family, words) is some(respelled) {
+      // Many others type their whole name.
+      prove not is_among(preferred, written)
+      preferred_family = words
+      given = rest
+      middle = ""
+      family = respelled
     } else {
+      prove not is_among(preferred, written)
       given = preferred
       middle = ""
     }
@@ -114,8 +146,40 @@ pub fn Name.new(person: Person) -> Name fails NoName {
     family,
     suffix: tidy(person.suffix),
     preferred,
+    preferred_family,
     order: person.order,
   }
+}
+
+fn personal_names(person: Person) -> Text { "{tidy(person.given)} {tidy(person.middle)}" }
+
+// If words at one end of the preferred name read as a family name, returns the rest and then them.
+// The longest match wins, so that "Ana de la Cruz" isn't taken for "Ana de la" and "Cruz".
+fn split_off_family(preferred: Str, family: [Text]) -> (Str, Str)? {
+  claim if result is some((rest, words)) { has_ends(preferred, rest, words) }
+
+  if not preferred.chars.any(is_blank) { return none }
+
+  whole = own_name_key(preferred)
+  all: List<Text> = [own_name_key(family.join(" "))]
+  for keys in [all, family.map(own_name_key)] {
+    if keys.filter(key => whole.ends_with(" {key}")).max_by(key => key.size) is some(key) {
+      return split_at_key(preferred, whole.size - key.size - 1)
+    }
+
+    if keys.filter(key => whole.starts_with("{key} ")).max_by(key => key.size) is some(key) {
+      (words, rest) = try split_at_key(preferred, key.size)
+      return (rest, words)
+    }
+  }
+
+  none
+}
+
+// Whether the text begins with one of the pieces and ends with the other, with something between.
+pub spec fn has_ends(text: Str, a: Str, b: Str) -> Bool {
+  a.size + b.size < text.size
+    and ((text.starts_with(a) and text.ends_with(b)) or (text.starts_with(b) and text.ends_with(a)))
 }
 
 // If the preferred name is one of the family names, or all of them together, returns them with its
@@ -146,6 +210,9 @@ spec fn is_respelled(before: [Text], after: [Text], preferred: Str) -> Bool {
       part == before[at] or (part == preferred and is_same_name(preferred, before[at]))
     })
 }
+
+// Whether the preferred name is in two pieces, a given name and a family one.
+internal fn Name.is_split(self) -> Bool { @preferred_family != "" }
 
 // Returns the name of someone who has only one. A title or a suffix isn't a name.
 pub fn Name.single(self) -> Text? {

@@ -320,7 +320,10 @@ fn Model.spells_both(self, slots: [Slot], piece: Str) -> Bool {
 
 test "one person's forms agree with the model" (culture: Culture, sketches: [Sketch; 4]) {
   locale = culture.locale()
-  for sketch in sketches {
+
+  // Few sketches have no name at all, so one is made that has at most a preferred one.
+  bare = Sketch { ..sketches[0], given: 0, has_middle: false, family: [0, 0, 0] }
+  for sketch in sketches[..] + [bare] {
     if names_of(sketch.shown()).is_empty() {
       expect Name(sketch.typed()) fails _
       continue
