@@ -92,6 +92,12 @@ test "a pattern can ask for initials and capitals, which the locale spells" {
   expect forms(conventions, Person { family: ["Çelik"] })[0] == "Çelik"
 }
 
+test "capitals that a pattern asks for are Turkish in a Turkish locale" {
+  var conventions = Conventions { ..readme(), spelling: Spelling { has_dotted_i: true } }
+  conventions.given_first.informal = [`{given:upper}`]
+  expect forms(conventions, Person { given: "Ali", family: ["Can"] })[1] == "ALİ"
+}
+
 test "every style, short form and sort part has the locale's spelling" {
   var conventions = english()
   conventions.spelling = Spelling { initial_mark: "·", initial_separator: "", has_dotted_i: true }

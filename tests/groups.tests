@@ -134,10 +134,28 @@ test "a Turkish locale compares forms by its own capitals" {
     == distinct(["Işık K.", "IŞIK D."])
   expect turkish.short_forms([named("Ali", "Çelik"), named("ALİ", "ÇELİK")])
     == [:ambiguous("Ali Çelik", 0), :ambiguous("ALİ ÇELİK", 0)]
+}
 
-  // There, I is the capital of another letter than i.
-  expect turkish.short_forms([named("Ilgın", ""), named("ilgın", "")])
-    == distinct(["Ilgın", "ilgın"])
+test "a Turkish locale doesn't tell people apart by another language's capitals" {
+  turkish = Locale(Conventions { ..readme(), spelling: Spelling { has_dotted_i: true } })
+  group = [
+    named("Mike", "Stone"),
+    named("MIKE", "Hall"),
+    named("Işık", "Kaya"),
+    named("IŞIK", "Demir"),
+  ]
+  expect turkish.short_forms(group) == distinct(["Mike S.", "MIKE H.", "Işık K.", "IŞIK D."])
+
+  (a, b) = each(("WEISS", "Weiß"), ("Sıla", "Sila"), ("Ilgın", "ilgın"))
+  expect turkish.short_forms([named(a, ""), named(b, "")]) == [:ambiguous(a, 0), :ambiguous(b, 0)]
+}
+
+test "a Turkish locale still counts accents, and only there is ı the same as i" {
+  (has_dotted_i, a, b) =
+    each((true, "Şen", "Sen"), (true, "Alî", "Ali"), (true, "Żak", "Zak"), (false, "Sıla", "Sila"))
+
+  locale = Locale(Conventions { ..readme(), spelling: Spelling { has_dotted_i } })
+  expect locale.short_forms([named(a, ""), named(b, "")]) == distinct([a, b])
 }
 
 test "a preferred name with the family name in it grows without repeating it" {
