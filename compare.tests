@@ -67,3 +67,27 @@ test "every encoding of a mark that's typed for an apostrophe is one" {
     if plain_forms.has(unicode.nfkd("{c}")) { expect_same_keys("O{c}Neil", "O'Neil") }
   }
 }
+
+// The text in small letters and in capitals, by both kinds of spelling.
+fn recased(text: Str) -> List<Text> {
+  [Spelling {}, Spelling { has_dotted_i: true }].flat_map(
+    rules => [rules.upper(text), rules.lower(text)].map(form => copy form)
+  )
+}
+
+fn turkish_key(form: Str) -> Text { reading_key(form, Spelling { has_dotted_i: true }) }
+
+test "no letter is told from its capital or small form in a Turkish locale" {
+  for c in every_char().filter(c => unicode.is_lower(c) or unicode.is_upper(c)) {
+    for form in recased("{c}") { expect turkish_key(form) == turkish_key("{c}") }
+  }
+}
+
+test "nor is a name, whatever accents it has and however they're encoded" (picks: List<u8>) {
+  alphabet = "iIıİîÎįßS\u{302}\u{307}\u{328}".char_list()
+  name = picks.map(pick => "{alphabet[Int(pick) % alphabet.size]}").join("")
+  for form in recased(name) + recased(unicode.nfd(name)) {
+    expect turkish_key(form) == turkish_key(name)
+    expect own_name_key(form) == own_name_key(name)
+  }
+}
