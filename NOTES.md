@@ -20,6 +20,7 @@
 5. A part that I don't have leaves no punctuation behind, and I'm never shown as a blank or a bare title.
 6. Nobody in my group has the same short form as I do, unless we're both reported.
 7. My short form only grows because someone else needed the shorter one too, and I'm only reported once it can't grow any more.
+8. In a Turkish locale, capitals alone never tell two people apart.
 
 ## Other rules
 - Whitespace around a part is trimmed. A part with only punctuation or invisible characters, such as the "." that people type for a family name they don't have, is absent.

@@ -106,6 +106,6 @@ tests/model.tests compares the calls with a slow model, on generated locales, pe
 - Reading patterns, and which ones a locale accepts. That a pattern's fields are in its list's order is checked when the locale is made.
 - That an absent part leaves no punctuation, and that nobody is shown as a blank or a bare title.
 - Initials and capitals.
-- What counts as reading the same. That ignores case, spacing, encoding, invisible characters and the kind of hyphen or apostrophe, but not accents. Look-alike letters from different alphabets count as different. Case follows the locale's spelling, so with Turkish capitals "IŞIK" is "Işık", but "ALI" isn't "Ali".
+- What counts as reading the same. That ignores case, spacing, encoding, invisible characters and the kind of hyphen or apostrophe, but not accents. Look-alike letters from different alphabets count as different. With Turkish capitals, I, İ, ı and i are one letter, so "IŞIK" is "Işık" and "MIKE" is "Mike". "Sıla" and "Sila" then read the same too.
 - Which of a pattern's fields become sort parts, and the keys that ignore their case, accents and punctuation.
 - That a group's short forms don't depend on its order, and that a group of 200,000, or a name of as many words, is handled in good time.

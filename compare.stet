@@ -6,15 +6,27 @@ import ./spelling { Spelling }
 
 // Two forms have the same key if they differ only in case, spacing, invisible characters, the kind
 // of hyphen or apostrophe, or how a letter was encoded. Accents count, since a reader sees them.
+// Where capitals are Turkish, a name may still have been typed with another language's, so I can be
+// the capital of either i or ı.
 pub fn reading_key(form: Str, rules: Spelling) -> Text {
-  plain = with_plain_marks(form)
-  unicode.name_key(if rules.has_dotted_i { rules.lower(plain) } else { plain })
+  if rules.has_dotted_i { own_name_key(form) } else { unicode.name_key(with_plain_marks(form)) }
 }
 
 // The key for comparing one person's names with each other. A Name has no locale, so i and ı are
 // one letter here, whichever capital they have.
-pub fn own_name_key(name: Str) -> Text {
-  unicode.name_key(with_plain_marks(name)).replace("i\u{307}", "i").replace("ı", "i")
+pub fn own_name_key(name: Str) -> Text { with_plain_i(unicode.name_key(with_plain_marks(name))) }
+
+// Makes ı an i, and drops the dot that İ leaves in small letters, even from among other accents.
+fn with_plain_i(key: Str) -> Text {
+  if not (key.contains("ı") or key.contains("\u{307}")) { return key }
+
+  var plain = "", is_on_i = false
+  for c in unicode.nfd(key.replace("ı", "i")).chars {
+    if unicode.category(c) is not :nonspacing_mark { is_on_i = c == 'i' }
+    if not (is_on_i and c == '\u{307}') { plain.push_char(c) }
+  }
+
+  unicode.nfc(plain)
 }
 
 // Splits a name at the spaces that became byte `at` of its own_name_key, and leaves them out.

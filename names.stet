@@ -399,7 +399,7 @@ fn Locale.reading_keys(self, ladders: [Ladder]) -> List<Ladder> {
   ladders.map(ladder => Ladder(ladder.map(form => @reading_key(form))))
 }
 
-// Forms are compared by the locale's own rules for capitals.
+// Which letters are each other's capitals depends on the locale.
 fn Locale.reading_key(self, form: Str) -> Text { reading_key(form, @spelling) }
 
 pub spec fn Locale.reads_same(self, a: ShortForm, b: ShortForm) -> Bool {
