@@ -235,3 +235,19 @@ test "a family name that's also a given or a middle name is still shown twice" {
   expect forms(readme(), Person { ..mary, family: ["Lee"], preferred: "Mary Lee" })[..2]
     == ["Mary Lee Lee", "Mary Lee"]
 }
+
+test "a symbol that's typed for a missing family name isn't shown" {
+  sukarno = Person { given: "Sukarno", family: [each("~", "～", "+", "ー", "ｰ", "^_^", "<ー>")] }
+  expect forms(readme(), sukarno) == ["Sukarno", "Sukarno", "Sukarno"]
+}
+
+test "another symbol is a name, and a name keeps the symbols that are in it" {
+  expect forms(readme(), Person { given: "Sukarno", family: ["★"] })[2] == "★, Sukarno"
+  expect forms(readme(), Person { given: "マリー", family: ["Curie"] })[0] == "マリー Curie"
+  expect forms(readme(), Person { given: "Ke$ha", middle: "+★", family: ["一"] })[0] == "Ke$ha + 一"
+}
+
+test "a preferred name isn't split into a family name and a placeholder" {
+  bob = Person { given: "Robert", family: ["Hall"], preferred: "~ Hall" }
+  expect forms(readme(), bob)[0] == "~ Hall Hall"
+}
