@@ -46,3 +46,23 @@ test "a preferred family name isn't doubled" {
   expect Name(Person { given: "Endeavour", family: ["Morse"], preferred: "Morse" }).single()
     == "Morse"
 }
+
+test "every part is absent if it has only marks from a keyboard, in either width" {
+  // The wide forms of ASCII are in the same order as the narrow ones.
+  keys = `!"#$%&'()*+,-./:;<=>?@[\]^_{|}~`.char_list() + ['`']
+  wide = keys.filter_map(c => Char.of(u32(Int(c) - 0x21 + 0xff01)))
+  for mark in keys + wide + ['ー', 'ｰ'] {
+    for part in ["{mark}", "{mark} -{mark}\u{200b}"] {
+      blank = Person { title: part, middle: part, family: [part], suffix: part, preferred: part }
+      expect Name(Person { ..blank, given: "Ada" }) == Name(Person { given: "Ada" })
+      expect Name(Person { ..blank, given: part }) fails NoName {}
+    }
+  }
+}
+
+test "no other letter, number or symbol is a placeholder" {
+  for c in List.filled_by(0x110000, code => u32(code)).filter_map(Char.of) {
+    is_keyboard_mark = c is '!'..='~' | '！'..='～' and unicode.is_punctuation_or_symbol(c)
+    if not (is_filler(c) or is_keyboard_mark or c is 'ー' | 'ｰ') { expect tidy("{c}") == "{c}" }
+  }
+}
