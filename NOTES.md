@@ -8,7 +8,6 @@
 - **Should a title or a suffix that's typed into a preferred name be recognized?** It isn't. The ticket leaves a preferred name whole "if the rest isn't a name", which is taken to mean a placeholder. So "Dr. Hall" is split like "Bob Hall", and is filed as "Hall, Dr.".
 - **Should a short form grow past the locale's last step?** It doesn't. If no step has `{middle}`, Siti Aminah and Siti Nur are both reported as "Siti". Going on to all their names would tell them apart, but would show names that the patterns leave out.
 - **Must short forms stand up to someone who's imitating another?** They don't. "Sam" with a Cyrillic а, or "maS" after a right-to-left override, is distinct from "Sam". Catching the first needs Unicode's table of look-alikes, and the second needs such names to be refused.
-- **Is a lone symbol a placeholder?** It's a name, so that "★" can be one. But then someone who types "~", "+" or "ー" for a family name is filed as "~, Sukarno". Nor is a repeated name a placeholder, so one that's typed in both fields is shown twice.
 - **Should other marks in a pattern count as brackets or separators?** `<`, `>`, `*` and a period go with the field that they touch. So `<{family} {suffix}>` can give "<King", and `{given}.{middle}.{family}` can give "Siti.Aminah.". Those marks have other uses, as in `{family}<<{given}` and `{given:letter}.{family:letter}`.
 - **Can patterns come from people you don't trust?** Their size has no limit, and the cost of a contrived one grows with its square. One of 80 KB took 1.7 GB to fill, and one of 440 KB took 9 seconds. If they can, a limit on a pattern's size would stop both.
 
@@ -23,7 +22,8 @@
 8. In a Turkish locale, capitals alone never tell two people apart.
 
 ## Other rules
-- Whitespace around a part is trimmed. A part with only punctuation or invisible characters, such as the "." that people type for a family name they don't have, is absent.
+- Whitespace around a part is trimmed. A part is absent if it has only punctuation, invisible characters, and ASCII symbols or ー in either width, since people type "." or "~" for a family name that they don't have. Any other symbol, such as "★", is a name.
+- A repeated name isn't a placeholder, so one that's typed as both the given and the family name is shown twice.
 - A title or a suffix isn't a name, and several words in one part are one name.
 - A preferred name that's the same as the given name leaves the middle name in place. Otherwise one that's the same as a family name, or as all of them together, is shown once, as the family name.
 - A preferred name is split where whole words at one end are the same as a family name. All the family names together are tried before one alone, then the end before the beginning, and then the longest name first. The middle name goes even if the rest is the given name.

@@ -82,7 +82,7 @@ A million names take about half a second to format, and 2 to 4 seconds to shorte
 The proofs start from a pattern's list of fields, so they don't show that its text was read as you meant it. They assume that Stet's own libraries do what they claim.
 
 **Names**
-- Only a person with no name is refused. A part with only filler characters in it is dropped, any other part that's kept is just trimmed or takes its spelling from the preferred name, and family names stay in order. Which characters are filler is only tested.
+- Only a person with no name is refused. A part with only placeholder characters, such as "." or "~", is dropped, any other part that's kept is just trimmed or takes its spelling from the preferred name, and family names stay in order. Which characters those are is only tested.
 - A `Name` doesn't keep the given and middle names that a preferred one replaces, so no pattern can show them. Nor does it put a whole preferred name beside a family name that reads the same, unless the given name did too. Whether a preferred name reads the same as one of their others is only tested.
 - If a preferred name is split, one end of it is the given name and the other is a family name, or all of them. One that reads as the given name, or as the given and middle names, is never split. Which others are split, and where, is only tested.
 - Someone with a single name gets exactly that name: in every style, as their only sort part, and as their short form in any group.

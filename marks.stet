@@ -2,6 +2,15 @@
 // to agree on these.
 import unicode
 
+// Whether people type the character for a part that they don't have. A Japanese keyboard's hyphen
+// key gives ー.
+pub fn is_placeholder(c: Char) -> Bool {
+  is_filler(c)
+    or c is '$' | '+' | '<' | '=' | '>' | '^' | '`' | '|' | '~'
+    or c is '＄' | '＋' | '＜' | '＝' | '＞' | '＾' | '\u{ff40}' | '｜' | '～'
+    or c is 'ー' | 'ｰ'
+}
+
 // Whether the character is punctuation or can't be seen.
 pub fn is_filler(c: Char) -> Bool {
   is_blank(c) or is_invisible(c) or is_dash(c) or unicode.category(c).label.starts_with("P")

@@ -1,7 +1,7 @@
 // What a caller knows about someone's name, and the name that's shown for them.
 import unicode
 import ./compare { own_name_key, split_at_key }
-import ./marks { is_blank, is_filler }
+import ./marks { is_blank, is_placeholder }
 
 pub type Order = given_first | family_first
 
@@ -249,13 +249,13 @@ spec fn is_among(name: Str, family: [Text]) -> Bool {
 spec fn is_same_name(a: Str, b: Str) -> Bool { own_name_key(a) == own_name_key(b) }
 
 // Trims a part, and makes it empty if it says nothing. Forms that insist on a family name lead
-// people who have none to type "." or "-".
+// people who have none to type ".", "-" or "~".
 fn tidy(part: Str) -> Text {
-  claim if every c in part.chars { is_filler(c) } {
+  claim if every c in part.chars { is_placeholder(c) } {
     result == ""
   } else {
     result == unicode.trim(part)
   }
 
-  if part.chars.all(is_filler) { "" } else { unicode.trim(part) }
+  if part.chars.all(is_placeholder) { "" } else { unicode.trim(part) }
 }

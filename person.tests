@@ -1,3 +1,5 @@
+import ./marks { is_filler }
+
 test "parts are trimmed, and otherwise kept as they were written" {
   name = Name(Person { given: " bell\u{a0}", family: ["", "de la  Cruz "], suffix: "Jr." })
   expect (name.given, name.family, name.suffix) == ("bell", ["de la  Cruz"], "Jr.")
