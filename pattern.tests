@@ -75,3 +75,22 @@ test "the punctuation in README.md is dropped as it says" {
   expect formatted(`{given} ({middle}) {family}`, ada) == "Ada King"
   expect formatted(`{family} {given} {middle}様`, ada) == "King Ada様"
 }
+
+test "a period between two fields is only shown between two parts, and is never doubled" {
+  (person, expected) = each(
+    (Person { given: "Siti", middle: "Aminah" }, "Siti.Aminah"),
+    (Person { given: "Ada", family: ["King"] }, "Ada.King"),
+    (Person { given: "J.R.", family: ["King"] }, "J.R.King"),
+  )
+
+  expect formatted(`{given}.{middle}.{family}`, Name(person)) == expected
+}
+
+test "a period after a letter or initials stays with them" {
+  siti = Name(Person { given: "Siti", middle: "Aminah" })
+  expect formatted(`{given:letter}.{family:letter}`, siti) == "S."
+  expect formatted(`{given: upper : letter }.{family}`, siti) == "S."
+  expect formatted(`{given:letter}.{title}.{middle}`, siti) == "S.Aminah"
+  expect Pattern.parse(`{given:initials}.{family}`).format(siti, Spelling { initial_mark: "" })
+    == "S."
+}
