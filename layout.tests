@@ -33,12 +33,12 @@ test "the strongest separator around an absent field stays" {
 test "a hyphen or a dot stays if it's the only separator around an absent field" {
   expect filled(`{A}-{_}{B}`) == "A-B"
   expect filled(`{A}・{_}{B}`) == "A・B"
-  expect filled(`{A}/{_}.{B}`) == "A/B"
 }
 
 test "of two separators that are as strong, the later stays" {
   expect filled(`{A}; {_}, {B}`) == "A, B"
   expect filled(`{A}-{_}/{B}`) == "A/B"
+  expect filled(`{A}/{_}.{B}`) == "A.B"
 }
 
 test "every kind of pause beats a space, which beats every kind of joiner" {
@@ -184,6 +184,7 @@ table Link   | mark: Str | rank: Int {
   hyphen     | "-"       | 1
   dot        | "・"      | 1
   underscore | "_"       | 1
+  period     | "."       | 1
   space      | " "       | 2
   comma      | ", "      | 3
   dash       | " – "     | 3
@@ -192,8 +193,9 @@ table Link   | mark: Str | rank: Int {
 test "just the strongest separator stays between two fields" (slots: List<(Link, Bool, Bool)>) {
   var pattern = `{A}`, expected = "A", passed = List<Link>()
   for (link, has_word, is_present) in slots {
-    // A word has the separator on both sides, and goes with the field after it.
-    word = if has_word { "y{link.mark}" } else { "" }
+    // A word has the separator on both sides, and goes with the field after it. A period is only a
+    // separator if it's alone.
+    word = if has_word and link is not :period { "y{link.mark}" } else { "" }
     pattern.add(link.mark + word + if is_present { `{B}` } else { `{_}` })
     passed.push(link)
     if is_present {

@@ -94,3 +94,31 @@ test "a period after a letter or initials stays with them" {
   expect Pattern.parse(`{given:initials}.{family}`).format(siti, Spelling { initial_mark: "" })
     == "S."
 }
+
+// Some fields, and what they show of J.R. King, who has no middle name.
+table Sample      | source: Str         | shown: Str | is_short: Bool {
+  plain           | `{family}`          | "King"     | false
+  capitals        | `{family:upper}`    | "KING"     | false
+  with_period     | `{given}`           | "J.R."     | false
+  letter          | `{family:letter}`   | "K"        | true
+  initials        | `{family:initials}` | "K."       | true
+  absent          | `{middle}`          | ""         | false
+  absent_initials | `{middle:initials}` | ""         | true
+}
+
+test "fields that periods join have one between each two, and after an initial" (
+  earlier: List<Sample>,
+  last: Sample,
+) {
+  samples = earlier + [last]
+  var expected = ""
+  for at, sample in samples {
+    later = samples[at + 1..]
+    has_period = later.any(next => next.shown != "") or (sample.is_short and later.size > 0)
+    expected.add(sample.shown)
+    if has_period and sample.shown != "" and not expected.ends_with(".") { expected.add(".") }
+  }
+
+  king = Name(Person { given: "J.R.", family: ["King"] })
+  expect formatted(samples.map(sample => sample.source).join("."), king) == expected
+}
