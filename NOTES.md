@@ -33,7 +33,7 @@
 - Short steps that don't use a preferred name are skipped, and if the first doesn't, the preferred name alone takes its place. One that's split always takes the first step's place, and a later step may spell out its family names in several fields, or in capitals.
 - A pattern that spells out a name is passed over for someone who would get only initials from it. Someone whom no pattern can name gets all their names, with spaces between.
 - A locale needs at least one pattern in each list, for both orders. A formal, informal or short pattern in the opposite order to its list is refused, as is one with no name field or with an unmatched bracket.
-- A pattern's period isn't added after a part that ends with one.
+- A pattern's period isn't added after a part that ends with one, even as a separator. It's only a separator if it's all that's between two fields, so the one in `{given}.({middle})` stays with the given name.
 - A word between two fields, such as "y" or "bin", goes with the field after it. It's left out too if no field before it is shown.
 - A ' or a ’ in a pattern is an apostrophe, as in `d'{family}`, unless it starts a word or a field and another one closes it.
 - Initials keep their case, so "van Gogh" gives "v. G.". A part with no letter or digit has its first symbol as its initial, with no mark after it.

@@ -75,6 +75,7 @@ A million names take about half a second to format, and 2 to 4 seconds to shorte
 |-|-|-|
 | `{given} {middle:letter}. {family}` | Ada King | What touches a field goes with it. |
 | `{family}, {middle} {given}` | King, Ada | One separator stays. A comma beats a space, which beats a hyphen. |
+| `{given}.{middle}.{family}` | Ada.King | A period that's alone between two fields is like a hyphen, unless it follows `:letter` or `:initials`. |
 | `{given} ({middle}) {family}` | Ada King | Brackets and quotes stay only while they hold something. |
 | `{family} {given} {middle}様` | King Ada様 | A word at the end is for the whole name. |
 

@@ -70,7 +70,8 @@ spec fn are_nested(groups: [Group], field_count: Int) -> Bool {
   }
 }
 
-pub fn Layout.parse(pattern: Str) -> Layout fails PatternError {
+// `is_shortened` says whether a field is an abbreviation, which keeps any period that follows it.
+pub fn Layout.parse(pattern: Str, is_shortened: fn(Str) -> Bool) -> Layout fails PatternError {
   var fields = List<Text>(), groups = List<Group>()
   var draft = Draft.new(none, 0), outer = List<Draft>()
   var rest = unicode.trim(pattern), last = ' '
@@ -90,7 +91,11 @@ pub fn Layout.parse(pattern: Str) -> Layout fails PatternError {
     if c == '{' {
       (field, after) = rest.cut('}')
       rest = after else fail unmatched(pattern, c)
-      draft.add(:field(fields.size), fields.size + 1)
+      follows_whole_field = draft.items.last()?.body is some(:field(_))
+        and fields.last() is some(previous)
+        and not is_shortened(previous)
+
+      draft.add(:field(fields.size), fields.size + 1, period_divides: follows_whole_field)
       fields.push(field)
     } else if is_elision(before, c, rest) {
       draft.literal.push("{c}")
@@ -99,7 +104,7 @@ pub fn Layout.parse(pattern: Str) -> Layout fails PatternError {
       if inner.items.is_empty() {
         draft.literal.push("{opener}{inner.literal.join("")}{c}")
       } else {
-        draft.add(:group(groups.size), fields.size)
+        draft.add(:group(groups.size), fields.size, period_divides: false)
         groups.push(inner.finish("{opener}", "{c}"))
       }
     } else if opens(before, c, rest) {
@@ -125,8 +130,9 @@ fn Draft.new(opener: Char?, first_field: Size) -> Draft {
   Draft { opener, span: proof_only(Span { start: first_field, end: first_field }) }
 }
 
-// Shares out the text before a new item among the last item, the gap and the new item.
-fn Draft.add(edit self, body: Body, field_count: Int) {
+// Shares out the text before a new item among the last item, the gap and the new item. With
+// `period_divides`, a period that's all of that text is a separator.
+fn Draft.add(edit self, body: Body, field_count: Int, period_divides: Bool) {
   proved require @span.end <= field_count
   proved require if body is :field(at) { at == @span.end and field_count == at + 1 }
 
@@ -143,7 +149,12 @@ fn Draft.add(edit self, body: Body, field_count: Int) {
 
   span: ProofOnly<Span> = proof_only(Span { start: @span.end, end: field_count })
   literal = replace(edit @literal, [])
-  dividers = find_dividers(literal)
+  dividers: (Size, Size)? = if period_divides and literal is ["."] {
+    (0, 1)
+  } else {
+    find_dividers(literal)
+  }
+
   if edit @items.last() is some(last) {
     (start, end) = dividers else (count_periods(literal), literal.size)
     last.suffix = literal[..start].join("")
@@ -357,7 +368,7 @@ fn Group.fill(self, values: [Text], groups: [Text]) -> Text {
     if text.is_empty() {
       text.add(@opening)
     } else {
-      text.add(separator)
+      if not (separator == "." and text.ends_with(".")) { text.add(separator) }
       text.add(item.gap.word)
       text.add(item.gap.after_word)
     }

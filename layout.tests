@@ -1,6 +1,6 @@
 // Each field is filled with its own text, unless that's "_", which makes it absent.
 fn filled(pattern: Str) -> Text {
-  layout = Layout.parse(pattern)
+  layout = Layout.parse(pattern, _ => false)
   layout.fill(layout.fields.map(field => if field == "_" { "" } else { field }))
 }
 
@@ -158,7 +158,7 @@ test "an unmatched mark is refused" {
   (pattern, mark) =
     each((`{A`, '{'), (`A}`, '}'), (`({A}`, '('), (`{A})`, ')'), (`({A}]`, ']'), (`“{A}`, '“'))
 
-  expect Layout.parse(pattern) fails PatternError { pattern, problem: :unmatched(mark) }
+  expect Layout.parse(pattern, _ => false) fails PatternError { pattern, problem: :unmatched(mark) }
 }
 
 type Separator = space | comma | dash | hyphen | dot
@@ -242,7 +242,7 @@ test "quotes stay in pairs, and each particle stays with its field" (phrases: Li
 }
 
 test "any text is either refused or can be filled" (pattern: Text) {
-  layout = Layout.parse(pattern) catch _ { return }
+  layout = Layout.parse(pattern, _ => false) catch _ { return }
   expect layout.fill(layout.fields.map(_ => "")) == ""
   expect layout.fill(layout.fields.map(_ => "\u{e123}")).count("\u{e123}") >= layout.fields.size
 }

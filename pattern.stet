@@ -28,13 +28,17 @@ pub type Pattern { slots: List<Slot>, layout: Layout }
   claim @slots.size == @layout.fields.size
 
 pub fn Pattern.parse(source: Str) -> Pattern fails PatternError {
-  layout = Layout.parse(source)
+  layout = Layout.parse(source, is_shortened)
   slots = layout.fields.map(text => parse_slot(source, text))
   if not slots.any(slot => slot.is_name()) {
     fail PatternError { pattern: source, problem: :shows_no_name }
   }
 
   Pattern { slots, layout }
+}
+
+fn is_shortened(field: Str) -> Bool {
+  field.split(':').any(word => Shortening.from_name(word.trim()) is not none)
 }
 
 // Reads a field and its modifiers, as in "family:letter:upper".
