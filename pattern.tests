@@ -122,3 +122,11 @@ test "fields that periods join have one between each two, and after an initial" 
   king = Name(Person { given: "J.R.", family: ["King"] })
   expect formatted(samples.map(sample => sample.source).join("."), king) == expected
 }
+
+test "angle brackets around fields stay in a pair, and others are plain marks" {
+  ada = Name(Person { given: "Ada", family: ["King"] })
+  expect formatted(`{given} <{family} {suffix}>`, ada) == "Ada <King>"
+  expect formatted(`{given} <{middle} {family}>`, ada) == "Ada <King>"
+  expect formatted(`{given} <{middle} {suffix}> {family}`, ada) == "Ada King"
+  expect formatted(`{family}<<{given}`, ada) == "King<<Ada"
+}
