@@ -99,6 +99,7 @@ test "brackets and quotes stay while they hold something" {
   (open, close) = each(
     ("(", ")"),
     ("[", "]"),
+    ("<", ">"),
     ("（", "）"),
     ("「", "」"),
     ("\"", "\""),
@@ -147,6 +148,29 @@ test "brackets nest, and take their words with them" {
 test "brackets with no field in them are never split" {
   expect filled(`{A}(the elder) {_}`) == "A(the elder)"
   expect filled(`{_}(the elder) {A}`) == "A"
+}
+
+test "angle brackets nest with each other, and with brackets and quotes" {
+  expect filled(`{A} <<{B} {_}>, {_}>`) == "A <<B>>"
+  expect filled(`{A} (<{_} {B}> {_})`) == "A (<B>)"
+  expect filled(`{A} <'née {B} {_}' {_}>`) == "A <'née B'>"
+  expect filled(`{A} <{B} <x> {C} {_}>`) == "A <B <x> C>"
+  expect filled(`{A}<<{B} {_}>`) == "A<<B>"
+}
+
+test "a < or a > is a plain mark unless the pair is around a field, in the same brackets" {
+  pattern = each(
+    `{A}<<{_}<{B}`,
+    `{A}> {_}> <{B} <{_}`,
+    `<b>{A} {_}</b>`,
+    `{_}<a b> {A}`,
+    `<{A} ({B} {_}>) {C}`,
+    `(<{_} {A}) {B} {_}>`,
+    `"<{A}" "{B} {_}>"`,
+  )
+
+  expect filled(pattern)
+    == filled(pattern.replace("<", "≤").replace(">", "≥")).replace("≤", "<").replace("≥", ">")
 }
 
 test "a value's own punctuation is kept, and its period isn't doubled" {
@@ -216,6 +240,7 @@ table Quote | open: Str  | close: Str {
   double    | "\""       | "\""
   wide      | "\u{ff02}" | "\u{ff02}"
   brackets  | "("        | ")"
+  angles    | "<"        | ">"
 }
 
 table Particle | text: Str {
@@ -239,6 +264,55 @@ test "quotes stay in pairs, and each particle stays with its field" (phrases: Li
   }
 
   expect filled(pattern) == expected
+}
+
+// Writes each innermost pair that has a field in it as parentheses, and the rest as other symbols.
+fn without_angles(pieces: [Str]) -> Text {
+  var plain = pieces.map(piece => "{piece}")
+  for end in 0..plain.size {
+    if plain[end] != ">" { continue }
+    start = plain[..end].find_last_where(piece => piece == "<") else continue
+    has_field = plain[start..end].any(piece => piece.starts_with(`{`))
+    plain[start] = if has_field { "(" } else { "≤" }
+    plain[end] = if has_field { ")" } else { "≥" }
+  }
+
+  plain.join("").replace("<", "≤").replace(">", "≥")
+}
+
+test "paired angle brackets act as parentheses, and others as any symbol" (picks: List<u8>) {
+  all = ["<", ">", `{A}`, `{_}`, " ", ", ", "y", "."]
+  pieces = picks.map(pick => all[Int(pick) % all.size])
+  var expected = filled(without_angles(pieces))
+  for (mark, angle) in [("(", "<"), ("≤", "<"), (")", ">"), ("≥", ">")] {
+    expected = expected.replace(mark, angle)
+  }
+
+  expect filled(pieces.join("")) == expected
+}
+
+test "angle brackets never get a pattern refused, whatever they cross" (picks: List<u8>) {
+  // Brackets and quotes are closed as they should be, and the angles fall anywhere among them.
+  var pattern = "", closers = List<Str>()
+  for pick in picks {
+    match Int(pick) % 8 {
+      0 => {
+        pattern.add("(")
+        closers.push(")")
+      }
+      1 => {
+        pattern.add("“")
+        closers.push("”")
+      }
+      2 | 3 => pattern.add(closers.pop() else " ")
+      4 => pattern.add("<")
+      5 => pattern.add(">")
+      else => pattern.add(`{A}`)
+    }
+  }
+
+  pattern.add(closers.reversed().join("") + `{A}`)
+  expect filled(pattern) == pattern.trim().replace(`{A}`, "A")
 }
 
 test "any text is either refused or can be filled" (pattern: Text) {
