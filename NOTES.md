@@ -8,7 +8,6 @@
 - **Should a title or a suffix that's typed into a preferred name be recognized?** It isn't. The ticket leaves a preferred name whole "if the rest isn't a name", which is taken to mean a placeholder. So "Dr. Hall" is split like "Bob Hall", and is filed as "Hall, Dr.".
 - **Should a short form grow past the locale's last step?** It doesn't. If no step has `{middle}`, Siti Aminah and Siti Nur are both reported as "Siti". Going on to all their names would tell them apart, but would show names that the patterns leave out.
 - **Must short forms stand up to someone who's imitating another?** They don't. "Sam" with a Cyrillic а, or "maS" after a right-to-left override, is distinct from "Sam". Catching the first needs Unicode's table of look-alikes, and the second needs such names to be refused.
-- **Should other marks in a pattern count as brackets or separators?** `<`, `>`, `*` and a period go with the field that they touch. So `<{family} {suffix}>` can give "<King", and `{given}.{middle}.{family}` can give "Siti.Aminah.". Those marks have other uses, as in `{family}<<{given}` and `{given:letter}.{family:letter}`.
 - **Can patterns come from people you don't trust?** Their size has no limit, and the cost of a contrived one grows with its square. One of 80 KB took 1.7 GB to fill, and one of 440 KB took 9 seconds. If they can, a limit on a pattern's size would stop both.
 
 ## Rules that must always hold
@@ -36,6 +35,7 @@
 - A pattern's period isn't added after a part that ends with one, even as a separator. It's only a separator if it's all that's between two fields, so the one in `{given}.({middle})` stays with the given name.
 - A word between two fields, such as "y" or "bin", goes with the field after it. It's left out too if no field before it is shown.
 - A ' or a ’ in a pattern is an apostrophe, as in `d'{family}`, unless it starts a word or a field and another one closes it.
+- A > pairs with the nearest free < inside the same brackets or quotes. A pair with no field in it, as in `<b>`, is plain text, and so is one that's unpaired, which isn't refused.
 - Initials keep their case, so "van Gogh" gives "v. G.". A part with no letter or digit has its first symbol as its initial, with no mark after it.
 - In comparing and sorting, every kind of hyphen is the same, and so is every kind of apostrophe, including ´, ` and the ʻ and ʿ of Hawaiian and romanized Arabic.
 - A short form that two people have needed is left by both, if they can. One who has no longer form keeps it, and isn't reported unless someone else ends there too.

@@ -79,6 +79,8 @@ A million names take about half a second to format, and 2 to 4 seconds to shorte
 | `{given} ({middle}) {family}` | Ada King | Brackets and quotes stay only while they hold something. |
 | `{family} {given} {middle}様` | King Ada様 | A word at the end is for the whole name. |
 
+A `<` and a later `>` are brackets if a field is between them. Other marks, such as `*`, don't pair up, and go with the field that they touch. So `*{family} {suffix}*` gives "\*King" without a suffix.
+
 ## What's proved
 The proofs start from a pattern's list of fields, so they don't show that its text was read as you meant it. They assume that Stet's own libraries do what they claim.
 

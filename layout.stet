@@ -75,6 +75,7 @@ pub fn Layout.parse(pattern: Str, is_shortened: fn(Str) -> Bool) -> Layout fails
   var fields = List<Text>(), groups = List<Group>()
   var draft = Draft.new(none, 0), outer = List<Draft>()
   var rest = unicode.trim(pattern), last = ' '
+  angles = find_angle_brackets(rest)
   while rest.next_char() is some(c) {
     // The open drafts share out the fields so far, and only refer to groups that are finished.
     invariant are_nested(groups, fields.size)
@@ -88,6 +89,7 @@ pub fn Layout.parse(pattern: Str, is_shortened: fn(Str) -> Bool) -> Layout fails
     }
 
     before = replace(edit last, c)
+    is_angle = angles.has(rest.size)
     if c == '{' {
       (field, after) = rest.cut('}')
       rest = after else fail unmatched(pattern, c)
@@ -99,7 +101,7 @@ pub fn Layout.parse(pattern: Str, is_shortened: fn(Str) -> Bool) -> Layout fails
       fields.push(field)
     } else if is_elision(before, c, rest) {
       draft.literal.push("{c}")
-    } else if draft.opener is some(opener) and closes(opener, c) {
+    } else if draft.opener is some(opener) and (closes(opener, c) or (is_angle and c == '>')) {
       inner = replace(edit draft, outer.pop() else panic("a bracket is inside the pattern"))
       if inner.items.is_empty() {
         draft.literal.push("{opener}{inner.literal.join("")}{c}")
@@ -107,7 +109,7 @@ pub fn Layout.parse(pattern: Str, is_shortened: fn(Str) -> Bool) -> Layout fails
         draft.add(:group(groups.size), fields.size, period_divides: false)
         groups.push(inner.finish("{opener}", "{c}"))
       }
-    } else if opens(before, c, rest) {
+    } else if opens(before, c, rest) or is_angle {
       outer.push(replace(edit draft, Draft.new(c, fields.size)))
       last = ' '  // A word can start here.
     } else if unicode.category(c) is :close_punctuation {
@@ -120,6 +122,31 @@ pub fn Layout.parse(pattern: Str, is_shortened: fn(Str) -> Bool) -> Layout fails
   if draft.opener is some(opener) { fail unmatched(pattern, opener) }
   groups.push(draft.finish("", ""))
   Layout { fields, groups }
+}
+
+// A > pairs with the nearest free < in the same brackets or quotes, and they're brackets if a field
+// is between them. Returns how many bytes of the pattern come after each one that is.
+fn find_angle_brackets(pattern: Str) -> Set<Size> {
+  var found = Set<Size>(), open = List<(Char, Size)>()
+  var rest = pattern, last = ' ', after_field = pattern.size
+  while rest.next_char() is some(c) {
+    before = replace(edit last, c)
+    if is_elision(before, c, rest) { continue }
+    if c == '{' {
+      rest = rest.cut('}').1 else break
+      after_field = rest.size
+    } else if open.find_last_where(mark => mark.0 != '<') is some(at) and closes(open[at].0, c) {
+      open.truncate(at)
+    } else if c == '<' or opens(before, c, rest) {
+      open.push((c, rest.size))
+      last = ' '
+    } else if c == '>' and open.last() is some(('<', after_opener)) {
+      if after_field < after_opener { found.extend([after_opener, rest.size]) }
+      _ = open.pop()
+    }
+  }
+
+  found
 }
 
 fn unmatched(pattern: Str, mark: Char) -> PatternError {
@@ -304,6 +331,7 @@ fn closes(opener: Char, c: Char) -> Bool {
     '‹' | '›' => c is '‹' | '›'
     '(' => c == ')'
     '[' => c == ']'
+    '<' => false  // Only find_angle_brackets can tell which > does.
     else => c != '}' and unicode.category(c) is :close_punctuation
   }
 }
