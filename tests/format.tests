@@ -251,3 +251,13 @@ test "a preferred name isn't split into a family name and a placeholder" {
   bob = Person { given: "Robert", family: ["Hall"], preferred: "~ Hall" }
   expect forms(readme(), bob)[0] == "~ Hall Hall"
 }
+
+test "a pattern of more than 1,000 bytes is refused, with the limit" {
+  var conventions = readme()
+  conventions.given_first.formal = [`{given}` + "x".repeat(993)]
+  expect refusal(conventions) == "accepted"
+
+  source = `{given}` + each("x".repeat(994), "é".repeat(497), " ".repeat(994), "(".repeat(80_000))
+  conventions.given_first.formal = [source]
+  expect refusal(conventions) == "the pattern \"{source}\" is over the limit of 1,000 bytes"
+}
