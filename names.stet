@@ -88,6 +88,13 @@ spec fn are_read_from(patterns: [Pattern], sources: [Text]) -> Bool {
   }
 }
 
+spec fn Patterns.are_small(self) -> Bool {
+  (every source in @formal { source.size <= 1000 })
+    and (every source in @informal { source.size <= 1000 })
+    and (every source in @sorted { source.size <= 1000 })
+    and every source in @short { source.size <= 1000 }
+}
+
 pub fn Locale.new(conventions: Conventions) -> Locale fails PatternError | MissingPatterns {
   claim terminates
   claim if succeeds {
@@ -95,6 +102,11 @@ pub fn Locale.new(conventions: Conventions) -> Locale fails PatternError | Missi
       and result.spelling == conventions.spelling
       and result.given_first.is_read_from(conventions.given_first)
       and result.family_first.is_read_from(conventions.family_first)
+  }
+
+  // No list lets in a pattern that's large enough to exhaust memory.
+  claim if succeeds {
+    conventions.given_first.are_small() and conventions.family_first.are_small()
   }
 
   Locale {
@@ -107,6 +119,7 @@ pub fn Locale.new(conventions: Conventions) -> Locale fails PatternError | Missi
 
 fn PatternSet.parse(patterns: Patterns, order: Order) -> PatternSet {
   claim if succeeds { result.is_in(order) and result.is_read_from(patterns) }
+  claim if succeeds { patterns.are_small() }
 
   for (list, sources) in [
     ("formal", patterns.formal[..]),
