@@ -8,7 +8,6 @@
 - **Should a title or a suffix that's typed into a preferred name be recognized?** It isn't. The ticket leaves a preferred name whole "if the rest isn't a name", which is taken to mean a placeholder. So "Dr. Hall" is split like "Bob Hall", and is filed as "Hall, Dr.".
 - **Should a short form grow past the locale's last step?** It doesn't. If no step has `{middle}`, Siti Aminah and Siti Nur are both reported as "Siti". Going on to all their names would tell them apart, but would show names that the patterns leave out.
 - **Must short forms stand up to someone who's imitating another?** They don't. "Sam" with a Cyrillic а, or "maS" after a right-to-left override, is distinct from "Sam". Catching the first needs Unicode's table of look-alikes, and the second needs such names to be refused.
-- **Can patterns come from people you don't trust?** Their size has no limit, and the cost of a contrived one grows with its square. One of 80 KB took 1.7 GB to fill, and one of 440 KB took 9 seconds. If they can, a limit on a pattern's size would stop both.
 
 ## Rules that must always hold
 1. If I have a single name, I get exactly that name, whatever the pattern.

@@ -52,7 +52,7 @@ demo/main.stet is a longer example, which `stet run demo/main.stet` runs. tests/
 | Call | What it does |
 |-|-|
 | `Name(person)` | Takes any of `title`, `given`, `middle`, `family`, `suffix`, `preferred` and `order`. It fails with `NoName` if none of them is a name. |
-| `Locale(conventions)` | Reads and checks the patterns. It fails with `PatternError` or `MissingPatterns`. |
+| `Locale(conventions)` | Reads and checks the patterns, each of which can have up to 1,000 bytes. It fails with `PatternError` or `MissingPatterns`. |
 | `locale.format(name, style)` | Returns the `:formal`, `:informal` or `:sorted` form. |
 | `locale.short_forms(group)` | Returns `:distinct(text)` or `:ambiguous(text, first)` for each member. `first` is the position of the first member with that form. |
 | `locale.sort_order(group)` | Returns the members' positions in sorted order, comparing name by name and ignoring case, accents and punctuation. |
@@ -102,7 +102,7 @@ The proofs start from a pattern's list of fields, so they don't show that its te
 - Each member stops at a form that nobody else has come to, or at their last, and only a last form is reported. No way of doing that lets anyone stop sooner.
 - `sort_order` lists each member once, in order of their sort parts' keys, then of their sorted forms, and then as they were given.
 
-**Any input.** No call panics or runs forever, though one could run out of memory.
+**Any input.** No call panics or runs forever, though one could run out of memory. No locale accepts a pattern of more than 1,000 bytes.
 
 ## What's only tested
 tests/model.tests compares the calls with a slow model, on generated locales, people and groups. Examples and other generated tests cover the punctuation and Unicode.

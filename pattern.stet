@@ -27,7 +27,16 @@ type Slot { field: Field, shortening: Shortening? = none, casing: Casing? = none
 pub type Pattern { slots: List<Slot>, layout: Layout }
   claim @slots.size == @layout.fields.size
 
+// Patterns may come from a customer's settings, and what one costs can grow with its size squared.
+const max_pattern_size = 1000
+
 pub fn Pattern.parse(source: Str) -> Pattern fails PatternError {
+  claim if succeeds { source.size <= max_pattern_size }
+
+  if source.size > max_pattern_size {
+    fail PatternError { pattern: source, problem: :too_long(max_pattern_size) }
+  }
+
   layout = Layout.parse(source, is_shortened)
   slots = layout.fields.map(text => parse_slot(source, text))
   if not slots.any(slot => slot.is_name()) {

@@ -106,8 +106,10 @@ table Sample      | source: Str         | shown: Str | is_short: Bool {
   absent_initials | `{middle:initials}` | ""         | true
 }
 
+type Samples = List<Sample> where it.size <= 54  // With one more, these fit in 1,000 bytes.
+
 test "fields that periods join have one between each two, and after an initial" (
-  earlier: List<Sample>,
+  earlier: Samples,
   last: Sample,
 ) {
   samples = earlier + [last]

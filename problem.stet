@@ -7,7 +7,8 @@ pub type Problem =
   | unknown_field(Text)
   | bad_modifier(Text)  // It's unknown, or the field already has one of its kind.
   | shows_no_name
-  | wrong_order  // It's listed for one order, and shows names in the other.
+  | wrong_order     // It's listed for one order, and shows names in the other.
+  | too_long(Size)  // It has more bytes than this limit.
 
 PatternError is Shown {
   fn text(self) -> Text {
@@ -17,6 +18,7 @@ PatternError is Shown {
       :bad_modifier(word) => "has the unknown or conflicting modifier \"{word}\""
       :shows_no_name => "has no given, middle or family name"
       :wrong_order => "shows names in the opposite order to the one that it's listed for"
+      :too_long(limit) => "is over the limit of {limit.with_commas()} bytes"
     }
 
     "the pattern \"{@pattern}\" {reason}"
