@@ -1,13 +1,7 @@
 # Notes
 
 ## Open questions
-- **Does someone with a single name keep their title?** SPEC.md says that they always get that name, so they get it and nothing else: Dr. Sukarno is "Sukarno" even in formal use, and even under a pattern that adds an honorific or asks for capitals.
-- **Does a preferred name apply in formal and sorted use too?** It does, since showing a name that someone has dropped does more harm than being too familiar. For a legal name, leave `preferred` out.
-- **May a sorted form turn a stated order around?** It may. The stated order picks the sorted patterns, and those for given-first names are usually "Lovelace, Ada".
-- **May a title or a suffix decide where someone is filed?** They're never compared as names, but having one can pick another sorted pattern, and the position follows the form that's shown. With the patterns `{title} {given} {family}` and `{family}, {given}`, "Sir Al Young" is under A and "Young, Al" is under Y.
 - **Should a title or a suffix that's typed into a preferred name be recognized?** It isn't. The ticket leaves a preferred name whole "if the rest isn't a name", which is taken to mean a placeholder. So "Dr. Hall" is split like "Bob Hall", and is filed as "Hall, Dr.".
-- **Should a short form grow past the locale's last step?** It doesn't. If no step has `{middle}`, Siti Aminah and Siti Nur are both reported as "Siti". Going on to all their names would tell them apart, but would show names that the patterns leave out.
-- **Must short forms stand up to someone who's imitating another?** They don't. "Sam" with a Cyrillic а, or "maS" after a right-to-left override, is distinct from "Sam". Catching the first needs Unicode's table of look-alikes, and the second needs such names to be refused.
 
 ## Rules that must always hold
 1. If I have a single name, I get exactly that name, whatever the pattern.
@@ -23,9 +17,13 @@
 - Whitespace around a part is trimmed. A part is absent if it has only punctuation, invisible characters, and ASCII symbols or ー in either width, since people type "." or "~" for a family name that they don't have. Any other symbol, such as "★", is a name.
 - A repeated name isn't a placeholder, so one that's typed as both the given and the family name is shown twice.
 - A title or a suffix isn't a name, and several words in one part are one name.
+- A single name has no title: Dr. Sukarno is "Sukarno" even in formal use, and even under a pattern that adds an honorific or asks for capitals.
+- A preferred name applies in formal and sorted use too. For a legal name, leave `preferred` out.
+- A single name that's recorded as the family one stays beside another preferred name, as in "Karno Sukarno".
 - A preferred name that's the same as the given name leaves the middle name in place. Otherwise one that's the same as a family name, or as all of them together, is shown once, as the family name.
 - A preferred name is split where whole words at one end are the same as a family name. All the family names together are tried before one alone, then the end before the beginning, and then the longest name first. The middle name goes even if the rest is the given name.
-- It's left whole if the rest is a placeholder, or if all of it is the same as the given name, the given and middle names together, or one or all of the family names. So Mary Lee Lee may prefer "Mary Lee".
+- One that's split is still the greeting as it was written, even against a stated order. The patterns put its pieces in that order everywhere else.
+- A preferred name is left whole if the rest is a placeholder, or if all of it is the same as the given name, the given and middle names together, or one or all of the family names. So Mary Lee Lee may prefer "Mary Lee".
 - For those rules, "the same" ignores case, spacing and encoding, but not accents, and the preferred spelling wins: SUKARNO who prefers "Sukarno" is "Sukarno". If it respells all the family names together, they become one name.
 - If no informal pattern spells out a preferred name, the informal form is that name alone. A formal or sorted pattern with no `{given}`, as in "Dr. King", is used as it is.
 - Short steps that don't use a preferred name are skipped, and if the first doesn't, the preferred name alone takes its place. One that's split always takes the first step's place, and a later step may spell out its family names in several fields, or in capitals.
@@ -37,5 +35,9 @@
 - A > pairs with the nearest free < inside the same brackets or quotes. A pair with no field in it, as in `<b>`, is plain text, and so is one that's unpaired, which isn't refused.
 - Initials keep their case, so "van Gogh" gives "v. G.". A part with no letter or digit has its first symbol as its initial, with no mark after it.
 - In comparing and sorting, every kind of hyphen is the same, and so is every kind of apostrophe, including ´, ` and the ʻ and ʿ of Hawaiian and romanized Arabic.
+- Look-alike letters and direction overrides aren't detected. "Sam" with a Cyrillic а, or "maS" after a right-to-left override, is distinct from "Sam".
+- A short form never grows past the last step. If no step has `{middle}`, Siti Aminah and Siti Nur are both reported as "Siti".
 - A short form that two people have needed is left by both, if they can. One who has no longer form keeps it, and isn't reported unless someone else ends there too.
+- A sorted form may turn a stated order around, as in "Lovelace, Ada".
+- A title or a suffix may pick the sorted pattern, and the position follows the form that's shown. With `{title} {given} {family}` and `{family}, {given}`, "Sir Al Young" is under A and "Young, Al" is under Y.
 - Beyond picking a pattern, titles and suffixes don't affect a sorted position, except that ties go by the exact sorted form, and then by the order given.

@@ -14,13 +14,18 @@ fn main() {
       formal: [`{title} {family}`, `{given} {middle:initials} {family}, {suffix}`],
       informal: [`{given}`],
       sorted: [`{family}, {given} {middle}, {suffix}`],
-      short: [`{given}`, `{given} {family:letter}.`, `{given} {family}`],
+      short: [
+        `{given}`,
+        `{given} {family:letter}.`,
+        `{given} {family}`,
+        `{given} {middle} {family}`,
+      ],
     },
     family_first: Patterns {
       formal: [`{title} {family}`, `{family} {middle} {given}`],
       informal: [`{given}`],
       sorted: [`{family} {middle} {given}`],
-      short: [`{given}`, `{family} {given}`],
+      short: [`{given}`, `{family} {given}`, `{family} {middle} {given}`],
     },
   })
 
@@ -67,7 +72,7 @@ A million names take about half a second to format, and 2 to 4 seconds to shorte
 
 **Modifiers** follow a colon, as in `{family:letter:upper}`. `:initials` makes "J.-P. M." of "Jean-Paul Marie", and `:letter` makes "J". `:upper` and `:lower` change case. The conventions' `spelling` sets the marks after and between initials, and Turkish capitals.
 
-**Which pattern is used.** A person's stated order, or else the default one, picks `given_first` or `family_first`. Of a style's patterns, the first for which they have every part is used, or else the last that shows one of their names. Each pattern in `short` is a step, and someone takes the next one when another member has needed the same form. Someone with a single name gets just that name, so put the words of a greeting around the result and not in the pattern.
+**Which pattern is used.** A person's stated order, or else the default one, picks `given_first` or `family_first`. Of a style's patterns, the first for which they have every part is used, or else the last that shows one of their names. Each pattern in `short` is a step, and someone takes the next one when another member has needed the same form. A form never grows past the last step, so give that one `{middle}`. Someone with a single name gets just that name, so put the words of a greeting around the result and not in the pattern.
 
 **Punctuation** goes with an absent part:
 

@@ -1,4 +1,4 @@
-import names { Conventions, Locale, Name, Person, ShortForm, Spelling }
+import names { Conventions, Locale, Name, Order, Person, ShortForm, Spelling }
 import ./samples { english, japanese, named, readme }
 
 fn distinct(forms: [Str]) -> List<ShortForm> { forms.map(form => ShortForm.distinct(form)) }
@@ -191,4 +191,14 @@ test "it only grows by a later step that spells out both of its pieces" {
   gabo = Name(Person { given: "Gabriel", family: ["García", "Márquez"], preferred })
   expect Locale(conventions).short_forms([gabo]) == distinct([preferred])
   expect Locale(conventions).short_forms([gabo, gabo])[0] == :ambiguous(longest, 0)
+}
+
+test "the last step in README.md tells people apart by their middle names" {
+  (order, expected) = each(
+    (Order.given_first, ["Siti Aminah", "Siti Nur"]),
+    (Order.family_first, ["Aminah Siti", "Nur Siti"]),
+  )
+
+  group = ["Aminah", "Nur"].map(middle => Name(Person { given: "Siti", middle, order }))
+  expect Locale(readme()).short_forms(group) == distinct(expected)
 }

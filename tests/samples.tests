@@ -32,13 +32,18 @@ pub fn readme() -> Conventions {
       formal: [`{title} {family}`, `{given} {middle:initials} {family}, {suffix}`],
       informal: [`{given}`],
       sorted: [`{family}, {given} {middle}, {suffix}`],
-      short: [`{given}`, `{given} {family:letter}.`, `{given} {family}`],
+      short: [
+        `{given}`,
+        `{given} {family:letter}.`,
+        `{given} {family}`,
+        `{given} {middle} {family}`,
+      ],
     },
     family_first: Patterns {
       formal: [`{title} {family}`, `{family} {middle} {given}`],
       informal: [`{given}`],
       sorted: [`{family} {middle} {given}`],
-      short: [`{given}`, `{family} {given}`],
+      short: [`{given}`, `{family} {given}`, `{family} {middle} {given}`],
     },
   }
 }
