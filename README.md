@@ -72,7 +72,7 @@ A million names take about half a second to format, and 2 to 4 seconds to shorte
 
 **Modifiers** follow a colon, as in `{family:letter:upper}`. `:initials` makes "J.-P. M." of "Jean-Paul Marie", and `:letter` makes "J". `:upper` and `:lower` change case. The conventions' `spelling` sets the marks after and between initials, and Turkish capitals.
 
-**Which pattern is used.** A person's stated order, or else the default one, picks `given_first` or `family_first`. Of a style's patterns, the first for which they have every part is used, or else the last that shows one of their names. Each pattern in `short` is a step, and someone takes the next one when another member has needed the same form. A form never grows past the last step, so give that one `{middle}`. Someone with a single name gets just that name, so put the words of a greeting around the result and not in the pattern.
+**Which pattern is used.** A person's stated order, or else the default one, picks `given_first` or `family_first`. Of a style's patterns, the first for which they have every part is used, or else the last that shows one of their names. Each pattern in `short` is a step, and someone takes the next one when another member has needed the same form. A form never grows past the last step, so middle names only tell people apart if a step has `{middle}`. Someone with a single name gets just that name, so put the words of a greeting around the result and not in the pattern.
 
 **Punctuation** goes with an absent part:
 
@@ -90,7 +90,7 @@ A `<` and a later `>` are brackets if a field is between them. Other marks, such
 The proofs start from a pattern's list of fields, so they don't show that its text was read as you meant it. They assume that Stet's own libraries do what they claim.
 
 **Names**
-- Only a person with no name is refused. A part with only placeholder characters, such as "." or "~", is dropped, any other part that's kept is just trimmed or takes its spelling from the preferred name, and family names stay in order. Which characters those are is only tested.
+- Only a person with no name is refused. A part with only placeholder characters, such as "." or "~", is dropped, any other part that's kept is just trimmed or takes its spelling from the preferred name, and family names stay in order. Which characters are placeholders is only tested.
 - A `Name` doesn't keep the given and middle names that a preferred one replaces, so no pattern can show them. Nor does it put a whole preferred name beside a family name that reads the same, unless the given name did too. Whether a preferred name reads the same as one of their others is only tested.
 - If a preferred name is split, one end of it is the given name and the other is a family name, or all of them. One that reads as the given name, or as the given and middle names, is never split. Which others are split, and where, is only tested.
 - Someone with a single name gets exactly that name: in every style, as their only sort part, and as their short form in any group.
