@@ -1,7 +1,8 @@
 # Notes
 
 ## Open questions
-- **Should a title or a suffix that's typed into a preferred name be recognized?** It isn't. The ticket leaves a preferred name whole "if the rest isn't a name", which is taken to mean a placeholder. So "Dr. Hall" is split like "Bob Hall", and is filed as "Hall, Dr.".
+- **Should a preferred name match all the family names without a later one's particle?** It doesn't, since the ticket only drops the leading one. So Ana with the family names "Costa" and "da Silva", who prefers "Ana Costa Silva", matches just "Silva", and is "Ana Costa Costa Silva" in formal use.
+- **Is someone with only the family name "al-Biruni" to be "Biruni" if they prefer that?** They are. It's taken to be their preferred name that changes the single name, and not the particle. Otherwise they'd be "Biruni al-Biruni".
 
 ## Rules that must always hold
 1. If I have a single name, I get exactly that name, whatever the pattern.
@@ -12,6 +13,9 @@
 6. Nobody in my group has the same short form as I do, unless we're both reported.
 7. My short form only grows because someone else needed the shorter one too, and I'm only reported once it can't grow any more.
 8. In a Turkish locale, capitals alone never tell two people apart.
+9. My particle and core, with the space between them, are exactly my family name as I wrote it. The core is never empty.
+10. I'm never shown as a bare particle.
+11. Particles never change my single name, or take anything from my preferred name when I'm greeted.
 
 ## Other rules
 - Whitespace around a part is trimmed. A part is absent if it has only punctuation, invisible characters, and ASCII symbols or ー in either width, since people type "." or "~" for a family name that they don't have. Any other symbol, such as "★", is a name.
@@ -25,6 +29,8 @@
 - One that's split is still the greeting as it was written, even against a stated order. The patterns put its pieces in that order everywhere else.
 - A preferred name is left whole if the rest is a placeholder, or if all of it is the same as the given name, the given and middle names together, or one or all of the family names. So Mary Lee Lee may prefer "Mary Lee".
 - For those rules, "the same" ignores case, spacing and encoding, but not accents, and the preferred spelling wins: SUKARNO who prefers "Sukarno" is "Sukarno". If it respells all the family names together, they become one name.
+- Wherever those rules match one family name or all of them, it also matches without its leading particle. It then has no particle, even if what's left begins with another entry. A name that matches as it stands is taken before another's core that reads the same. Leaving out the particle doesn't by itself make several family names one.
+- A `:core` field doesn't spell out a preferred name, or a piece of one, that includes the particle, even beside a `:particle` field. A short step doesn't use the name through such a field either, unless it's shortened: the V of "de Vries" stands for that name.
 - If no informal pattern spells out a preferred name, the informal form is that name alone. A formal or sorted pattern with no `{given}`, as in "Dr. King", is used as it is.
 - Short steps that don't use a preferred name are skipped, and if the first doesn't, the preferred name alone takes its place. One that's split always takes the first step's place, and a later step may spell out its family names in several fields, or in capitals.
 - A pattern that spells out a name is passed over for someone who would get only initials from it. Someone whom no pattern can name gets all their names, with spaces between.
@@ -33,6 +39,9 @@
 - A word between two fields, such as "y" or "bin", goes with the field after it. It's left out too if no field before it is shown.
 - A ' or a ’ in a pattern is an apostrophe, as in `d'{family}`, unless it starts a word or a field and another one closes it.
 - A > pairs with the nearest free < inside the same brackets or quotes. A pair with no field in it, as in `<b>`, is plain text, and so is one that's unpaired, which isn't refused.
+- An entry that ends with a hyphen or an apostrophe may still have a space after it in a name, so "al- Sayed" has the core "Sayed".
+- A particle is joined to its core as it was written if only spaces are left between them once absent fields are dropped. The pattern's own spacing stays if it has no space there, as in `{family:particle}{family:core}`, or if the particle has `:letter` or `:initials`.
+- `:capital` gives Unicode's title case, so "ǆ" becomes "ǅ" and "ﬁ" becomes "Fi". It leaves a first character that has none, as in "'t Hooft".
 - Initials keep their case, so "van Gogh" gives "v. G.". A part with no letter or digit has its first symbol as its initial, with no mark after it.
 - In comparing and sorting, every kind of hyphen is the same, and so is every kind of apostrophe, including ´, ` and the ʻ and ʿ of Hawaiian and romanized Arabic.
 - Look-alike letters and direction overrides aren't detected. "Sam" with a Cyrillic а, or "maS" after a right-to-left override, is distinct from "Sam".
@@ -40,4 +49,4 @@
 - A short form that two people have needed is left by both, if they can. One who has no longer form keeps it, and isn't reported unless someone else ends there too.
 - A sorted form may turn a stated order around, as in "Lovelace, Ada".
 - A title or a suffix may pick the sorted pattern, and the position follows the form that's shown. With `{title} {given} {family}` and `{family}, {given}`, "Sir Al Young" is under A and "Young, Al" is under Y.
-- Beyond picking a pattern, titles and suffixes don't affect a sorted position, except that ties go by the exact sorted form, and then by the order given.
+- Beyond picking a pattern, titles, suffixes and `:particle` fields don't affect a sorted position, except that ties go by the exact sorted form, and then by the order given.
