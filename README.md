@@ -70,7 +70,7 @@ A million names take about half a second to format, and 2 to 4 seconds to shorte
 
 **A preferred name** takes the place of `{given}` and `{middle}`. If it begins or ends with a family name, or with all of them, it's split, and just the rest takes their place. So Robert Hall who prefers "Bob Hall" is filed as "Hall, Bob". His informal form and first short form are "Bob Hall", as he wrote it, and a later step is only used if it spells out both pieces. A family name in the middle, as in "Bob Hall Jr.", or with no space beside it, as in "田中ケン", isn't recognized.
 
-**Modifiers** follow a colon, as in `{family:letter:upper}`. `:initials` makes "J.-P. M." of "Jean-Paul Marie", and `:letter` makes "J". `:upper` and `:lower` change case. The conventions' `spelling` sets the marks after and between initials, and Turkish capitals.
+**Modifiers** follow a colon, as in `{family:letter:upper}`. `:initials` makes "J.-P. M." of "Jean-Paul Marie", and `:letter` makes "J". `:upper` and `:lower` change case, and `:capital` makes just the first character a capital. A field can have one of those three, which applies last. The conventions' `spelling` sets the marks after and between initials, and Turkish capitals.
 
 **Which pattern is used.** A person's stated order, or else the default one, picks `given_first` or `family_first`. Of a style's patterns, the first for which they have every part is used, or else the last that shows one of their names. Each pattern in `short` is a step, and someone takes the next one when another member has needed the same form. A form never grows past the last step, so middle names only tell people apart if a step has `{middle}`. Someone with a single name gets just that name, so put the words of a greeting around the result and not in the pattern.
 
@@ -99,7 +99,7 @@ The proofs start from a pattern's list of fields, so they don't show that its te
 - Anyone else's forms and sort parts come from the patterns that you supplied for that style and for their stated order, or else the default one, with the locale's spelling. Of the patterns that can name them, a style uses the first that's complete, or else the last. For someone with a preferred name, the informal style only counts those that spell it out, and is that name alone if none does or if it's split. Whether a pattern is complete, can name someone or spells out their preferred name is only tested, as is the form that lists all their names when none can.
 - A form has each of its pattern's fields, in the pattern's order, and a field with no modifier is its part, byte for byte. Which part each field stands for, and what comes between the fields, are only tested.
 - A formal, informal or short form is a single or preferred name alone, or else comes from a pattern that has its fields in the person's order.
-- The informal form has the preferred name in it, exactly as written, provided that no informal pattern for that order has `:upper` or `:lower`.
+- The informal form has the preferred name in it, exactly as written, provided that no informal pattern for that order has `:upper`, `:lower` or `:capital`.
 
 **Groups**
 - A person's possible short forms are those of the steps that suit them, in order, with their preferred name in place of a first step that doesn't. A preferred name that's split is always the first form. Someone who is left with none gets all their names. Which steps suit them is only tested.

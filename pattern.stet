@@ -21,7 +21,7 @@ table Field      | kind: Kind {
 }
 
 type Shortening = initials | letter
-type Casing = upper | lower
+type Casing = upper | lower | capital
 type Slot { field: Field, shortening: Shortening? = none, casing: Casing? = none }
 
 pub type Pattern { slots: List<Slot>, layout: Layout }
@@ -125,6 +125,7 @@ fn Slot.format(self, name: Name, rules: Spelling) -> Text {
     none => text
     some(:upper) => rules.upper(text)
     some(:lower) => rules.lower(text)
+    some(:capital) => rules.capital(text)
   }
 }
 

@@ -36,6 +36,22 @@ test "modifiers shorten a part and change its case" {
     == "Ada"
 }
 
+test "a first capital can go on any field, and comes after the other modifiers" {
+  bell = Name(Person { title: "dr.", given: "bell jo", family: ["'t Hooft"] })
+  expect formatted(`{title:capital} {given:capital} {middle:capital} {family:capital}`, bell)
+    == "Dr. Bell jo 't Hooft"
+  expect formatted(`{given:capital:initials} {family:capital:letter}`, bell) == "B. j. T"
+}
+
+test "a first capital is refused beside another change of case" {
+  (first, second) = each(("capital", "upper"), ("lower", "capital"), ("capital", "capital"))
+  source = "\{family:{first}:{second}}"
+  expect Pattern.parse(source) fails PatternError {
+    pattern: source,
+    problem: :bad_modifier(second),
+  }
+}
+
 test "initials alone only name someone in a monogram" {
   siti = Name(Person { given: "Siti", middle: "Aminah" })
   expect not Pattern.parse(`{given:initials} {family}`).can_name(siti)

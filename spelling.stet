@@ -88,3 +88,18 @@ pub fn Spelling.lower(self, text: Str) -> Text {
   if not @has_dotted_i { return unicode.lower(text) }
   unicode.lower(unicode.nfc(text).replace("I", "ı").replace("İ", "i"))
 }
+
+// Makes the first character a capital. One that stands for several letters, as "ǆ" and "ﬁ" do, only
+// gets a capital for the first of them.
+pub fn Spelling.capital(self, text: Str) -> Text {
+  var rest = text
+  first = rest.next_char() else return ""
+  if unicode.lower_char(first) != first { return text }
+
+  title = if @has_dotted_i and first == 'i' { 'İ' } else { unicode.title_char(first) }
+  upper = unicode.upper("{first}")
+  if title != first or upper.char_count() == 1 { return "{title}{rest}" }
+
+  head = upper.first_chars(1)
+  "{head}{unicode.lower(upper.trim_prefix(head))}{rest}"
+}

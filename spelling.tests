@@ -76,3 +76,33 @@ test "a name that's written as its initials has the same ones" (marks: List<u8>)
   initials = Spelling {}.initials(part)
   expect Spelling {}.initials(initials) == initials
 }
+
+test "only the first character becomes a capital" {
+  (text, expected) = each(
+    ("van der Berg", "Van der Berg"),
+    ("McDONALD", "McDONALD"),
+    ("'t Hooft", "'t Hooft"),
+    ("e\u{301}mile", "E\u{301}mile"),
+    ("ǆeko", "ǅeko"),
+    ("ǄEKO", "ǄEKO"),
+    ("ﬁtz", "Fitz"),
+    ("ბერიძე", "ბერიძე"),
+    ("田中", "田中"),
+    ("", ""),
+  )
+
+  expect Spelling { has_dotted_i: each(false, true) }.capital(text) == expected
+}
+
+test "a first capital follows the locale" {
+  expect Spelling {}.capital("ibn Sina") == "Ibn Sina"
+  expect Spelling { has_dotted_i: true }.capital("ibn Sina") == "İbn Sina"
+  expect Spelling { has_dotted_i: true }.capital("ışık") == "Işık"
+}
+
+test "a first capital leaves the rest of any text alone" (text: Text, has_dotted_i: Bool) {
+  rules = Spelling { has_dotted_i }
+  first = text.first_chars(1)
+  expect rules.capital(text) == rules.capital(first) + text[first.size..]
+  expect rules.capital(rules.capital(text)) == rules.capital(text)
+}

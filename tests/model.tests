@@ -14,7 +14,7 @@ type Field =
   | earlier_family
   | suffix
 
-type Modifier = plain | initials | letter | upper | lower | upper_letter
+type Modifier = plain | initials | letter | upper | lower | upper_letter | capital
 data Slot { field: Field, modifier: Modifier }
 type Slots = List<Slot> where 1 <= it.size <= 3
 type Choices = List<Slots> where 1 <= it.size <= 3
@@ -24,7 +24,10 @@ data Culture { default_order: Order, given_first: Lists, family_first: Lists, is
 fn Slot.is_name(self) -> Bool { @field is not :title | :suffix }
 fn Slot.is_family(self) -> Bool { @is_name() and @field is not :given | :middle }
 fn Slot.is_one_letter(self) -> Bool { @modifier is :letter | :upper_letter }
-fn Slot.is_spelled_out(self) -> Bool { @is_name() and @modifier is :plain | :upper | :lower }
+
+fn Slot.is_spelled_out(self) -> Bool {
+  @is_name() and @modifier is :plain | :upper | :lower | :capital
+}
 
 // Makes drawn slots into patterns that a locale accepts: each has a name, and is in the order.
 fn valid(choices: Choices, order: Order?) -> List<List<Slot>> {
@@ -43,7 +46,7 @@ fn valid(choices: Choices, order: Order?) -> List<List<Slot>> {
 }
 
 fn sources(choices: Choices, order: Order?) -> List<Text> {
-  modifiers = ["", ":initials", ":letter", ":upper", ":lower", ":letter:upper"]
+  modifiers = ["", ":initials", ":letter", ":upper", ":lower", ":letter:upper", ":capital"]
   valid(choices, order).map(slots => {
     slots.map(slot => "\{{slot.field.name}{modifiers[Int(slot.modifier)]}}").join(" ")
   })
@@ -221,6 +224,7 @@ fn Model.spell(self, slot: Slot) -> Text {
     :upper => part.replace("i", capital_i).upper_ascii()
     :lower => part.lower_ascii()
     :upper_letter => part[..1].replace("i", capital_i).upper_ascii()
+    :capital => part[..1].replace("i", capital_i).upper_ascii() + part[1..]
   }
 }
 
