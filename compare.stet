@@ -56,6 +56,18 @@ pub fn split_at_key(name: Str, at: Int) -> (Str, Str)? {
   if first < end { (cuts[first].0, cuts[end - 1].1) } else { none }
 }
 
+// Splits a name after its shortest beginning that has this own_name_key, which has to end with a
+// hyphen or an apostrophe. There's none if that mark came from part of a character, as in "ŉ".
+pub fn split_after_key(name: Str, key: Str) -> (Str, Str)? {
+  from name
+
+  var cuts = List<(Str, Str)>(), rest = name
+  while rest.next_char() is not none { cuts.push((name[..name.size - rest.size], rest)) }
+
+  cut = try cuts.get(cuts.partition_point(each => own_name_key(each.0).size < key.size))
+  if own_name_key(cut.0) == key { cut } else { none }
+}
+
 // Returns the form in one encoding, with one kind of space, hyphen and apostrophe.
 fn with_plain_marks(form: Str) -> Text {
   // A lone acute accent stands for an apostrophe, and its normal form is a space with an accent.

@@ -1,0 +1,47 @@
+// Finds the particle that a family name begins with, such as "van der" or "al-".
+import unicode
+import ./compare { own_name_key, split_after_key, split_at_key }
+import ./marks { is_placeholder }
+
+// A list of particles, by their keys. `sizes` has each size of key once, with the largest first, so
+// that a name takes one lookup for each size and not one for each entry.
+pub type Particles { keys: Set<Text> = Set(), sizes: List<Size> = [] }
+
+// A family name that has a particle, as it was written. `space` is empty in "al-Sayed".
+pub data Divided { particle: Text, space: Text, core: Text }
+
+pub fn Particles.new(entries: [Text]) -> Particles {
+  keys = entries.filter(is_name).map(entry => own_name_key(unicode.trim(entry)))
+  var sizes = keys.map(key => Size(key.size))
+  sizes.sort_by_int(size => -size)
+  sizes.dedup()
+  Particles { keys: Set.of(keys), sizes }
+}
+
+pub fn Particles.is_empty(self) -> Bool { @sizes.is_empty() }
+
+// Divides a family name after the longest entry that it begins with and that leaves a name.
+pub fn Particles.divide(self, name: Str) -> Divided? {
+  key = own_name_key(name)
+  for size in @sizes {
+    entry = key.slice(0, size) else continue
+    if not @keys.has(entry) { continue }
+
+    (particle, core) = split_off(name, key, entry) else continue
+    if is_name(core) {
+      return Divided { particle, space: name[particle.size..name.size - core.size], core }
+    }
+  }
+
+  none
+}
+
+// Splits a name whose key begins with the entry, if the entry ends where a particle may.
+fn split_off(name: Str, key: Str, entry: Str) -> (Str, Str)? {
+  from name
+
+  if key.get(entry.size) == ' ' { return split_at_key(name, entry.size) }
+  if entry.ends_with("-") or entry.ends_with("'") { split_after_key(name, entry) } else { none }
+}
+
+fn is_name(text: Str) -> Bool { not text.chars.all(is_placeholder) }
