@@ -7,6 +7,7 @@ must not panic
 
 import ./compare { SortKey, filing_key, filing_order, reading_key }
 import ./lengthen { Ladder, choose_steps, find_clashes, is_contested, is_least, is_settled }
+import ./particles { Particles }
 import ./pattern { Pattern, choose, is_choice }
 import ./person
 import ./problem
@@ -38,6 +39,9 @@ pub data Conventions {
   given_first: Patterns,
   family_first: Patterns,
   spelling: Spelling = Spelling {},
+  // What a family name may begin with, such as "van der" or "al-", unless a person states their
+  // own.
+  particles: List<Text> = [],
 }
 
 // One of the lists in a Patterns is empty.
@@ -53,6 +57,7 @@ pub type Locale {
   given_first: PatternSet,
   family_first: PatternSet,
   spelling: Spelling,
+  particles: Particles,
 }
   claim @given_first.is_in(:given_first) and @family_first.is_in(:family_first)
 
@@ -100,6 +105,7 @@ pub fn Locale.new(conventions: Conventions) -> Locale fails PatternError | Missi
   claim if succeeds {
     result.default_order == conventions.default_order
       and result.spelling == conventions.spelling
+      and identical(result.particles, Particles(conventions.particles))
       and result.given_first.is_read_from(conventions.given_first)
       and result.family_first.is_read_from(conventions.family_first)
   }
@@ -114,6 +120,7 @@ pub fn Locale.new(conventions: Conventions) -> Locale fails PatternError | Missi
     given_first: PatternSet.parse(conventions.given_first, :given_first),
     family_first: PatternSet.parse(conventions.family_first, :family_first),
     spelling: conventions.spelling,
+    particles: Particles(conventions.particles),
   }
 }
 
@@ -171,30 +178,35 @@ fn Locale.patterns_for(self, name: Name) -> read PatternSet {
   }
 }
 
+// The name that the patterns are given, once its particles have been found.
+spec fn Locale.resolve(self, name: Name) -> Name { name.with_particles(@particles) else name }
+
 pub fn Locale.format(self, name: Name, style: Style) -> Text {
+  spec resolved = @resolve(name)
+
   claim terminates
   claim every only: Text {
-    if name.is_just(only) { result == only }
+    if name.is_just(only) or resolved.is_just(only) { result == only }
   }
 
   // Anyone else gets the style's best pattern for their order, in the locale's spelling.
-  claim if name.has_several() {
+  claim if resolved.has_several() {
     own = @patterns_for(name)
     match style {
-      :formal => result == own.best(own.formal, name).format(name, @spelling)
-      :sorted => result == own.best(own.sorted, name).format(name, @spelling)
-      :informal if name.is_split() => result == name.preferred
+      :formal => result == own.best(own.formal, resolved).format(resolved, @spelling)
+      :sorted => result == own.best(own.sorted, resolved).format(resolved, @spelling)
+      :informal if resolved.is_split() => result == name.preferred
       :informal if name.preferred == "" =>
-        result == own.best(own.informal, name).format(name, @spelling)
-      :informal => match own.find_greeting(name) {
-        some(at) => result == own.informal[at].format(name, @spelling)
+        result == own.best(own.informal, resolved).format(resolved, @spelling)
+      :informal => match own.find_greeting(resolved) {
+        some(at) => result == own.informal[at].format(resolved, @spelling)
         none => result == name.preferred
       }
     }
   }
 
   // Nobody is addressed with their names the wrong way around.
-  claim style is :sorted or @is_in_own_order(result, name)
+  claim style is :sorted or @is_in_own_order(result, resolved)
 
   // Nobody with a preferred name is greeted without it, spelled as they wrote it.
   claim if style is :informal
@@ -204,19 +216,20 @@ pub fn Locale.format(self, name: Name, style: Style) -> Text {
   }
 
   // If it's split into a given and a family name, no pattern adds to it or changes it.
-  claim if style is :informal and name.is_split() { result == name.preferred }
+  claim if style is :informal and resolved.is_split() { result == name.preferred }
 
-  if name.single() is some(only) { return only }
+  shown = name.with_particles(@particles) else name
+  if shown.single() is some(only) { return only }
 
   set = @patterns_for(name)
   match style {
-    :formal => set.best(set.formal, name).format(name, @spelling)
-    :sorted => set.best(set.sorted, name).format(name, @spelling)
-    :informal if name.is_split() => name.preferred
-    :informal if name.preferred == "" => set.best(set.informal, name).format(name, @spelling)
+    :formal => set.best(set.formal, shown).format(shown, @spelling)
+    :sorted => set.best(set.sorted, shown).format(shown, @spelling)
+    :informal if shown.is_split() => name.preferred
+    :informal if name.preferred == "" => set.best(set.informal, shown).format(shown, @spelling)
     :informal => {
-      at = set.find_greeting(name) else return name.preferred
-      set.informal[at].format(name, @spelling)
+      at = set.find_greeting(shown) else return name.preferred
+      set.informal[at].format(shown, @spelling)
     }
   }
 }
@@ -264,21 +277,24 @@ fn PatternSet.find_greeting(self, name: Name) -> Size? {
 // Returns the names that a person is filed under, most significant first, as in ["King", "Ada"].
 // To sort by one language's alphabet, give these to its collator.
 pub fn Locale.sort_parts(self, name: Name) -> List<Text> {
+  spec resolved = @resolve(name)
+
   claim terminates
   claim every only: Text {
-    if name.is_just(only) { result == [only] }
+    if name.is_just(only) or resolved.is_just(only) { result == [only] }
   }
 
   // Anyone else is filed by the same pattern that makes their sorted form.
-  claim if name.has_several() {
+  claim if resolved.has_several() {
     own = @patterns_for(name)
-    result == own.best(own.sorted, name).names_shown(name, @spelling)
+    result == own.best(own.sorted, resolved).names_shown(resolved, @spelling)
   }
 
-  if name.single() is some(only) { return [only] }
+  shown = name.with_particles(@particles) else name
+  if shown.single() is some(only) { return [only] }
 
   set = @patterns_for(name)
-  set.best(set.sorted, name).names_shown(name, @spelling)
+  set.best(set.sorted, shown).names_shown(shown, @spelling)
 }
 
 // Returns the positions of the names, in the order of their sorted forms. They're compared part by
@@ -326,11 +342,11 @@ pub fn Locale.short_forms(self, group: [Name]) -> List<ShortForm> {
   // The rules on single names and on order hold in any group.
   claim every who, form in result {
     every only: Text {
-      if group[who].is_just(only) { form.text() == only }
+      if group[who].is_just(only) or @resolve(group[who]).is_just(only) { form.text() == only }
     }
   }
 
-  claim every who, form in result { @is_in_own_order(form.text(), group[who]) }
+  claim every who, form in result { @is_in_own_order(form.text(), @resolve(group[who])) }
 
   // Exactly those whose forms read the same are reported, and they're reported together.
   claim every who, form in result {
@@ -419,8 +435,14 @@ pub spec fn Locale.reads_same(self, a: ShortForm, b: ShortForm) -> Bool {
   @reading_key(a.text()) == @reading_key(b.text())
 }
 
-// Returns the forms that a person can have, without the steps that don't suit them.
 fn Locale.ladder(self, name: Name) -> Ladder {
+  claim result == @possible_forms(@resolve(name))
+
+  @possible_forms(name.with_particles(@particles) else name)
+}
+
+// Returns the forms that a person can have, without the steps that don't suit them.
+fn Locale.possible_forms(self, name: Name) -> Ladder {
   claim every only: Text {
     if name.is_just(only) { result == [only] }
   }

@@ -20,6 +20,11 @@ pub fn Particles.new(entries: [Text]) -> Particles {
 
 pub fn Particles.is_empty(self) -> Bool { @sizes.is_empty() }
 
+// Returns a list of just the particles that these family names have.
+pub fn Particles.found_in(self, names: [Text]) -> Particles {
+  Particles(names.filter_map(name => @divide(name)).map(divided => divided.particle))
+}
+
 // Divides a family name after the longest entry that it begins with and that leaves a name.
 pub fn Particles.divide(self, name: Str) -> Divided? {
   key = own_name_key(name)

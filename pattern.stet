@@ -1,6 +1,7 @@
 // One pattern, such as "{family}, {given}", and the choice among several.
 import ./in_turn { joined_has, shows_each, shows_in_turn }
 import ./layout { Layout }
+import ./particles { Divided }
 import ./person { Name, Order, is_family_name }
 import ./problem { PatternError }
 import ./spelling { Spelling, letter }
@@ -20,9 +21,16 @@ table Field      | kind: Kind {
   suffix         | :extra
 }
 
+type Portion = core | particle
 type Shortening = initials | letter
 type Casing = upper | lower | capital
-type Slot { field: Field, shortening: Shortening? = none, casing: Casing? = none }
+
+type Slot {
+  field: Field,
+  portion: Portion? = none,
+  shortening: Shortening? = none,
+  casing: Casing? = none,
+}
 
 pub type Pattern { slots: List<Slot>, layout: Layout }
   claim @slots.size == @layout.fields.size
@@ -58,7 +66,9 @@ fn parse_slot(source: Str, text: Str) -> Slot fails PatternError {
 
   var slot = Slot { field }
   for word in words[1..] {
-    if slot.shortening is none and Shortening.from_name(word) is some(shortening) {
+    if field.kind is :family and slot.portion is none and Portion.from_name(word) is some(portion) {
+      slot.portion = portion
+    } else if slot.shortening is none and Shortening.from_name(word) is some(shortening) {
       slot.shortening = shortening
     } else if slot.casing is none and Casing.from_name(word) is some(casing) {
       slot.casing = casing
@@ -67,15 +77,34 @@ fn parse_slot(source: Str, text: Str) -> Slot fails PatternError {
     }
   }
 
+  // A family name's letter is its core's, unless the pattern asks for its particle's.
+  if field.kind is :family and slot.portion is none and slot.shortening is some(:letter) {
+    slot.portion = :core
+  }
+
   slot
 }
 
-fn Slot.is_name(self) -> Bool { @field.kind != :extra }
+// A particle alone is treated like a suffix.
+fn Slot.kind(self) -> Kind {
+  if @portion is some(:particle) { :extra } else { @field.kind }
+}
+
+fn Slot.is_name(self) -> Bool { @kind() != :extra }
 
 fn Slot.is_whole_name(self) -> Bool { @is_name() and @shortening is none }
 
 // Returns the part of the name that the slot is for, which is empty if it's absent.
 fn Slot.part(self, name: Name) -> Text {
+  match @portion {
+    some(:particle) => @divided(name)?.particle else ""
+    some(:core) if @divided(name) is not none => @names_kept(name).join(" ")
+    else => @whole_part(name)
+  }
+}
+
+// Returns the part that the slot's field is for, with both its particle and its core.
+fn Slot.whole_part(self, name: Name) -> Text {
   match @field {
     :title => name.title
     :given => name.given
@@ -108,6 +137,26 @@ fn Slot.family_names(self, name: Name) -> [Text] {
     :last_family => name.family.last_items(1)
     :earlier_family => name.family.first_items(others)
   }
+}
+
+// Returns the position of the first family name that the slot is for, if there is one.
+fn Slot.first_position(self, name: Name) -> Int? {
+  if @family_names(name).is_empty() { return none }
+  match @field {
+    :later_family => 1
+    :last_family => name.family.size - 1
+    else => 0
+  }
+}
+
+// Of several family names, only the first one's particle counts.
+fn Slot.divided(self, name: Name) -> read Divided? { name.divided_at(try @first_position(name)) }
+
+// Returns the slot's family names, without a particle that it leaves out.
+fn Slot.names_kept(self, name: Name) -> List<Text> {
+  var names = copy @family_names(name)
+  if @portion is some(:core) and @divided(name) is some(divided) { names[0] = divided.core }
+  names
 }
 
 fn Slot.format(self, name: Name, rules: Spelling) -> Text {
@@ -161,14 +210,14 @@ pub spec fn Pattern.keeps_case(self) -> Bool {
   every slot in @slots { slot.casing is none }
 }
 
-// Returns the names that the pattern shows, without a title, a suffix or punctuation between them.
-// Family fields in a row make one name, or one person's second family name would be compared with
-// another's given name.
+// Returns the names that the pattern shows, without a title, a suffix, a particle that's alone
+// or punctuation between them. Family fields in a row make one name, or one person's second family
+// name would be compared with another's given name.
 pub fn Pattern.names_shown(self, name: Name, rules: Spelling) -> List<Text> {
   var names = List<Text>(), family = ""
   for slot in @slots {
     text = slot.format(name, rules)
-    match slot.field.kind {
+    match slot.kind() {
       :personal => names.extend([replace(edit family, ""), text])
       :family if text != "" => family = if family == "" { text } else { "{family} {text}" }
       else => {}
@@ -201,11 +250,16 @@ fn Slot.is_preferred(self, name: Name) -> Bool {
     result
   }
 
+  // A core's initial stands for its whole name, but a core that's spelled out doesn't.
+  if @portion is some(:core) and @shortening is none {
+    return @part(name) == name.preferred or @names_kept(name).has(name.preferred)
+  }
+
   family = @family_names(name)
 
   // One letter only stands for the first of several names.
   shown = if @shortening is some(:letter) { family.first_items(1) } else { family }
-  @part(name) == name.preferred or shown.has(name.preferred)
+  @whole_part(name) == name.preferred or shown.has(name.preferred)
 }
 
 // Whether the pattern shows the name that the person prefers, if only as an initial.
@@ -222,7 +276,7 @@ pub fn Pattern.spells_preferred(self, name: Name) -> Bool {
 // fields may share the work.
 pub fn Pattern.spells_pieces(self, name: Name) -> Bool {
   whole = @slots.filter(slot => slot.is_whole_name())
-  family = whole.flat_map(slot => slot.family_names(name)).join(" ")
+  family = whole.flat_map(slot => slot.names_kept(name)).join(" ")
   whole.any(slot => slot.field is :given) and " {family} ".contains(" {name.preferred_family} ")
 }
 
@@ -235,15 +289,16 @@ pub fn Pattern.keeps(self, order: Order) -> Bool {
     :family_first => (Kind.family, Kind.personal)
   }
 
-  start = @slots.find_where(slot => slot.field.kind == last) else return true
-  not @slots[start..].any(slot => slot.field.kind == first)
+  start = @slots.find_where(slot => slot.kind() == last) else return true
+  not @slots[start..].any(slot => slot.kind() == first)
 }
 
 pub spec fn Pattern.is_in(self, order: Order) -> Bool {
   every a, personal in @slots {
     every b, family in @slots {
       if personal.field is :given | :middle
-          and family.field is not :title | :given | :middle | :suffix {
+          and family.field is not :title | :given | :middle | :suffix
+          and family.portion is not some(:particle) {
         (a < b) == (order == :given_first)
       }
     }

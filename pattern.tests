@@ -1,3 +1,4 @@
+import ./particles { Particles }
 import ./person { Person }
 
 fn jose() -> Name {
@@ -34,6 +35,54 @@ test "modifiers shorten a part and change its case" {
   expect formatted(`{given} {later_family:upper:letter}.`, jose()) == "José D."
   expect formatted(`{given} {middle:letter}. {family:initials}`, Name(Person { given: "Ada" }))
     == "Ada"
+}
+
+fn dutch_name(family: [Str]) -> Name {
+  name = Name(Person { given: "Anna", family: family.map(part => "{part}") })
+  name.with_particles(Particles(["van", "van der", "de", "al-"])) else name
+}
+
+test "each family field has a core and a particle, which are its first name's" {
+  name = dutch_name(["de Vries", "van  Gogh", "al-Sayed"])
+  (field, expected) = each(
+    ("family", "Vries van  Gogh al-Sayed/de"),
+    ("first_family", "Vries/de"),
+    ("later_family", "Gogh al-Sayed/van"),
+    ("last_family", "Sayed/al-"),
+    ("earlier_family", "Vries van  Gogh/de"),
+  )
+
+  expect formatted("\{{field}:core}/\{{field}:particle}", name) == expected
+}
+
+test "a particle is absent if the field's first name has none, or it has no names" {
+  expect formatted(`{family:core} ({family:particle})`, dutch_name(["Smit", "de Vries"]))
+    == "Smit de Vries"
+  expect formatted(`{given}, {earlier_family:particle} {earlier_family:core}`, dutch_name([
+    "de Vries",
+  ])) == "Anna"
+}
+
+test "a core or a particle is taken before the other modifiers" {
+  (field, expected) = each(
+    ("family:letter", "B"),
+    ("family:letter:core", "B"),
+    ("family:letter:particle", "v"),
+    ("family:initials", "v. d. B."),
+    ("family:initials:core", "B."),
+    ("family:particle:initials", "v. d."),
+    ("family:capital:particle", "Van der"),
+    ("family:upper:core", "BERG"),
+  )
+
+  expect formatted("\{given} \{{field}}", dutch_name(["van der Berg"])) == "Anna {expected}"
+}
+
+test "a core or a particle is refused beside another, or on another field" {
+  last = each("core", "particle")
+  field = each("title", "given", "middle", "suffix", "family:core", "family:letter:particle")
+  source = "\{{field}:{last}} \{family}"
+  expect Pattern.parse(source) fails PatternError { pattern: source, problem: :bad_modifier(last) }
 }
 
 test "a first capital can go on any field, and comes after the other modifiers" {

@@ -2,6 +2,7 @@
 import unicode
 import ./compare { own_name_key, split_at_key }
 import ./marks { is_blank, is_placeholder }
+import ./particles { Divided, Particles }
 
 pub type Order = given_first | family_first
 
@@ -18,6 +19,9 @@ pub data Person {
   preferred: Text = "",
   // The order that they've stated. If it's none, the locale decides.
   order: Order? = none,
+  // The particles that they've stated, in place of the locale's. An empty list keeps their family
+  // names whole.
+  particles: List<Text>? = none,
 }
 
 // A person's name as it may be shown. An absent part is empty. A given name that a preferred one
@@ -32,6 +36,10 @@ pub type Name {
   // The family name that `preferred` begins or ends with, if it's split. The rest is in `given`.
   internal readonly preferred_family: Text,
   pub readonly order: Order?,
+  // Of the particles that they've stated, those that their family names have.
+  own_particles: Particles?,
+  // The pieces of each family name that has a particle. It's empty until with_particles is called.
+  divided: List<Divided?> = [],
 }
   claim @given != "" or @middle != "" or @family.size > 0
   claim every part in @family { part != "" }
@@ -148,8 +156,29 @@ pub fn Name.new(person: Person) -> Name fails NoName {
     preferred,
     preferred_family,
     order: person.order,
+    own_particles: own_particles(person),
   }
 }
+
+// A list may be long, so only what's needed is kept. A preferred name can make the family names
+// one.
+fn own_particles(person: Person) -> Particles? {
+  entries = try person.particles
+  family = person.family.map(tidy).filter(part => part != "")
+  Particles(entries).found_in(family + [family.join(" ")])
+}
+
+// Returns the name with its particles found, by the person's own list or else by the locale's. It's
+// none if there's nothing to look for.
+internal fn Name.with_particles(self, listed: Particles) -> Name? {
+  particles = @own_particles else listed
+  if particles.is_empty() or @single() is not none { return none }
+
+  Name { ..self, divided: @family.map(part => particles.divide(part)) }
+}
+
+// Returns the pieces of the family name at this position, if it has a particle.
+internal fn Name.divided_at(self, at: Int) -> read Divided? { try @divided.get(at) }
 
 fn personal_names(person: Person) -> Text { "{tidy(person.given)} {tidy(person.middle)}" }
 

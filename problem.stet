@@ -5,7 +5,7 @@ pub data PatternError { pattern: Text, problem: Problem }
 pub type Problem =
   | unmatched(Char)  // A brace, a bracket or a quotation mark.
   | unknown_field(Text)
-  | bad_modifier(Text)  // It's unknown, or the field already has one of its kind.
+  | bad_modifier(Text)  // It's unknown or isn't for this field, or the field has one of its kind.
   | shows_no_name
   | wrong_order     // It's listed for one order, and shows names in the other.
   | too_long(Size)  // It has more bytes than this limit.

@@ -15,15 +15,37 @@ type Field =
   | suffix
 
 type Modifier = plain | initials | letter | upper | lower | upper_letter | capital
-data Slot { field: Field, modifier: Modifier }
+type Portion = whole | core | particle
+data Slot { field: Field, portion: Portion = :whole, modifier: Modifier }
 type Slots = List<Slot> where 1 <= it.size <= 3
 type Choices = List<Slots> where 1 <= it.size <= 3
 data Lists { formal: Choices, informal: Choices, sorted: Choices, short: Choices }
-data Culture { default_order: Order, given_first: Lists, family_first: Lists, is_turkish: Bool }
 
-fn Slot.is_name(self) -> Bool { @field is not :title | :suffix }
+table Listed | words: Str {
+  usual      | "de|de la|d'"
+  empty      | ""
+  separate   | "la|de"
+}
+
+fn Listed.entries(self) -> List<Text> {
+  @words.split('|').filter(entry => entry != "").map(entry => "{entry}")
+}
+
+data Culture {
+  default_order: Order,
+  given_first: Lists,
+  family_first: Lists,
+  is_turkish: Bool,
+  particles: Listed,
+}
+
+fn Slot.is_name(self) -> Bool { @field is not :title | :suffix and @portion is not :particle }
 fn Slot.is_family(self) -> Bool { @is_name() and @field is not :given | :middle }
 fn Slot.is_one_letter(self) -> Bool { @modifier is :letter | :upper_letter }
+
+fn Slot.is_core(self) -> Bool {
+  @portion is :core or (@portion is :whole and @is_one_letter())
+}
 
 fn Slot.is_spelled_out(self) -> Bool {
   @is_name() and @modifier is :plain | :upper | :lower | :capital
@@ -33,6 +55,10 @@ fn Slot.is_spelled_out(self) -> Bool {
 fn valid(choices: Choices, order: Order?) -> List<List<Slot>> {
   choices.map(drawn => {
     var slots: List<Slot> = drawn
+    for edit slot in slots {
+      if slot.field is :title | :given | :middle | :suffix { slot.portion = :whole }
+    }
+
     if not slots.any(slot => slot.is_name()) {
       slots.push(Slot { field: :given, modifier: :plain })
     }
@@ -46,9 +72,14 @@ fn valid(choices: Choices, order: Order?) -> List<List<Slot>> {
 }
 
 fn sources(choices: Choices, order: Order?) -> List<Text> {
+  portions = ["", ":core", ":particle"]
   modifiers = ["", ":initials", ":letter", ":upper", ":lower", ":letter:upper", ":capital"]
   valid(choices, order).map(slots => {
-    slots.map(slot => "\{{slot.field.name}{modifiers[Int(slot.modifier)]}}").join(" ")
+    slots
+      .map(
+        slot => "\{{slot.field.name}{portions[Int(slot.portion)]}{modifiers[Int(slot.modifier)]}}"
+      )
+      .join(" ")
   })
 }
 
@@ -71,10 +102,12 @@ fn Culture.locale(self) -> Locale {
     } else {
       Spelling {}
     },
+    particles: @particles.entries(),
   })
 }
 
 type Pick = Int where 0 <= it <= 2
+type FamilyPick = Int where 0 <= it <= 4
 
 type Preference =
   | nothing
@@ -93,17 +126,20 @@ data Sketch {
   has_title: Bool,
   given: Pick,
   has_middle: Bool,
-  family: [Pick; 3],
+  family: [FamilyPick; 3],
   has_suffix: Bool,
   preference: Preference,
   order: Order?,
+  particles: Listed?,
 }
 
 // The person as a form might record them, with stray spaces and placeholders.
 fn Sketch.typed(self) -> Person {
   given = ["-", "Gil ", "gia Mei"][@given]
   middle = if @has_middle { " Mia" } else { " " }
-  family = @family.map(pick => [".", " Finn", "de Vries"][pick]).map(part => "{part}")
+  family = @family
+    .map(pick => [".", " Finn", "de Vries", "de la Rue", "d'Ors"][pick])
+    .map(part => "{part}")
   (first, last) = (cleaned(family[0]), cleaned(family[2]))
   whole = family.map(cleaned).filter(part => part != "").join(" ")
   Person {
@@ -126,6 +162,7 @@ fn Sketch.typed(self) -> Person {
       :between_family => "{first} Pip {last}"
     },
     order: @order,
+    particles: @particles.map(listed => listed.entries()),
   }
 }
 
@@ -179,21 +216,38 @@ fn names_of(person: Person) -> List<Text> {
   ([person.given, person.middle].map(part => "{part}") + person.family).filter(part => part != "")
 }
 
-// One person in one culture. `piece` is the family name at one end of their preferred name.
-data Model { person: Person, piece: Text?, order: Order, lists: Lists, is_turkish: Bool }
+// The longest entry that a family name begins with, or else nothing.
+fn particle_of(name: Str, entries: [Text]) -> Text {
+  found = entries.filter(entry => name.starts_with(if entry == "d'" { entry } else { "{entry} " }))
+  found.max_by(entry => entry.size) else ""
+}
+
+// One person in one culture. `piece` is the family name at one end of their preferred name, and
+// `particles` has one for each family name.
+data Model {
+  person: Person,
+  piece: Text?,
+  particles: List<Text>,
+  order: Order,
+  lists: Lists,
+  is_turkish: Bool,
+}
 
 fn Model.new(culture: Culture, sketch: Sketch) -> Model {
   order = sketch.order else culture.default_order
   lists = if order is :given_first { culture.given_first } else { culture.family_first }
+  entries = (sketch.particles else culture.particles).entries()
+  person = sketch.shown()
   piece = sketch.pieces().map(pieces => pieces.0)
-  Model { person: sketch.shown(), piece, order, lists, is_turkish: culture.is_turkish }
+  particles = person.family.map(name => particle_of(name, entries))
+  Model { person, piece, particles, order, lists, is_turkish: culture.is_turkish }
 }
 
-fn Model.parts(self, slot: Slot) -> List<Text> {
-  var parts = List<Text>()
-  for at, part in @person.family {
+// The positions of the family names that a field is for.
+fn Model.positions(self, slot: Slot) -> List<Int> {
+  List.filled_by(@person.family.size, at => at).filter(at => {
     is_last = at == @person.family.size - 1
-    is_shown = match slot.field {
+    match slot.field {
       :family => true
       :first_family => at == 0
       :later_family => at > 0
@@ -201,8 +255,15 @@ fn Model.parts(self, slot: Slot) -> List<Text> {
       :earlier_family => not is_last
       else => false
     }
+  })
+}
 
-    if is_shown { parts.push(part) }
+fn Model.parts(self, slot: Slot) -> List<Text> {
+  positions = @positions(slot)
+  var parts = positions.map(at => @person.family[at])
+  if positions.first() is some(at) {
+    if slot.is_core() { parts[0] = parts[0].trim_prefix(@particles[at]).trim() }
+    if slot.portion is :particle { parts = [@particles[at]] }
   }
 
   if slot.field is :title { parts.push(@person.title) }
@@ -241,7 +302,9 @@ fn Model.can_name(self, slots: [Slot]) -> Bool {
 }
 
 fn Model.shows_preferred(self, slot: Slot) -> Bool {
-  parts = @parts(slot)
+  // A field that's shortened stands for whole names, with their particles.
+  parts =
+    @parts(if slot.is_spelled_out() { slot } else { Slot { field: slot.field, modifier: :plain } })
   slot.is_name()
     and (parts.join(" ") == @person.preferred
       or parts.first_items(if slot.is_one_letter() { 1 } else { 3 }).has(@person.preferred))
@@ -376,7 +439,7 @@ test "a group's short forms agree with the model" (culture: Culture, drawn: Grou
 
 // The words are in ASCII, apart from the capital of i and the marks after initials.
 fn filed(part: Str) -> Text {
-  part.replace("İ", "i").lower_ascii().replace(".", "").replace("·", "")
+  part.replace("İ", "i").lower_ascii().replace(".", "").replace("·", "").replace("'", "")
 }
 
 test "a group's sorted order agrees with the model" (culture: Culture, drawn: Group) {

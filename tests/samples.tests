@@ -48,6 +48,15 @@ pub fn readme() -> Conventions {
   }
 }
 
+// The same, with particles.
+pub fn dutch() -> Conventions {
+  var conventions = readme()
+  conventions.particles = ["van", "van der", "de", "da", "'t", "al-", "d'"]
+  conventions.given_first.formal[0] = `{title} {family:capital}`
+  conventions.given_first.sorted = [`{family:core}, {given} {middle} {family:particle}, {suffix}`]
+  conventions
+}
+
 pub fn japanese() -> Conventions {
   Conventions {
     default_order: :family_first,

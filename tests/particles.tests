@@ -1,0 +1,171 @@
+// Particles, through the public calls.
+import names { Conventions, Locale, Name, PatternError, Person, ShortForm, Spelling, Style }
+import ./samples { dutch, named }
+
+// The formal, informal and sorted forms.
+fn forms(conventions: Conventions, name: Name) -> List<Text> {
+  locale = Locale(conventions)
+  Style.all.map(style => locale.format(name, style))
+}
+
+fn sorted(name: Name) -> Text { forms(dutch(), name)[2] }
+
+fn short_forms(conventions: Conventions, group: [Name]) -> List<Text> {
+  forms = Locale(conventions).short_forms(group)
+  expect forms.all(form => form is :distinct(_))
+  forms.map(form => copy form.text())
+}
+
+fn vincent() -> Person { Person { given: "Vincent", family: ["van Gogh"] } }
+
+test "someone is filed under their core, and a title gives their particle a capital" {
+  expect forms(dutch(), Name(vincent())) == ["Vincent van Gogh", "Vincent", "Gogh, Vincent van"]
+  expect Locale(dutch()).sort_parts(Name(vincent())) == ["Gogh", "Vincent"]
+  expect forms(dutch(), Name(Person { ..vincent(), title: "Dhr." }))[0] == "Dhr. Van Gogh"
+
+  gerard = Name(Person { title: "Dhr.", given: "Gerard", family: ["'t Hooft"] })
+  expect forms(dutch(), gerard)[0] == "Dhr. 't Hooft"
+}
+
+test "a particle is shown as it was written" {
+  expect sorted(named("Anna", "van der Berg")) == "Berg, Anna van der"
+  expect sorted(named("Omar", "al-Sayed")) == "Sayed, Omar al-"
+  expect sorted(named("Jean", "d’Alembert")) == "Alembert, Jean d’"
+  expect sorted(named("ELS", "DE VRIES")) == "VRIES, ELS DE"
+  expect sorted(named("Ada", "King")) == "King, Ada"
+}
+
+test "particles are never guessed" {
+  expect forms(Conventions { ..dutch(), particles: [] }, Name(vincent()))[2] == "van Gogh, Vincent"
+  expect sorted(named("Anna", "Devries")) == "Devries, Anna"
+  expect sorted(named("Rahul", "De")) == "De, Rahul"
+  expect sorted(named("Els", "Dé Vries")) == "Dé Vries, Els"
+  expect sorted(named("Van", "Morrison")) == "Morrison, Van"
+  expect sorted(named("Anna", "van der")) == "der, Anna van"
+}
+
+test "a single name stays whole" {
+  particles: List<Text>? = each(none, ["al-"])
+  biruni = Name(Person { family: ["al-Biruni"], preferred: each("", "al-Biruni"), particles })
+  expect forms(dutch(), biruni).all(form => form == "al-Biruni")
+  expect Locale(dutch()).sort_parts(biruni) == ["al-Biruni"]
+  expect short_forms(dutch(), [biruni]) == ["al-Biruni"]
+}
+
+test "a stated list replaces the locale's" {
+  group = [
+    Name(vincent()),
+    named("Bas", "Berg"),
+    named("Anna", "van der Berg"),
+    Name(Person { given: "Dick", family: ["Van Dyke"], particles: [] }),
+    named("Anna", "Berg"),
+    named("Els", "de Vries"),
+    Name(Person { given: "Otto", family: ["von Habsburg"], particles: ["von"] }),
+  ]
+
+  expect Locale(dutch()).sort_order(group).map(who => sorted(group[who])) == [
+    "Berg, Anna",
+    "Berg, Anna van der",
+    "Berg, Bas",
+    "Gogh, Vincent van",
+    "Habsburg, Otto von",
+    "Van Dyke, Dick",
+    "Vries, Els de",
+  ]
+
+  expect sorted(named("Dick", "Van Dyke")) == "Dyke, Dick Van"
+  expect sorted(Name(Person { ..vincent(), particles: ["von"] })) == "van Gogh, Vincent"
+}
+
+test "family names that a preferred one joins have that name's particle, by either list" {
+  particles: List<Text>? = each(none, ["van"])
+  vince = Person { family: ["VAN", "GOGH"], preferred: "Vince van Gogh", particles }
+  expect sorted(Name(vince)) == "Gogh, Vince van"
+}
+
+test "a short form has the core's letter" {
+  group = ["van Gogh", "van Dijk", "de Vries", "Green"].map(family => named("Vincent", family))
+  var conventions = dutch()
+  expect short_forms(conventions, group)
+    == ["Vincent van Gogh", "Vincent D.", "Vincent V.", "Vincent Green"]
+
+  conventions.given_first.short[1] = `{given} {family:particle} {family:letter}.`
+  expect short_forms(conventions, group)
+    == ["Vincent van G.", "Vincent van D.", "Vincent de V.", "Vincent G."]
+}
+
+test "only the particle of a field's first family name counts" {
+  anna = Name(Person { given: "Anna", family: ["de Vries", "van der Berg"] })
+  expect sorted(anna) == "Vries van der Berg, Anna de"
+
+  var conventions = dutch()
+  conventions.given_first.sorted = [
+    `{last_family:core}, {given} {earlier_family} {last_family:particle}`,
+  ]
+  expect forms(conventions, anna)[2] == "Berg, Anna de Vries van der"
+  expect Locale(conventions).sort_parts(anna) == ["Berg", "Anna", "de Vries"]
+}
+
+test "a particle counts as a part in choosing a pattern, but doesn't name anyone" {
+  var conventions = dutch()
+  conventions.given_first.formal = [`{given} ({family:particle})`, `{given}!`]
+  expect forms(conventions, Name(vincent()))[0] == "Vincent (van)"
+  expect forms(conventions, named("Ada", "King"))[0] == "Ada!"
+  expect forms(conventions, Name(Person { family: ["de Vries", "Smit"] }))[0] == "de Vries Smit"
+}
+
+test "a greeting by the core never takes the particle from a preferred name" {
+  var conventions = dutch()
+  conventions.given_first.informal = [`{family:core}`]
+  expect forms(conventions, Name(vincent()))[1] == "Gogh"
+
+  anna = Person { given: "Anna", family: ["de Vries", "Smit"] }
+  (preferred, greeting) =
+    each(("de Vries", "de Vries"), ("de Vries Smit", "de Vries Smit"), ("Smit", "Vries Smit"))
+  expect forms(conventions, Name(Person { ..anna, preferred }))[1] == greeting
+}
+
+test "a step that leaves out a preferred name's particle is skipped, unless it's an initial" {
+  (preferred, step, longest) = each(
+    ("Ans de Vries", `{given} {family:core}`, "Ans de Vries"),
+    ("Ans de Vries", `{given} {family}`, "Ans de Vries Smit"),
+    ("Ans Smit", `{given} {family:core}`, "Ans Vries Smit"),
+    ("de Vries", `{family:core}`, "de Vries"),
+    ("de Vries", `{family:letter}`, "V"),
+  )
+
+  var conventions = dutch()
+  conventions.given_first.short = [`{given}`, step]
+  anna = Name(Person { given: "Anna", family: ["de Vries", "Smit"], preferred })
+  expect Locale(conventions).short_forms([anna, anna])[0] == ShortForm.ambiguous(longest, 0)
+}
+
+test "initials keep the particle unless they're the core's, and a capital can be Turkish" {
+  var conventions = Conventions { ..dutch(), spelling: Spelling { has_dotted_i: true } }
+  conventions.given_first.formal = [`{family:initials}`]
+  conventions.given_first.informal = [`{family:core:initials}`]
+  conventions.given_first.sorted = [`{family:capital}`]
+  expect forms(conventions, Name(vincent()))[..2] == ["v. G.", "G."]
+  expect forms(conventions, named("Ali", "ibn Sina"))[2] == "İbn Sina"
+}
+
+test "a pattern that misuses a core or a particle is refused" {
+  var conventions = dutch()
+  pattern = each(
+    `{given:core}`,
+    `{family:core:particle}`,
+    `{family:capital:upper}`,
+    `{title} {family:particle}`,
+    `{family:core} {given} {family:particle}`,
+  )
+
+  conventions.given_first.formal = [pattern]
+  expect Locale(conventions) fails PatternError { pattern, .. }
+}
+
+test "a particle doesn't count for order" {
+  var conventions = dutch()
+  conventions.family_first.formal = [`{family:core} {given} {family:particle}`]
+  expect forms(conventions, Name(Person { ..vincent(), order: :family_first }))[0]
+    == "Gogh Vincent van"
+}
