@@ -2,7 +2,7 @@
 // with that field. It knows nothing of names.
 import unicode
 import ./in_turn { shows_in_turn, shows_more, shows_one, shows_padded }
-import ./marks { is_dash }
+import ./marks { is_blank, is_dash }
 import ./problem { PatternError }
 
 // `fields` has the text between each pair of braces. A group comes after those that are inside it,
@@ -336,8 +336,11 @@ fn closes(opener: Char, c: Char) -> Bool {
   }
 }
 
+// What takes the place of the spaces between two fields, if nothing else is shown between them.
+pub data Joint { before: Size, after: Size, text: Text }
+
 // Puts a value in each field. An empty value is absent, and takes its punctuation with it.
-pub fn Layout.fill(self, values: [Text]) -> Text {
+pub fn Layout.fill(self, values: [Text], joints: [Joint] = []) -> Text {
   require values.size == @fields.size
 
   // Each value is shown exactly as it is, in its field's turn.
@@ -348,7 +351,7 @@ pub fn Layout.fill(self, values: [Text]) -> Text {
     invariant filled.size == at
     invariant every done, text in filled { shows_span(text, values, @groups[done].span) }
 
-    filled.push(group.fill(values, filled))
+    filled.push(group.fill(values, filled, joints))
   }
 
   filled.pop() else panic("the whole pattern is a group")
@@ -358,7 +361,7 @@ spec fn shows_span(text: [u8], values: [Text], span: Span) -> Bool {
   0 <= span.start <= span.end <= values.size and shows_in_turn(text, values[span.start..span.end])
 }
 
-fn Group.fill(self, values: [Text], groups: [Text]) -> Text {
+fn Group.fill(self, values: [Text], groups: [Text], joints: [Joint]) -> Text {
   proved require @span.end <= values.size
   proved require every item in @items {
     if item.body is :group(at) {
@@ -368,7 +371,7 @@ fn Group.fill(self, values: [Text], groups: [Text]) -> Text {
 
   claim shows_span(result, values, @span)
 
-  var text = "", separator: Str = ""
+  var text = "", separator: Str = "", last_shown: read Item? = none
   for done, item in @items {
     invariant shows_span(text, values, Span {
       start: @span.start,
@@ -395,6 +398,9 @@ fn Group.fill(self, values: [Text], groups: [Text]) -> Text {
 
     if text.is_empty() {
       text.add(@opening)
+    } else if last_shown is some(last)
+        and find_joint(joints, last, separator, item) is some(joint) {
+      text.add(joint.text)
     } else {
       if not (separator == "." and text.ends_with(".")) { text.add(separator) }
       text.add(item.gap.word)
@@ -402,6 +408,7 @@ fn Group.fill(self, values: [Text], groups: [Text]) -> Text {
     }
 
     separator = ""
+    last_shown = item
     text.add(item.prefix)
     proof shows_padded(before, text, earlier)
     proof shows_more(text, earlier, value, own)
@@ -417,6 +424,17 @@ fn Group.fill(self, values: [Text], groups: [Text]) -> Text {
   if not text.is_empty() { text.add(@closing) }
   proof shows_padded(inside, text, values[@span.start..@span.end])
   text
+}
+
+fn find_joint(joints: [Joint], before: Item, separator: Str, after: Item) -> read Joint? {
+  from joints
+
+  joint = try joints.first_where(
+    each => before.body == :field(each.before) and after.body == :field(each.after)
+  )
+
+  between = "{before.suffix}{separator}{after.gap.word}{after.gap.after_word}{after.prefix}"
+  if between != "" and between.chars.all(is_blank) { joint } else { none }
 }
 
 // Of the separators around absent items, the strongest stays, or the last of equals.

@@ -1,6 +1,6 @@
 // One pattern, such as "{family}, {given}", and the choice among several.
 import ./in_turn { joined_has, shows_each, shows_in_turn }
-import ./layout { Layout }
+import ./layout { Joint, Layout }
 import ./particles { Divided }
 import ./person { Name, Order, is_family_name }
 import ./problem { PatternError }
@@ -187,7 +187,7 @@ pub fn Pattern.format(self, name: Name, rules: Spelling) -> Text {
   }
 
   values = @slots.map(slot => slot.format(name, rules))
-  text = @layout.fill(values)
+  text = @layout.fill(values, @joints(name, values))
   proof shows_each(text, values)
   prove every at, slot in @slots {
     if slot.is_whole_name() and slot.is_preferred(name) and slot.casing is none {
@@ -199,6 +199,26 @@ pub fn Pattern.format(self, name: Name, rules: Spelling) -> Text {
   }
 
   text
+}
+
+// Joins each particle to the next field that's shown, as the person wrote it, if that starts from
+// its core. A particle that's shortened may have lost its hyphen, so it keeps the pattern's spaces.
+fn Pattern.joints(self, name: Name, values: [Text]) -> List<Joint> {
+  require values.size == @slots.size
+
+  var joints = List<Joint>()
+  for before, slot in @slots {
+    if slot.portion is not some(:particle) or slot.shortening is not none { continue }
+
+    divided = slot.divided(name) else continue
+    after = before + 1 + (values[before + 1..].find_where(value => value != "") else continue)
+    next = @slots[after]
+    if next.portion is some(:core) and next.first_position(name) == slot.first_position(name) {
+      joints.push(Joint { before, after, text: divided.space })
+    }
+  }
+
+  joints
 }
 
 // Whether the text has what each of the pattern's fields makes of the name, in the pattern's order.

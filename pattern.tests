@@ -78,6 +78,45 @@ test "a core or a particle is taken before the other modifiers" {
   expect formatted("\{given} \{{field}}", dutch_name(["van der Berg"])) == "Anna {expected}"
 }
 
+test "spaces between a particle and its core give way to the person's own" {
+  source = each(
+    `{family:particle} {family:core}`,
+    "\{family:particle} \u{3000}\{last_family:core}",
+    `{first_family:particle} {middle} ({suffix}) y {title} {family:core}`,
+  )
+
+  family = each("al-Sayed", "al- Sayed", "van\u{a0}Gogh", "van der  Berg", "King")
+  expect formatted(source, dutch_name([family])) == family
+}
+
+test "a particle is joined to its core's letter, initials or capitals too" {
+  (source, expected) = each(
+    (`{family:particle} {family:letter}.`, "al-S."),
+    (`{family:particle} {family:core:initials}`, "al-S."),
+    (`{given} ({family:particle:capital} {family:core:upper})`, "Anna (Al-SAYED)"),
+  )
+
+  expect formatted(source, dutch_name(["al-Sayed"])) == expected
+}
+
+test "anything else between a particle and a field stays as the pattern has it" {
+  (source, expected) = each(
+    (`{family:particle}, {family:core}`, "al-, Sayed van Gogh"),
+    (`{family:particle}* {family:core}`, "al-* Sayed van Gogh"),
+    (`{family:particle} *{family:core}`, "al- *Sayed van Gogh"),
+    (`{family:particle} y {family:core}`, "al- y Sayed van Gogh"),
+    (`{family:particle} ({family:core})`, "al- (Sayed van Gogh)"),
+    (`({family:particle}) {family:core}`, "(al-) Sayed van Gogh"),
+    (`{family:particle} {given} {family:core}`, "al- Anna Sayed van Gogh"),
+    (`{family:particle} {last_family:core}`, "al- Gogh"),
+    (`{family:particle} {first_family}`, "al- al-Sayed"),
+    (`{family:particle:letter} {first_family:core}`, "a Sayed"),
+    (`{last_family:particle}{last_family:core}`, "vanGogh"),
+  )
+
+  expect formatted(source, dutch_name(["al-Sayed", "van Gogh"])) == expected
+}
+
 test "a core or a particle is refused beside another, or on another field" {
   last = each("core", "particle")
   field = each("title", "given", "middle", "suffix", "family:core", "family:letter:particle")

@@ -289,11 +289,24 @@ fn Model.spell(self, slot: Slot) -> Text {
   }
 }
 
-fn Model.words(self, slots: [Slot]) -> List<Text> {
-  slots.filter(slot => @has(slot)).map(slot => @spell(slot))
+fn Model.fill(self, slots: [Slot]) -> Text {
+  shown = slots.filter(slot => @has(slot))
+  var text = ""
+  for at, slot in shown {
+    if at > 0 and not @is_joined(shown[at - 1], slot) { text.add(" ") }
+    text.add(@spell(slot))
+  }
+
+  text
 }
 
-fn Model.fill(self, slots: [Slot]) -> Text { @words(slots).join(" ") }
+// Of the particles here, only d' is written with no space before its core.
+fn Model.is_joined(self, before: Slot, after: Slot) -> Bool {
+  before.portion is :particle
+    and @spell(before).lower_ascii() == "d'"
+    and after.is_core()
+    and @positions(before).first() == @positions(after).first()
+}
 
 fn Model.can_name(self, slots: [Slot]) -> Bool {
   spelled_out = slots.filter(slot => slot.is_spelled_out())
@@ -403,6 +416,24 @@ test "one person's forms agree with the model" (culture: Culture, sketches: [Ske
     expect locale.format(name, :sorted) == model.sorted()
     expect locale.sort_parts(name) == model.sort_parts()
   }
+}
+
+test "any two fields after a particle agree with the model" (
+  culture: Culture,
+  sketch: Sketch,
+  slots: [Slot; 3],
+) {
+  // Few drawn patterns have a particle before its own core, so this one is made to.
+  formal: Slots = [
+    Slot { ..slots[0], field: each(:family, :later_family, :last_family), portion: :particle },
+    slots[1],
+    Slot { ..slots[2], field: each(:family, :later_family, :last_family) },
+  ]
+
+  lists = Lists { ..culture.given_first, formal: [formal] }
+  joining = Culture { ..culture, given_first: lists, family_first: lists }
+  ors = Sketch { ..sketch, family: [sketch.family[0], sketch.family[1], 4] }
+  expect joining.locale().format(Name(ors.typed()), :formal) == Model(joining, ors).formal()
 }
 
 type Group = List<Sketch> where it.size <= 6

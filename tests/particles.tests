@@ -106,6 +106,16 @@ test "only the particle of a field's first family name counts" {
   expect Locale(conventions).sort_parts(anna) == ["Berg", "Anna", "de Vries"]
 }
 
+test "a particle is joined to its core as it was written, and still isn't a sort part" {
+  var conventions = dutch()
+  conventions.given_first.short[1] = `{given} {family:particle} {family:letter}.`
+  conventions.given_first.sorted = [`{family:particle} {family:core}, {given}`]
+  group = [named("Omar", "al-Sayed"), named("Omar", "al-Hakim")]
+  expect short_forms(conventions, group) == ["Omar al-S.", "Omar al-H."]
+  expect forms(conventions, group[0])[2] == "al-Sayed, Omar"
+  expect Locale(conventions).sort_parts(group[0]) == ["Sayed", "Omar"]
+}
+
 test "a particle counts as a part in choosing a pattern, but doesn't name anyone" {
   var conventions = dutch()
   conventions.given_first.formal = [`{given} ({family:particle})`, `{given}!`]
