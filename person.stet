@@ -38,6 +38,8 @@ pub type Name {
   pub readonly order: Order?,
   // Of the particles that they've stated, those that their family names have.
   own_particles: Particles?,
+  // What `preferred` was matched against, if it replaced their given and middle names.
+  recorded: Recorded?,
   // The pieces of each family name that has a particle. It's empty until with_particles is called.
   divided: List<Divided?> = [],
 }
@@ -56,6 +58,14 @@ pub type Name {
       and is_family_name(@preferred_family, @family)
       and has_ends(@preferred, @given, @preferred_family)
   }
+
+// The family names before a preferred name respelled any. A Name has no locale, so this is kept to
+// match them again once their particles are known.
+type Recorded { family: List<Text>, can_split: Bool }
+
+// The names that a preferred one leaves someone with. `bare` is the position of a family name that
+// matched without its particle.
+type Matched { given: Text, family: List<Text>, preferred_family: Text = "", bare: Size? = none }
 
 // The person has no given, middle, family or preferred name.
 pub data NoName {}
@@ -120,29 +130,20 @@ pub fn Name.new(person: Person) -> Name fails NoName {
   preferred = tidy(person.preferred)
   var family = person.family.map(tidy).filter(part => part != "")
   var given = tidy(person.given), middle = tidy(person.middle), preferred_family = ""
+  var recorded: Recorded? = none
   if preferred != "" {
-    if own_name_key(preferred) == own_name_key(given) {
+    key = own_name_key(preferred)
+    if key == own_name_key(given) {
       given = preferred
-    } else if respell(family, preferred) is some(respelled) {
-      // Many people go by a family name, which mustn't then be shown twice.
-      family = respelled
-      given = ""
-      middle = ""
-    } else if split_off_family(preferred, family) is some((rest, words))
-        and tidy(rest) != ""
-        and tidy(words) != ""
-        and own_name_key(preferred) != own_name_key(personal_names(person))
-        and respell(family, words) is some(respelled) {
-      // Many others type their whole name.
-      prove not is_among(preferred, written)
-      preferred_family = words
-      given = rest
-      middle = ""
-      family = respelled
     } else {
-      prove not is_among(preferred, written)
-      given = preferred
+      can_split = preferred.chars.any(is_blank) and key != own_name_key(personal_names(person))
+      written_names = Recorded { family, can_split }
+      matched = written_names.match_with(preferred, [])
+      given = matched.given
       middle = ""
+      family = matched.family
+      preferred_family = matched.preferred_family
+      recorded = written_names
     }
   }
 
@@ -157,6 +158,7 @@ pub fn Name.new(person: Person) -> Name fails NoName {
     preferred_family,
     order: person.order,
     own_particles: own_particles(person),
+    recorded,
   }
 }
 
@@ -174,7 +176,16 @@ internal fn Name.with_particles(self, listed: Particles) -> Name? {
   particles = @own_particles else listed
   if particles.is_empty() or @single() is not none { return none }
 
-  Name { ..self, divided: @family.map(part => particles.divide(part)) }
+  recorded = @recorded
+    else return Name { ..self, divided: @family.map(part => particles.divide(part)) }
+
+  cores = recorded.family.map(part => particles.divide(part)?.core else part)
+  Matched { given, family, preferred_family, bare } = recorded.match_with(@preferred, cores)
+
+  // A name that has lost its particle doesn't get another, even if it now begins with an entry.
+  divided =
+    List.filled_by(family.size, at => if bare == at { none } else { particles.divide(family[at]) })
+  Name { ..self, given, family, preferred_family, divided }
 }
 
 // Returns the pieces of the family name at this position, if it has a particle.
@@ -182,16 +193,40 @@ internal fn Name.divided_at(self, at: Int) -> read Divided? { try @divided.get(a
 
 fn personal_names(person: Person) -> Text { "{tidy(person.given)} {tidy(person.middle)}" }
 
+// Finds the family name that's in a preferred one. `cores` has each family name without its
+// particle, or is empty if there are no particles to look for.
+fn Recorded.match_with(self, preferred: Str, cores: [Text]) -> Matched {
+  require cores.is_empty() or cores.size == @family.size
+
+  // Many people go by a family name, which mustn't then be shown twice.
+  if respell_name_or_core(@family, cores, preferred) is some((family, bare)) {
+    return Matched { given: "", family, bare }
+  }
+
+  // Many others type their whole name.
+  if @can_split
+      and split_off_family(preferred, @family, cores) is some((rest, words))
+      and tidy(rest) != ""
+      and tidy(words) != ""
+      and respell_name_or_core(@family, cores, words) is some((family, bare)) {
+    return Matched { given: rest, family, preferred_family: words, bare }
+  }
+
+  Matched { given: preferred, family: @family }
+}
+
 // If words at one end of the preferred name read as a family name, returns the rest and then them.
 // The longest match wins, so that "Ana de la Cruz" isn't taken for "Ana de la" and "Cruz".
-fn split_off_family(preferred: Str, family: [Text]) -> (Str, Str)? {
+fn split_off_family(preferred: Str, family: [Text], cores: [Text]) -> (Str, Str)? {
   claim if result is some((rest, words)) { has_ends(preferred, rest, words) }
 
-  if not preferred.chars.any(is_blank) { return none }
-
   whole = own_name_key(preferred)
-  all: List<Text> = [own_name_key(family.join(" "))]
-  for keys in [all, family.map(own_name_key)] {
+  var all: List<Text> = [own_name_key(family.join(" "))]
+  if family.size > 0 and cores.size > 0 {
+    all.push(own_name_key(with_core(family, cores, 0).join(" ")))
+  }
+
+  for keys in [all, family.map(own_name_key) + cores.map(own_name_key)] {
     if keys.filter(key => whole.ends_with(" {key}")).max_by(key => key.size) is some(key) {
       return split_at_key(preferred, whole.size - key.size - 1)
     }
@@ -209,6 +244,27 @@ fn split_off_family(preferred: Str, family: [Text]) -> (Str, Str)? {
 pub spec fn has_ends(text: Str, a: Str, b: Str) -> Bool {
   a.size + b.size < text.size
     and ((text.starts_with(a) and text.ends_with(b)) or (text.starts_with(b) and text.ends_with(a)))
+}
+
+// Like respell, but if no name matches as it stands, one may without its particle, or all of them
+// without the first one's. The position of the name that lost its particle is returned too.
+fn respell_name_or_core(family: [Text], cores: [Text], preferred: Str) -> (List<Text>, Size?)? {
+  require cores.is_empty() or cores.size == family.size
+
+  if respell(family, preferred) is some(names) { return (names, none) }
+  if cores.is_empty() { return none }
+
+  key = own_name_key(preferred)
+  at = cores.find(preferred) else cores.find_where(core => own_name_key(core) == key) else 0
+  (try respell(with_core(family, cores, at), preferred), at)
+}
+
+fn with_core(family: [Text], cores: [Text], at: Size) -> List<Text> {
+  require at < family.size and at < cores.size
+
+  var names = copy family
+  names[at] = cores[at]
+  names
 }
 
 // If the preferred name is one of the family names, or all of them together, returns them with its

@@ -121,6 +121,11 @@ type Preference =
   | after_first_family
   | after_whole_family
   | between_family
+  | last_core
+  | whole_core
+  | before_last_core
+  | after_whole_core
+  | between_cores
 
 data Sketch {
   has_title: Bool,
@@ -160,6 +165,11 @@ fn Sketch.typed(self) -> Person {
       :after_first_family => "{first} Pip Jo"
       :after_whole_family => "{whole} Pip"
       :between_family => "{first} Pip {last}"
+      :last_core => usual_core(last)
+      :whole_core => usual_core(whole)
+      :before_last_core => "Pip {usual_core(last)}"
+      :after_whole_core => "{usual_core(whole)} Pip"
+      :between_cores => "{usual_core(first)} Pip {last.trim_prefix("de ")}"
     },
     order: @order,
     particles: @particles.map(listed => listed.entries()),
@@ -183,47 +193,84 @@ fn Sketch.tidied(self) -> Person {
   }
 }
 
-// The family name at one end of the preferred name, and the rest of it.
-fn Sketch.pieces(self) -> (Text, Text)? {
-  if @preference is :last_family | :whole_family { return none }
-  person = @tidied()
-  for names in [List.filled(1, person.family.join(" ")), person.family] {
-    for name in names {
-      if person.preferred.strip_suffix(" {name}") is some(rest) { return (name, rest) }
-    }
-
-    for name in names {
-      if person.preferred.strip_prefix("{name} ") is some(rest) { return (name, rest) }
-    }
-  }
-
-  none
-}
-
-// The person as they're to be shown.
-fn Sketch.shown(self) -> Person {
-  var person = @tidied()
-  if @pieces() is some((_, rest)) { return Person { ..person, given: rest, middle: "" } }
-  if person.preferred != "" and person.preferred != person.given {
-    person.given = if @preference is :last_family | :whole_family { "" } else { person.preferred }
-    person.middle = ""
-  }
-
-  person
-}
-
-fn names_of(person: Person) -> List<Text> {
-  ([person.given, person.middle].map(part => "{part}") + person.family).filter(part => part != "")
-}
-
 // The longest entry that a family name begins with, or else nothing.
 fn particle_of(name: Str, entries: [Text]) -> Text {
   found = entries.filter(entry => name.starts_with(if entry == "d'" { entry } else { "{entry} " }))
   found.max_by(entry => entry.size) else ""
 }
 
-// One person in one culture. `piece` is the family name at one end of their preferred name, and
-// `particles` has one for each family name.
+fn core_of(name: Str, entries: [Text]) -> Text {
+  name.trim_prefix(particle_of(name, entries)).trim()
+}
+
+fn usual_core(name: Str) -> Text { core_of(name, Listed.usual.entries()) }
+
+// Words that a preferred name may match, and the family name that then loses its particle.
+data Candidate { words: Text, bare: Int? = none }
+
+// Those for all of the family names together, and then those for each one. Cores come last.
+fn candidates(family: [Text], entries: [Text]) -> [List<Candidate>; 2] {
+  whole = family.join(" ")
+  cores =
+    List.filled_by(family.size, at => Candidate { words: core_of(family[at], entries), bare: at })
+  [
+    [Candidate { words: whole }, Candidate { words: core_of(whole, entries), bare: 0 }],
+    family.map(words => Candidate { words }) + cores,
+  ]
+}
+
+// What the preferred name matches, and the rest of it.
+fn find_match(person: Person, entries: [Text]) -> (Candidate, Text)? {
+  [all, each_one] = candidates(person.family, entries)
+  if (all + each_one).first_where(each => each.words == person.preferred) is some(found) {
+    return (found, "")
+  }
+
+  for tried in [all, each_one] {
+    longest_first = tried.sorted_by(each => -each.words.size)
+    for found in longest_first {
+      if person.preferred.strip_suffix(" {found.words}") is some(rest) { return (found, rest) }
+    }
+
+    for found in longest_first {
+      if person.preferred.strip_prefix("{found.words} ") is some(rest) { return (found, rest) }
+    }
+  }
+
+  none
+}
+
+// A person as they're to be shown. `piece` is the family name at one end of their preferred name,
+// and `particles` has one for each family name.
+data Resolved { person: Person, piece: Text? = none, particles: List<Text> }
+
+fn Sketch.resolved(self, entries: [Text]) -> Resolved {
+  var person = @tidied()
+  var particles = person.family.map(name => particle_of(name, entries))
+  if person.preferred == "" or person.preferred == person.given {
+    return Resolved { person, particles }
+  }
+
+  person.middle = ""
+  (found, rest) = find_match(person, entries)
+    else return Resolved { person: Person { ..person, given: person.preferred }, particles }
+
+  person.given = rest
+  if found.bare is some(at) {
+    person.family[at] = core_of(person.family[at], entries)
+    particles[at] = ""
+  }
+
+  Resolved { person, piece: if rest == "" { none } else { found.words }, particles }
+}
+
+fn Sketch.has_name(self) -> Bool { not names_of(@resolved([]).person).is_empty() }
+
+fn names_of(person: Person) -> List<Text> {
+  ([person.given, person.middle].map(part => "{part}") + person.family).filter(part => part != "")
+}
+
+// One person in one culture.
 data Model {
   person: Person,
   piece: Text?,
@@ -237,9 +284,7 @@ fn Model.new(culture: Culture, sketch: Sketch) -> Model {
   order = sketch.order else culture.default_order
   lists = if order is :given_first { culture.given_first } else { culture.family_first }
   entries = (sketch.particles else culture.particles).entries()
-  person = sketch.shown()
-  piece = sketch.pieces().map(pieces => pieces.0)
-  particles = person.family.map(name => particle_of(name, entries))
+  Resolved { person, piece, particles } = sketch.resolved(entries)
   Model { person, piece, particles, order, lists, is_turkish: culture.is_turkish }
 }
 
@@ -404,7 +449,7 @@ test "one person's forms agree with the model" (culture: Culture, sketches: [Ske
   // Few sketches have no name at all, so one is made that has at most a preferred one.
   bare = Sketch { ..sketches[0], given: 0, has_middle: false, family: [0, 0, 0] }
   for sketch in sketches[..] + [bare] {
-    if names_of(sketch.shown()).is_empty() {
+    if not sketch.has_name() {
       expect Name(sketch.typed()) fails _
       continue
     }
@@ -462,7 +507,7 @@ fn short_forms(ladders: [List<Text>]) -> List<ShortForm> {
 
 test "a group's short forms agree with the model" (culture: Culture, drawn: Group) {
   // The first member has a twin, so that someone always goes through all of their forms.
-  named = drawn.filter(sketch => not names_of(sketch.shown()).is_empty())
+  named = drawn.filter(sketch => sketch.has_name())
   sketches = named + named.first_items(1)
   expect culture.locale().short_forms(sketches.map(sketch => Name(sketch.typed())))
     == short_forms(sketches.map(sketch => Model(culture, sketch).ladder()))
@@ -474,7 +519,7 @@ fn filed(part: Str) -> Text {
 }
 
 test "a group's sorted order agrees with the model" (culture: Culture, drawn: Group) {
-  sketches = drawn.filter(sketch => not names_of(sketch.shown()).is_empty())
+  sketches = drawn.filter(sketch => sketch.has_name())
   var rows = List.filled_by(sketches.size, who => {
     model = Model(culture, sketches[who])
     (model.sort_parts().map(filed), model.sorted(), Size(who))

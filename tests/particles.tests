@@ -179,3 +179,67 @@ test "a particle doesn't count for order" {
   expect forms(conventions, Name(Person { ..vincent(), order: :family_first }))[0]
     == "Gogh Vincent van"
 }
+
+test "a preferred name matches a family name with or without its particle" {
+  maria = Person { given: "Maria", family: ["da Silva"], particles: each(none, ["da"]) }
+  (preferred, expected) = each(
+    ("Mia Silva", ["Mia Silva", "Mia Silva", "Silva, Mia"]),
+    ("Mia da Silva", ["Mia da Silva", "Mia da Silva", "Silva, Mia da"]),
+    ("Silva", ["Silva", "Silva", "Silva"]),
+    ("SILVA Mia", ["Mia SILVA", "SILVA Mia", "SILVA, Mia"]),
+    ("Mia DA SILVA", ["Mia DA SILVA", "Mia DA SILVA", "SILVA, Mia DA"]),
+  )
+
+  mia = Name(Person { ..maria, preferred })
+  expect forms(dutch(), mia) == expected.map(form => "{form}")
+  expect short_forms(dutch(), [mia]) == [preferred]
+  expect Locale(dutch()).sort_parts(mia)[0].lower_ascii() == "silva"
+}
+
+test "it only matches without a particle that's listed" {
+  mia = Person { given: "Maria", family: ["da Silva"], preferred: "Mia Silva" }
+  expect forms(Conventions { ..dutch(), particles: [] }, Name(mia))[0] == "Mia Silva da Silva"
+  expect forms(dutch(), Name(Person { ..mia, particles: [] }))[0] == "Mia Silva da Silva"
+}
+
+test "a preferred name that has a core in it is left whole where any other would be" {
+  (given, middle, preferred, formal) = each(
+    ("Maria", "Silva", "Maria Silva", "Maria Silva da Silva"),
+    ("Maria Silva", "", "Maria Silva", "Maria Silva da Silva"),
+    ("Silva", "", "Silva", "Silva da Silva"),
+    ("Maria", "", "~ Silva", "~ Silva da Silva"),
+    ("Maria", "", "~ da Silva", "~ da Silva da Silva"),
+  )
+
+  expect forms(dutch(), Name(Person { given, middle, family: ["da Silva"], preferred }))[0]
+    == formal
+}
+
+test "cores are tried in the same order as whole names" {
+  (family, preferred, expected) = each(
+    ("da Silva|Santos", "Silva Santos", "Silva/Santos"),
+    ("da Silva|Santos", "Mia Silva Santos", "Mia/Silva/Santos"),
+    ("da Silva|Santos", "Mia SILVA SANTOS", "Mia/SILVA SANTOS"),
+    ("da Silva|Santos", "Silva Santos Mia Santos", "Mia Santos/Silva/Santos"),
+    ("Costa|da Silva", "COSTA Mia Silva", "COSTA Mia/Costa/Silva"),
+    ("Costa|da Silva", "Ana Costa Silva", "Ana Costa/Costa/Silva"),
+    ("Cruz|de la Cruz", "Ana la Cruz", "Ana/Cruz/la Cruz"),
+    ("da Silva|Silva", "Mia Silva", "Mia/da Silva/Silva"),
+    ("de SÁ|da Sá", "Mia Sá", "Mia/de SÁ/Sá"),
+  )
+
+  var conventions = dutch()
+  conventions.given_first.formal = [`{given}/{first_family}/{later_family}`]
+  person = Person { given: "Maria", family: family.split('|').map(part => "{part}"), preferred }
+  expect forms(conventions, Name(person))[0] == expected
+}
+
+test "a name that matched without its particle doesn't get another" {
+  ana = Person { given: "Ana María", family: ["de la Cruz"], particles: ["de", "la"] }
+  expect sorted(Name(Person { ..ana, preferred: "Ana la Cruz" })) == "la Cruz, Ana"
+}
+
+test "someone with only a family name may prefer its core" {
+  biruni = Name(Person { family: ["al-Biruni"], preferred: "Biruni" })
+  expect forms(dutch(), biruni).all(form => form == "Biruni")
+}
