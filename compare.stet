@@ -14,7 +14,22 @@ pub fn reading_key(form: Str, rules: Spelling) -> Text {
 
 // The key for comparing one person's names with each other. A Name has no locale, so i and ı are
 // one letter here, whichever capital they have.
-pub fn own_name_key(name: Str) -> Text { with_plain_i(unicode.name_key(with_plain_marks(name))) }
+pub fn own_name_key(name: Str) -> Text {
+  // This is a shortcut, since each person may state a list of hundreds of particles.
+  if is_plain_ascii(name) { return name.lower_ascii() }
+  with_plain_i(unicode.name_key(with_plain_marks(name)))
+}
+
+// Whether the text is in ASCII, and has no spacing or marks that with_plain_marks would change.
+fn is_plain_ascii(text: Str) -> Bool {
+  var last = u8(' ')
+  for byte in text.bytes {
+    if byte is not ' '..='~' or byte == '`' or (byte == ' ' and last == ' ') { return false }
+    last = byte
+  }
+
+  last != ' '
+}
 
 // Makes ı an i, and drops the dot that İ leaves in small letters, even from among other accents.
 fn with_plain_i(key: Str) -> Text {

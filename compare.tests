@@ -91,3 +91,12 @@ test "nor is a name, whatever accents it has and however they're encoded" (picks
     expect own_name_key(form) == own_name_key(name)
   }
 }
+
+test "the shortcut for ASCII gives the key that the long way does" {
+  ascii = List.filled_by(128, code => Char(u8(code)))
+  for a in ascii {
+    for name in ascii.flat_map(b => ["{a}{b}", "X{a}{b}y"]) {
+      expect own_name_key(name) == with_plain_i(unicode.name_key(with_plain_marks(name)))
+    }
+  }
+}

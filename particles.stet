@@ -11,7 +11,7 @@ pub type Particles { keys: Set<Text> = Set(), sizes: List<Size> = [] }
 pub data Divided { particle: Text, space: Text, core: Text }
 
 pub fn Particles.new(entries: [Text]) -> Particles {
-  keys = entries.filter(is_name).map(entry => own_name_key(unicode.trim(entry)))
+  keys = entries.filter(is_name).map(entry_key)
   var sizes = keys.map(key => Size(key.size))
   sizes.sort_by_int(size => -size)
   sizes.dedup()
@@ -20,9 +20,13 @@ pub fn Particles.new(entries: [Text]) -> Particles {
 
 pub fn Particles.is_empty(self) -> Bool { @sizes.is_empty() }
 
-// Returns a list of just the particles that these family names have.
-pub fn Particles.found_in(self, names: [Text]) -> Particles {
-  Particles(names.filter_map(name => @divide(name)).map(divided => divided.particle))
+// Keeps just the entries that one of these family names begins with.
+pub fn Particles.for_names(entries: [Text], names: [Text]) -> Particles {
+  keys = names.map(own_name_key).sorted()
+  Particles(entries.filter(entry => {
+    start = entry_key(entry)
+    keys.get(keys.partition_point(key => key < start)) is some(key) and key.starts_with(start)
+  }))
 }
 
 // Divides a family name after the longest entry that it begins with and that leaves a name.
@@ -48,5 +52,7 @@ fn split_off(name: Str, key: Str, entry: Str) -> (Str, Str)? {
   if key.get(entry.size) == ' ' { return split_at_key(name, entry.size) }
   if entry.ends_with("-") or entry.ends_with("'") { split_after_key(name, entry) } else { none }
 }
+
+fn entry_key(entry: Str) -> Text { own_name_key(unicode.trim(entry)) }
 
 fn is_name(text: Str) -> Bool { not text.chars.all(is_placeholder) }

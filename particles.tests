@@ -84,6 +84,7 @@ test "a name is divided as trying every position would" (
   }
 
   expect Particles(entries).divide(name) == expected
+  expect Particles.for_names(entries, [text_of(other), name, text_of(end)]).divide(name) == expected
 }
 
 test "any name is exactly its pieces, and its particle reads as an entry" (

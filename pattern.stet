@@ -103,6 +103,21 @@ fn Slot.part(self, name: Name) -> Text {
   }
 }
 
+// Choosing a pattern asks this of every slot, so it doesn't build the part.
+fn Slot.has_part(self, name: Name) -> Bool {
+  claim result == (@part(name) != "")
+
+  if @portion is some(:particle) { return @divided(name) is not none }
+  match @field {
+    :title => name.title != ""
+    :given => name.given != ""
+    :middle => name.middle != ""
+    :suffix => name.suffix != ""
+    :family | :first_family | :later_family | :last_family | :earlier_family =>
+      not @family_names(name).is_empty()
+  }
+}
+
 // Returns the part that the slot's field is for, with both its particle and its core.
 fn Slot.whole_part(self, name: Name) -> Text {
   match @field {
@@ -250,14 +265,14 @@ pub fn Pattern.names_shown(self, name: Name, rules: Spelling) -> List<Text> {
 }
 
 // Whether the person has every part that the pattern asks for.
-pub fn Pattern.is_complete(self, name: Name) -> Bool { @slots.all(slot => slot.part(name) != "") }
+pub fn Pattern.is_complete(self, name: Name) -> Bool { @slots.all(slot => slot.has_part(name)) }
 
 // Whether the pattern shows enough to name the person, which a title alone doesn't. Nor do
 // initials alone, unless they're all that the pattern ever shows.
 pub fn Pattern.can_name(self, name: Name) -> Bool {
   is_monogram = not @slots.any(slot => slot.is_whole_name())
   @slots.any(
-    slot => slot.is_name() and slot.part(name) != "" and (is_monogram or slot.is_whole_name())
+    slot => slot.is_name() and slot.has_part(name) and (is_monogram or slot.is_whole_name())
   )
 }
 

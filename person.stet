@@ -36,7 +36,7 @@ pub type Name {
   // The family name that `preferred` begins or ends with, if it's split. The rest is in `given`.
   internal readonly preferred_family: Text,
   pub readonly order: Order?,
-  // Of the particles that they've stated, those that their family names have.
+  // Of the particles that they've stated, those that a family name begins with.
   own_particles: Particles?,
   // What `preferred` was matched against, if it replaced their given and middle names.
   recorded: Recorded?,
@@ -167,7 +167,7 @@ pub fn Name.new(person: Person) -> Name fails NoName {
 fn own_particles(person: Person) -> Particles? {
   entries = try person.particles
   family = person.family.map(tidy).filter(part => part != "")
-  Particles(entries).found_in(family + [family.join(" ")])
+  Particles.for_names(entries, family + [family.join(" ")])
 }
 
 // Returns the name with its particles found, by the person's own list or else by the locale's. It's
