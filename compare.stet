@@ -76,8 +76,19 @@ pub fn split_at_key(name: Str, at: Int) -> (Str, Str)? {
 pub fn split_after_key(name: Str, key: Str) -> (Str, Str)? {
   from name
 
+  claim if result is some((before, after)) {
+    name.starts_with(before) and name.ends_with(after) and before.size + after.size == name.size
+  }
+
   var cuts = List<(Str, Str)>(), rest = name
-  while rest.next_char() is not none { cuts.push((name[..name.size - rest.size], rest)) }
+  while rest.next_char() is not none {
+    invariant name.ends_with(rest)
+    invariant every cut in cuts {
+      name.starts_with(cut.0) and name.ends_with(cut.1) and cut.0.size + cut.1.size == name.size
+    }
+
+    cuts.push((name[..name.size - rest.size], rest))
+  }
 
   cut = try cuts.get(cuts.partition_point(each => own_name_key(each.0).size < key.size))
   if own_name_key(cut.0) == key { cut } else { none }

@@ -10,6 +10,11 @@ pub type Particles { keys: Set<Text> = Set(), sizes: List<Size> = [] }
 // A family name that has a particle, as it was written. `space` is empty in "al-Sayed".
 pub data Divided { particle: Text, space: Text, core: Text }
 
+// Whether these are the name's pieces, byte for byte, and the core is more than a placeholder.
+pub spec fn Divided.is_of(self, name: Str) -> Bool {
+  @particle + @space + @core == name and @core != "" and is_name(@core)
+}
+
 pub fn Particles.new(entries: [Text]) -> Particles {
   keys = entries.filter(is_name).map(entry_key)
   var sizes = keys.map(key => Size(key.size))
@@ -31,6 +36,8 @@ pub fn Particles.for_names(entries: [Text], names: [Text]) -> Particles {
 
 // Divides a family name after the longest entry that it begins with and that leaves a name.
 pub fn Particles.divide(self, name: Str) -> Divided? {
+  claim if result is some(divided) { divided.is_of(name) }
+
   key = own_name_key(name)
   for size in @sizes {
     entry = key.slice(0, size) else continue
@@ -48,6 +55,10 @@ pub fn Particles.divide(self, name: Str) -> Divided? {
 // Splits a name whose key begins with the entry, if the entry ends where a particle may.
 fn split_off(name: Str, key: Str, entry: Str) -> (Str, Str)? {
   from name
+
+  claim if result is some((before, after)) {
+    name.starts_with(before) and name.ends_with(after) and before.size + after.size <= name.size
+  }
 
   if key.get(entry.size) == ' ' { return split_at_key(name, entry.size) }
   if entry.ends_with("-") or entry.ends_with("'") { split_after_key(name, entry) } else { none }

@@ -31,6 +31,7 @@ type Slot {
   shortening: Shortening? = none,
   casing: Casing? = none,
 }
+  claim @portion is none or @field.kind is :family
 
 pub type Pattern { slots: List<Slot>, layout: Layout }
   claim @slots.size == @layout.fields.size
@@ -105,9 +106,9 @@ fn Slot.part(self, name: Name) -> Text {
 
 // Choosing a pattern asks this of every slot, so it doesn't build the part.
 fn Slot.has_part(self, name: Name) -> Bool {
-  claim result == (@part(name) != "")
+  claim if @part(name) returns part { result == (part != "") }
 
-  if @portion is some(:particle) { return @divided(name) is not none }
+  if @portion is some(:particle) { return @part(name) != "" }
   match @field {
     :title => name.title != ""
     :given => name.given != ""
@@ -165,7 +166,13 @@ fn Slot.first_position(self, name: Name) -> Int? {
 }
 
 // Of several family names, only the first one's particle counts.
-fn Slot.divided(self, name: Name) -> read Divided? { name.divided_at(try @first_position(name)) }
+fn Slot.divided(self, name: Name) -> read Divided? {
+  claim if result is some(divided) {
+    @family_names(name).first() is some(first) and divided.is_of(first)
+  }
+
+  name.divided_at(try @first_position(name))
+}
 
 // Returns the slot's family names, without a particle that it leaves out.
 fn Slot.names_kept(self, name: Name) -> List<Text> {
@@ -210,7 +217,7 @@ pub fn Pattern.format(self, name: Name, rules: Spelling) -> Text {
     }
   } by {
     prove values[at] == slot.part(name) and text.contains(values[at])
-    if slot.part(name) != name.preferred { joined_has(slot.family_names(name), name.preferred) }
+    if slot.part(name) != name.preferred { joined_has(slot.names_kept(name), name.preferred) }
   }
 
   text
@@ -270,6 +277,15 @@ pub fn Pattern.is_complete(self, name: Name) -> Bool { @slots.all(slot => slot.h
 // Whether the pattern shows enough to name the person, which a title alone doesn't. Nor do
 // initials alone, unless they're all that the pattern ever shows.
 pub fn Pattern.can_name(self, name: Name) -> Bool {
+  // A particle is never enough, even beside a title or a suffix.
+  claim if result {
+    any slot in @slots {
+      slot.field is not :title | :suffix
+        and slot.portion is not some(:particle)
+        and slot.has_part(name)
+    }
+  }
+
   is_monogram = not @slots.any(slot => slot.is_whole_name())
   @slots.any(
     slot => slot.is_name() and slot.has_part(name) and (is_monogram or slot.is_whole_name())
@@ -281,6 +297,7 @@ fn Slot.is_preferred(self, name: Name) -> Bool {
   claim if @field is :given and name.given == name.preferred { result }
   claim if @field is :family
       and @shortening is none
+      and (@portion is not some(:core) or @divided(name) is none)
       and is_family_name(name.preferred, name.family) {
     result
   }

@@ -59,6 +59,15 @@ pub type Name {
       and has_ends(@preferred, @given, @preferred_family)
   }
 
+  // A particle and a core, with the space between them, are exactly the family name.
+  claim every at, pieces in @divided {
+    at < @family.size and if pieces is some(divided) { divided.is_of(@family[at]) }
+  }
+
+  claim if @recorded is some(recorded) {
+    @preferred != "" and @middle == "" and every part in recorded.family { part != "" }
+  }
+
 // The family names before a preferred name respelled any. A Name has no locale, so this is kept to
 // match them again once their particles are known.
 type Recorded { family: List<Text>, can_split: Bool }
@@ -173,6 +182,16 @@ fn own_particles(person: Person) -> Particles? {
 // Returns the name with its particles found, by the person's own list or else by the locale's. It's
 // none if there's nothing to look for.
 internal fn Name.with_particles(self, listed: Particles) -> Name? {
+  claim (result is none) == ((@own_particles else listed).is_empty() or not @has_several())
+
+  // Only a preferred name can lead to a change in the parts, and it never changes itself.
+  claim if result is some(name) {
+    (name.title, name.middle, name.suffix) == (@title, @middle, @suffix)
+      and name.preferred == @preferred
+      and name.order == @order
+      and if @preferred == "" { name.given == @given and name.family == @family }
+  }
+
   particles = @own_particles else listed
   if particles.is_empty() or @single() is not none { return none }
 
@@ -197,6 +216,25 @@ fn personal_names(person: Person) -> Text { "{tidy(person.given)} {tidy(person.m
 // particle, or is empty if there are no particles to look for.
 fn Recorded.match_with(self, preferred: Str, cores: [Text]) -> Matched {
   require cores.is_empty() or cores.size == @family.size
+
+  claim if result.preferred_family == "" {
+    (result.given == preferred and result.family == @family)
+      or (result.given == "" and is_family_name(preferred, result.family))
+  } else {
+    result.given != ""
+      and is_family_name(result.preferred_family, result.family)
+      and has_ends(preferred, result.given, result.preferred_family)
+      and @can_split
+  }
+
+  claim result.given == "" or not is_among(preferred, @family)
+
+  // Only a name that matched can have changed, and only `bare` can have lost its particle.
+  claim result.family == @family or {
+    words = if result.preferred_family == "" { preferred } else { result.preferred_family[..] }
+    (result.given == "" or result.preferred_family != "")
+      and is_matched(@family, cores, result.bare, result.family, words)
+  }
 
   // Many people go by a family name, which mustn't then be shown twice.
   if respell_name_or_core(@family, cores, preferred) is some((family, bare)) {
@@ -251,6 +289,12 @@ pub spec fn has_ends(text: Str, a: Str, b: Str) -> Bool {
 fn respell_name_or_core(family: [Text], cores: [Text], preferred: Str) -> (List<Text>, Size?)? {
   require cores.is_empty() or cores.size == family.size
 
+  claim match result {
+    some((names, bare)) =>
+      is_family_name(preferred, names) and is_matched(family, cores, bare, names, preferred)
+    none => not is_among(preferred, family)
+  }
+
   if respell(family, preferred) is some(names) { return (names, none) }
   if cores.is_empty() { return none }
 
@@ -296,6 +340,20 @@ spec fn is_respelled(before: [Text], after: [Text], preferred: Str) -> Bool {
     })
 }
 
+// The same, once the name at `bare` has been replaced by its core.
+spec fn is_matched(
+  before: [Text],
+  cores: [Text],
+  bare: Size?,
+  after: [Text],
+  preferred: Str,
+) -> Bool {
+  at = bare else return is_respelled(before, after, preferred)
+  at < before.size
+    and at < cores.size
+    and is_respelled(with_core(before, cores, at), after, preferred)
+}
+
 // Whether the preferred name is in two pieces, a given name and a family one.
 internal fn Name.is_split(self) -> Bool { @preferred_family != "" }
 
@@ -331,7 +389,10 @@ spec fn is_among(name: Str, family: [Text]) -> Bool {
     or (family.size > 1 and is_same_name(name, family.join(" ")))
 }
 
-spec fn is_same_name(a: Str, b: Str) -> Bool { own_name_key(a) == own_name_key(b) }
+// Every real text is within this size, but one that's joined in a claim isn't known to be.
+spec fn is_same_name(a: Str, b: Str) -> Bool {
+  a.size <= Size.max_items() and b.size <= Size.max_items() and own_name_key(a) == own_name_key(b)
+}
 
 // Trims a part, and makes it empty if it says nothing. Forms that insist on a family name lead
 // people who have none to type ".", "-" or "~".
