@@ -1,7 +1,7 @@
 // Tries the rules in NOTES.md on generated patterns, people and groups.
 import names { Conventions, Locale, Name, Order, Patterns, Person, ShortForm, Spelling, Style }
 import unicode
-import ./samples { english, japanese, named }
+import ./samples { dutch, english, japanese, named }
 
 // Each part has its own words, so a test can tell from the output which were shown.
 type Given = Int where 0 <= it <= 2
@@ -241,4 +241,70 @@ test "whoever types their family name into their preferred one has each name sho
   expect locale.format(name, :sorted) == "{family}, Bo D´Arcy"
   expect locale.short_forms([name]) == [:distinct(preferred)]
   expect locale.short_forms([name, name])[0] == :ambiguous("Bo D´Arcy {family}", 0)
+}
+
+table Particled | particle: Str  | space: Str | core: Str {
+  without       | ""             | ""         | "King"
+  one_word      | "DE"           | " "        | "Vries"
+  two_words     | "van\u{a0}der" | "  "       | "Berg"
+  hyphen        | "al‑"          | ""         | "Sayed"
+  spaced_hyphen | "Al-"          | " "        | "Hakim"
+  apostrophe    | "d’"           | ""         | "Alembert"
+}
+
+fn Particled.text(self) -> Text { "{@particle}{@space}{@core}" }
+
+table Field      | source: Str {
+  particle       | `{family:particle}`
+  core           | `{family:core}`
+  later_particle | `({later_family:particle})`
+  later_core     | `{later_family:core}`
+  letter         | `{last_family:letter}.`
+  last_particle  | `{last_family:particle}`
+  title          | `{title}`
+}
+
+type Families = List<Particled> where 1 <= it.size <= 2
+
+test "whatever the patterns, particles do nobody any harm" (
+  fields: [Field; 3],
+  families: Families,
+  has_given: Bool,
+) {
+  source = fields.map(field => field.source).join(" ")
+  var conventions = dutch()
+  all: List<Text> = [source + each(` {given}`, ` {middle}`, ` {middle:letter}`)]
+  conventions.default_order = :family_first
+  conventions.family_first = Patterns { formal: all, informal: all, sorted: all, short: all }
+  locale = Locale(conventions)
+
+  family = families.map(each => each.text())
+  whole = family.join(" ")
+  preferred = each("", family[0], whole, families[0].core, "Pip {whole}", "Pip {families[0].core}")
+  name = Name(Person { title: "Dr", given: if has_given { "Gwen" } else { "" }, family, preferred })
+  expect locale.format(name, :informal).contains(preferred)
+
+  short =
+    (locale.short_forms([name]) + locale.short_forms([name, name])).map(form => copy form.text())
+  for form in Style.all.map(style => locale.format(name, style)) + short {
+    if name.single() is some(only) { expect form == only }
+
+    // Something is left when the title and the particles are taken away.
+    var rest = form.replace("Dr", "")
+    for each in families.filter(each => each.particle != "") {
+      rest = rest.replace(each.particle, "")
+    }
+
+    expect rest.chars.any(unicode.is_letter)
+    expect form == form.trim() and not form.contains("()")
+  }
+}
+
+test "a particle and then its core are the family names as they were written" (families: Families) {
+  var conventions = dutch()
+  conventions.given_first.formal = [`{given} {family:particle} {family:core}`]
+  family = families.map(each => each.text())
+  name = Name(Person { given: "Gwen", family })
+  expect Locale(conventions).format(name, :formal) == "Gwen {family.join(" ")}"
+  expect Locale(conventions).sort_parts(name)[0].starts_with(families[0].core)
 }
