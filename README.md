@@ -8,7 +8,7 @@ import acme/names { Conventions, Locale, Name, Patterns, Person }
 
 fn main() {
   // Patterns go in backticks, so that Stet leaves their braces alone.
-  locale = Locale(Conventions {
+  conventions = Conventions {
     default_order: :given_first,
     given_first: Patterns {
       formal: [`{title} {family}`, `{given} {middle:initials} {family}, {suffix}`],
@@ -27,8 +27,9 @@ fn main() {
       sorted: [`{family} {middle} {given}`],
       short: [`{given}`, `{family} {given}`, `{family} {middle} {given}`],
     },
-  })
+  }
 
+  locale = Locale(conventions)
   group = [
     Name(Person { given: "Sam", middle: "Jean-Paul", family: ["Stone"] }),
     Name(Person { given: "Samuel", family: ["García", "Ruiz"], preferred: "Sam" }),
@@ -56,7 +57,7 @@ demo/main.stet is a longer example, which `stet run demo/main.stet` runs. tests/
 
 | Call | What it does |
 |-|-|
-| `Name(person)` | Takes any of `title`, `given`, `middle`, `family`, `suffix`, `preferred` and `order`. It fails with `NoName` if none of them is a name. |
+| `Name(person)` | Takes any of `title`, `given`, `middle`, `family`, `suffix`, `preferred`, `order` and `particles`. It fails with `NoName` if none of them is a name. |
 | `Locale(conventions)` | Reads and checks the patterns, each of which can have up to 1,000 bytes. It fails with `PatternError` or `MissingPatterns`. |
 | `locale.format(name, style)` | Returns the `:formal`, `:informal` or `:sorted` form. |
 | `locale.short_forms(group)` | Returns `:distinct(text)` or `:ambiguous(text, first)` for each member. `first` is the position of the first member with that form. |
@@ -68,9 +69,9 @@ A million names take about half a second to format, and 2 to 4 seconds to shorte
 ## Patterns
 **Fields** are `{title}`, `{given}`, `{middle}`, `{family}` and `{suffix}`. `{family}` is all of the family names. For some of them, use `{first_family}` and `{later_family}`, or `{earlier_family}` and `{last_family}`.
 
-**A preferred name** takes the place of `{given}` and `{middle}`. If it begins or ends with a family name, or with all of them, it's split, and just the rest takes their place. So Robert Hall who prefers "Bob Hall" is filed as "Hall, Bob". His informal form and first short form are "Bob Hall", as he wrote it, and a later step is only used if it spells out both pieces. A family name in the middle, as in "Bob Hall Jr.", or with no space beside it, as in "田中ケン", isn't recognized.
+**A preferred name** takes the place of `{given}` and `{middle}`. If it begins or ends with a family name, or with all of them, it's split, and just the rest takes their place. So Robert Hall who prefers "Bob Hall" is filed as "Hall, Bob". His informal form and first short form are "Bob Hall", as he wrote it, and a later step is only used if it spells out both pieces. A family name in the middle, as in "Bob Hall Jr.", or with no space beside it, as in "田中ケン", isn't recognized. Nor is a title or a suffix that's typed into a preferred name, so "Dr. Hall" is split like "Bob Hall", and is filed as "Hall, Dr.".
 
-**Modifiers** follow a colon, as in `{family:letter:upper}`. `:initials` makes "J.-P. M." of "Jean-Paul Marie", and `:letter` makes "J". `:upper` and `:lower` change case, and `:capital` makes just the first character a capital. A field can have one of those three, which applies last. The conventions' `spelling` sets the marks after and between initials, and Turkish capitals.
+**Modifiers** follow a colon, as in `{family:letter:upper}`. `:initials` makes "J.-P. M." of "Jean-Paul Marie", and `:letter` makes "J". `:upper` and `:lower` change case, and `:capital` makes just the first character a capital. A field can have one of those three, which applies last. The conventions' `spelling` sets the marks after and between initials, and Turkish capitals. A family field can also have `:core` or `:particle`, which are described under Particles.
 
 **Which pattern is used.** A person's stated order, or else the default one, picks `given_first` or `family_first`. Of a style's patterns, the first for which they have every part is used, or else the last that shows one of their names. Each pattern in `short` is a step, and someone takes the next one when another member has needed the same form. A form never grows past the last step, so middle names only tell people apart if a step has `{middle}`. Someone with a single name gets just that name, so put the words of a greeting around the result and not in the pattern.
 
@@ -86,20 +87,57 @@ A million names take about half a second to format, and 2 to 4 seconds to shorte
 
 A `<` and a later `>` are brackets if a field is between them. Other marks, such as `*`, don't pair up, and go with the field that they touch. So `*{family} {suffix}*` gives "\*King" without a suffix.
 
+## Particles
+A locale may list the particles that family names begin with. This Dutch one starts from the conventions above:
+
+```stet
+var dutch = conventions
+dutch.particles = ["van", "van der", "de", "da", "'t", "al-", "d'"]
+dutch.given_first.formal[0] = `{title} {family:capital}`
+dutch.given_first.sorted = [`{family:core}, {given} {middle} {family:particle}, {suffix}`]
+
+vincent = Name(Person { title: "Dhr.", given: "Vincent", family: ["van Gogh"] })
+Console.print(Locale(dutch).format(vincent, :formal))  // Dhr. Van Gogh
+Console.print(Locale(dutch).format(vincent, :sorted))  // Gogh, Vincent van
+```
+
+**Particles are never guessed.** Only the list decides, so Dick Van Dyke is filed under D there, unless he states otherwise. A person's own `particles` replace the locale's, and `particles: []` keeps their family names whole. A single name is always whole.
+
+A family name's *particle* is the longest entry that it begins with and that leaves a name, and the rest is its *core*. A space has to follow the entry, unless it ends with a hyphen or an apostrophe. Case, spacing and the kind of hyphen or apostrophe are ignored, but accents count.
+
+| Pattern | van Gogh | al-Sayed | King | Why |
+|-|-|-|-|-|
+| `{family:core}` | Gogh | Sayed | King | It's a family name, and is filed as it's shown. |
+| `{family:particle}` | van | al- | | Like a suffix, it isn't a name or a sort part, and doesn't count for order. A pattern needs another field that's a name. |
+| `{family:letter}` | G | S | K | It's the core's, unless the field has `:particle`. |
+| `{family:initials}` | v. G. | a.-S. | K. | Add `:core` to leave out the particle. |
+| `{family:particle} {family:letter}.` | van G. | al-S. | K. | Spaces between a particle and its core give way to the person's own. |
+
+`:core` and `:particle` apply before other modifiers. In a field with several family names, only the first one's particle counts.
+
+A preferred name also matches a family name without its leading particle, which is then dropped. So Maria da Silva is filed as "Silva, Mia" if she prefers "Mia Silva", and as "Silva, Mia da" if she prefers "Mia da Silva". That happens when a locale shows the name, so a `Name`'s own fields and `single()` never depend on particles.
+
+A locale's list is read once, and its length hardly matters. A person's own is read by `Name(person)`, which takes about 30 µs for 600 entries in ASCII, and longer for others.
+
 ## What's proved
 The proofs start from a pattern's list of fields, so they don't show that its text was read as you meant it. They assume that Stet's own libraries do what they claim.
 
-**Names**
+**Names,** before any particles are looked for
 - Only a person with no name is refused. A part with only placeholder characters, such as "." or "~", is dropped, any other part that's kept is just trimmed or takes its spelling from the preferred name, and family names stay in order. Which characters are placeholders is only tested.
 - A `Name` doesn't keep the given and middle names that a preferred one replaces, so no pattern can show them. Nor does it put a whole preferred name beside a family name that reads the same, unless the given name did too. Whether a preferred name reads the same as one of their others is only tested.
 - If a preferred name is split, one end of it is the given name and the other is a family name, or all of them. One that reads as the given name, or as the given and middle names, is never split. Which others are split, and where, is only tested.
-- Someone with a single name gets exactly that name: in every style, as their only sort part, and as their short form in any group.
+
+**Particles**
+- A particle, the space after it and the core are exactly the family name, and the core is never empty or a placeholder. That name is the one that was written, for anyone with no preferred name. Which entry is the particle, and that the space has only spaces in it, are only tested.
+- Particles don't change a title, a middle name, a suffix, a stated order or a preferred name. They can only change the given and family names of someone with a preferred name, and how they do is only tested.
+- A pattern only counts as naming someone if they have a part for one of its name fields, which a `:particle` field isn't.
 
 **Forms**
+- Someone with a single name gets exactly that name, whatever particles are listed: in every style, as their only sort part, and as their short form in any group.
 - Anyone else's forms and sort parts come from the patterns that you supplied for that style and for their stated order, or else the default one, with the locale's spelling. Of the patterns that can name them, a style uses the first that's complete, or else the last. For someone with a preferred name, the informal style only counts those that spell it out, and is that name alone if none does or if it's split. Whether a pattern is complete, can name someone or spells out their preferred name is only tested, as is the form that lists all their names when none can.
 - A form has each of its pattern's fields, in the pattern's order, and a field with no modifier is its part, byte for byte. Which part each field stands for, and what comes between the fields, are only tested.
-- A formal, informal or short form is a single or preferred name alone, or else comes from a pattern that has its fields in the person's order.
-- The informal form has the preferred name in it, exactly as written, provided that no informal pattern for that order has `:upper`, `:lower` or `:capital`.
+- A formal, informal or short form is a single or preferred name alone, or else comes from a pattern that has its fields in the person's order, apart from `:particle` ones.
+- The informal form has the preferred name in it, exactly as written and with any particle, provided that no informal pattern for that order has `:upper`, `:lower` or `:capital`.
 
 **Groups**
 - A person's possible short forms are those of the steps that suit them, in order, with their preferred name in place of a first step that doesn't. A preferred name that's split is always the first form. Someone who is left with none gets all their names. Which steps suit them is only tested.
@@ -112,8 +150,9 @@ The proofs start from a pattern's list of fields, so they don't show that its te
 ## What's only tested
 tests/model.tests compares the calls with a slow model, on generated locales, people and groups. Examples and other generated tests cover the punctuation and Unicode.
 - Reading patterns, and which ones a locale accepts. That a pattern's fields are in its list's order is checked when the locale is made.
-- That an absent part leaves no punctuation, and that nobody is shown as a blank or a bare title.
-- Initials and capitals.
+- That an absent part leaves no punctuation, and that nobody is shown as a blank, a bare title or a bare particle.
+- Initials and capitals, what `:core` and `:particle` show, and how the two are joined.
 - What counts as reading the same. That ignores case, spacing, encoding, invisible characters and the kind of hyphen or apostrophe, but not accents. Look-alike letters from different alphabets count as different. With Turkish capitals, I, İ, ı and i are one letter, so "IŞIK" is "Işık" and "MIKE" is "Mike". "Sıla" and "Sila" then read the same too.
 - Which of a pattern's fields become sort parts, and the keys that ignore their case, accents and punctuation.
-- That a group's short forms don't depend on its order, and that a group of 200,000, or a name of as many words, is handled in good time.
+- That a stated list of particles replaces the locale's, and that with no list a family name is whole.
+- That a group's short forms don't depend on its order, and that a group of 200,000, or a name of as many words, is handled in good time, even with 600 particles.
