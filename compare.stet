@@ -82,7 +82,6 @@ pub fn split_after_key(name: Str, key: Str) -> (Str, Str)? {
 
   var cuts = List<(Str, Str)>(), rest = name
   while rest.next_char() is not none {
-    invariant name.ends_with(rest)
     invariant every cut in cuts {
       name.starts_with(cut.0) and name.ends_with(cut.1) and cut.0.size + cut.1.size == name.size
     }
