@@ -1,8 +1,7 @@
 # Notes
 
 ## Open questions
-- **Should a preferred name match all the family names without a later one's particle?** It doesn't, since the ticket only drops the leading one. So Ana with the family names "Costa" and "da Silva", who prefers "Ana Costa Silva", matches just "Silva", and is "Ana Costa Costa Silva" in formal use.
-- **Is someone with only the family name "al-Biruni" to be "Biruni" if they prefer that?** They are. It's taken to be their preferred name that changes the single name, and not the particle. Otherwise they'd be "Biruni al-Biruni".
+- **Should a member keep an earlier form even if they'd then be reported?** They don't, unless it's their last. The ticket says that they keep it, but rules 6 and 7 say that a shared form is reported, and only once it can't grow, and the ticket doesn't lift those. So Sam Stone ("Sam") becomes "Sam S." when someone with the single name Sam joins, and Sam Stone ("Sam") and Sam Green ("Sam") become "Sam S." and "Sam G.". To report both as "Sam" instead, rule 7 would need an exception.
 
 ## Rules that must always hold
 1. If I have a single name, I get exactly that name, whatever the pattern.
@@ -16,6 +15,8 @@
 9. My particle and core, with the space between them, are exactly my family name as I wrote it. The core is never empty.
 10. I'm never shown as a bare particle.
 11. Particles never change my single name, or take anything from my preferred name when I'm greeted.
+12. If nobody has joined, left or changed, and we give back the short forms that we just got, we all get the same answers again.
+13. If my earlier short form is still one of mine, I keep it, unless I'd be reported with it while it could still grow.
 
 ## Other rules
 - Whitespace around a part is trimmed. A part is absent if it has only punctuation, invisible characters, and ASCII symbols or ー in either width, since people type "." or "~" for a family name that they don't have. Any other symbol, such as "★", is a name.
@@ -30,6 +31,8 @@
 - A preferred name is left whole if the rest is a placeholder, or if all of it is the same as the given name, the given and middle names together, or one or all of the family names. So Mary Lee Lee may prefer "Mary Lee".
 - For those rules, "the same" ignores case, spacing and encoding, but not accents, and the preferred spelling wins: SUKARNO who prefers "Sukarno" is "Sukarno". If it respells all the family names together, they become one name.
 - Wherever those rules match one family name or all of them, it also matches without its leading particle. It then has no particle, even if what's left begins with another entry. A name that matches as it stands is taken before another's core that reads the same. Leaving out the particle doesn't by itself make several family names one.
+- When all the family names are matched together, only the first one's particle may be left out. So Ana with "Costa" and "da Silva", who prefers "Ana Costa Silva", matches just "Silva", and is "Ana Costa Costa Silva" in formal use.
+- Someone with only the family name "al-Biruni" who prefers "Biruni" is "Biruni". It's their preferred name that changes the single name, and not the particle.
 - A `:core` field doesn't spell out a preferred name, or a piece of one, that includes the particle, even beside a `:particle` field. A short step doesn't use the name through such a field either, unless it's shortened: the V of "de Vries" stands for that name.
 - If no informal pattern spells out a preferred name, the informal form is that name alone. A formal or sorted pattern with no `{given}`, as in "Dr. King", is used as it is.
 - Short steps that don't use a preferred name are skipped, and if the first doesn't, the preferred name alone takes its place. One that's split always takes the first step's place, and a later step may spell out its family names in several fields, or in capitals.
@@ -47,6 +50,8 @@
 - Look-alike letters and direction overrides aren't detected. "Sam" with a Cyrillic а, or "maS" after a right-to-left override, is distinct from "Sam".
 - A short form never grows past the last step. If no step has `{middle}`, Siti Aminah and Siti Nur are both reported as "Siti".
 - A short form that two people have needed is left by both, if they can. One who has no longer form keeps it, and isn't reported unless someone else ends there too.
+- An earlier form is given up if it reads the same as another member's entry that counts, or as a last form that another member has come to. Its holder then grows from there like a newcomer, skipping whatever reads like a form that they've passed, unless it's their last. They still count as having needed the forms up to it.
+- An earlier form that's exactly a member's last is never given up, even if an earlier step gives it too.
 - A sorted form may turn a stated order around, as in "Lovelace, Ada".
 - A title or a suffix may pick the sorted pattern, and the position follows the form that's shown. With `{title} {given} {family}` and `{family}, {given}`, "Sir Al Young" is under A and "Young, Al" is under Y.
 - Beyond picking a pattern, titles, suffixes and `:particle` fields don't affect a sorted position, except that ties go by the exact sorted form, and then by the order given.
