@@ -6,6 +6,7 @@ pub module
 must not panic
 
 import ./compare { SortKey, filing_key, filing_order, reading_key }
+import ./keep { open_ladders }
 import ./lengthen { Ladder, choose_steps, find_clashes, is_contested, is_least, is_settled }
 import ./particles { Particles }
 import ./pattern { Pattern, choose, is_choice }
@@ -333,8 +334,10 @@ pub fn ShortForm.text(self) -> Str {
   }
 }
 
-// Returns a form for each member of the group, in the same order.
-pub fn Locale.short_forms(self, group: [Name]) -> List<ShortForm> {
+// Returns a form for each member of the group, in the same order. `earlier` has the forms that they
+// had before, in that order too. A member whose entry is exactly one of their forms keeps it,
+// unless they'd be reported with it while it could still grow. Anyone else is a newcomer.
+pub fn Locale.short_forms(self, group: [Name], earlier: [Text] = []) -> List<ShortForm> {
   claim terminates
   claim result.size == group.size
   claim every who, form in result { @ladder(group[who]).has(form.text()) }
@@ -367,7 +370,7 @@ pub fn Locale.short_forms(self, group: [Name]) -> List<ShortForm> {
     if form is :ambiguous(_, first) {
       first < result.size
         and @reads_same(form, result[first])
-        and every earlier in 0..first { not @reads_same(form, result[earlier]) }
+        and every other in 0..first { not @reads_same(form, result[other]) }
     }
   }
 
@@ -376,24 +379,27 @@ pub fn Locale.short_forms(self, group: [Name]) -> List<ShortForm> {
     if form is :ambiguous(text, _) { @ladder(group[who]).last() == text }
   }
 
-  // A form only grows if the shortest could be someone else's.
+  // A newcomer's form only grows if the shortest could be someone else's.
   claim every who, form in result {
-    form.text() == @ladder(group[who])[0] or any other in 0..group.size {
-      other != who and any theirs in @ladder(group[other]) {
-        @reading_key(theirs) == @reading_key(@ladder(group[who])[0])
+    (who < earlier.size and @ladder(group[who]).has(earlier[who]))
+      or form.text() == @ladder(group[who])[0]
+      or any other in 0..group.size {
+        other != who and any theirs in @ladder(group[other]) {
+          @reading_key(theirs) == @reading_key(@ladder(group[who])[0])
+        }
       }
-    }
   }
 
   // Each form has grown until nobody else has needed it, and no further than it had to.
   claim any stops: List<Size> {
-    all_keys = @reading_keys(@ladders(group))
+    open = open_ladders(@ladders(group), earlier, @spelling)
+    all_keys = @reading_keys(open)
     is_settled(all_keys, stops)
       and is_least(all_keys, stops)
-      and every who, form in result { @ladder(group[who]).get(stops[who]) == form.text() }
+      and every who, form in result { open[who].get(stops[who]) == form.text() }
   }
 
-  ladders = @ladders(group)
+  ladders = open_ladders(@ladders(group), earlier, @spelling)
   keys = @reading_keys(ladders)
   steps = choose_steps(keys)
   prove every who, step in steps {
