@@ -483,20 +483,42 @@ test "any two fields after a particle agree with the model" (
 
 type Group = List<Sketch> where it.size <= 6
 
-// In each round, everyone moves on whose form reads like one that someone else has or has had.
-fn short_forms(ladders: [List<Text>]) -> List<ShortForm> {
+// In each round, every newcomer moves on whose form reads like one that someone else has or has
+// had. Once they've all stopped, those who'd be reported with a kept form that isn't their last
+// give it up, and the rounds go on.
+fn short_forms(ladders: [List<Text>], earlier: [Text] = []) -> List<ShortForm> {
   // İ only comes from a Turkish locale, and I only from another.
   keys = ladders.map(ladder => ladder.map(form => form.replace("İ", "i").lower_ascii()))
-  var steps = ladders.map(_ => 0)
-  for _ in 0..ladders.sum(ladder => ladder.size) {
-    steps = List.filled_by(ladders.size, who => {
-      var others = List.filled_by(ladders.size, other => keys[other][..steps[other] + 1])
-      _ = others.remove(who)
-      is_shared = others.any(had => had.has(keys[who][steps[who]]))
-      if is_shared { min(steps[who] + 1, ladders[who].size - 1) } else { steps[who] }
-    })
-  }
+  kept = List.filled_by(ladders.size, who => {
+    entry = earlier.get(who) else ""
+    if entry == "" { none } else { ladders[who].find(entry) }
+  })
 
+  var steps = kept.map(step => step else 0), is_keeping = kept.map(step => step is not none)
+  loop {
+    next = List.filled_by(ladders.size, who => {
+      var others = List.filled_by(ladders.size, other => keys[other][..steps[other] + 1])
+      others[who] = keys[who][..(kept[who] else 0)]  // Nobody goes back to a form that they passed.
+      is_moving = not is_keeping[who] and others.any(had => had.has(keys[who][steps[who]]))
+      if is_moving { min(steps[who] + 1, ladders[who].size - 1) } else { steps[who] }
+    })
+
+    if next != steps {
+      steps = next
+      continue
+    }
+
+    forms = reported(ladders, keys, steps)
+    is_still_keeping = List.filled_by(ladders.size, who => {
+      is_keeping[who] and (forms[who] is :distinct(_) or ladders[who].last() == forms[who].text())
+    })
+
+    if is_still_keeping == is_keeping { return forms }
+    is_keeping = is_still_keeping
+  }
+}
+
+fn reported(ladders: [List<Text>], keys: [List<Text>], steps: [Int]) -> List<ShortForm> {
   ends = List.filled_by(ladders.size, who => keys[who][steps[who]])
   List.filled_by(ladders.size, who => {
     form = ladders[who][steps[who]]
@@ -511,6 +533,66 @@ test "a group's short forms agree with the model" (culture: Culture, drawn: Grou
   sketches = named + named.first_items(1)
   expect culture.locale().short_forms(sketches.map(sketch => Name(sketch.typed())))
     == short_forms(sketches.map(sketch => Model(culture, sketch).ladder()))
+}
+
+// An entry is one of the member's forms, the same in capitals, or empty.
+type Entry = own(u8) | recased(u8) | empty
+
+// Extra entries are made from the first members' forms.
+fn earlier_forms(ladders: [List<Text>], entries: [Entry]) -> List<Text> {
+  List.filled_by(entries.size, who => {
+    ladder: List<Text> = if ladders.is_empty() { ["Gil"] } else { ladders[who % ladders.size] }
+    match entries[who] {
+      :own(pick) => ladder[Int(pick) % ladder.size]
+      :recased(pick) => ladder[Int(pick) % ladder.size].upper_ascii()
+      :empty => ""
+    }
+  })
+}
+
+test "short forms that start from earlier ones agree with the model" (
+  culture: Culture,
+  drawn: Group,
+  entries: List<Entry>,
+) {
+  named = drawn.filter(sketch => sketch.has_name())
+  sketches = named + named.first_items(1)
+  ladders = sketches.map(sketch => Model(culture, sketch).ladder())
+  earlier = earlier_forms(ladders, entries)
+  expect culture.locale().short_forms(sketches.map(sketch => Name(sketch.typed())), earlier)
+    == short_forms(ladders, earlier)
+}
+
+type Word = Int where 0 <= it < 10
+
+test "forms that clash at any step agree with the model, and stay once they're given back" (
+  members: [([Word; 4], Pick); 5],
+  entries: [Entry; 5],
+) {
+  // Each step shows one part, so a member's forms are just the words that were drawn.
+  steps: List<Text> = [`{given}`, `{middle}`, `{first_family}`, `{last_family}`]
+  patterns = Patterns { formal: steps, informal: steps, sorted: steps, short: steps }
+  locale = Locale(Conventions {
+    default_order: :given_first,
+    given_first: patterns,
+    family_first: patterns,
+  })
+
+  words = ["Al", "AL", "Bo", "BO", "Cy", "Ed", "Jo", "Lu", "Mo", "Vy"]
+  ladders = members[..each(2, 3, 5)].map(((picks, length)) => {
+    picks[..[4, 3, 1][length]].map(pick => "{words[pick]}")
+  })
+
+  group = ladders.map(ladder => Name(Person {
+    given: ladder[0],
+    middle: ladder.get(1) else "",
+    family: ladder[min(2, ladder.size)..],
+  }))
+
+  earlier = earlier_forms(ladders, entries[..each(0, 2, 5)])
+  forms = locale.short_forms(group, earlier)
+  expect forms == short_forms(ladders, earlier)
+  expect locale.short_forms(group, forms.map(form => copy form.text())) == forms
 }
 
 // The words are in ASCII, apart from the capital of i and the marks after initials.

@@ -129,6 +129,28 @@ test "a group's forms don't depend on its order, and clashes are reported" (
   }
 }
 
+test "as people join, a form only changes if it would be reported, in any order" (
+  sketches: List<Sketch>,
+) {
+  everyone = group_of(sketches.first_items(12))
+  locale = Locale(each(english(), japanese()))
+  var earlier = List<Text>()
+  for size in 1..=everyone.size {
+    group = everyone[..size]
+    forms = locale.short_forms(group, earlier)
+    texts = forms.map(form => copy form.text())
+    expect locale.short_forms(group, texts) == forms
+
+    // If a form was given up, someone else has ended with it.
+    expect earlier.all(before => texts.has(before))
+
+    earlier.push("")
+    backward = locale.short_forms(group.reversed(), earlier.reversed())
+    expect backward.map(form => copy form.text()) == texts.reversed()
+    earlier = texts
+  }
+}
+
 type Letters = List<u8> where 1 <= it.size <= 6
 
 test "a name isn't told apart from the locale's own capitals or small letters" (
