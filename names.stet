@@ -6,8 +6,8 @@ pub module
 must not panic
 
 import ./compare { SortKey, filing_key, filing_order, reading_key }
-import ./keep { open_ladders }
-import ./lengthen { Ladder, choose_steps, find_clashes, is_contested, is_least, is_settled }
+import ./keep { can_all_keep, has_entry, is_anothers, is_needed, open_ladders, reasons_to_move }
+import ./lengthen { Ladder, choose_steps, find_clashes, is_least, is_settled }
 import ./particles { Particles }
 import ./pattern { Pattern, choose, is_choice }
 import ./person
@@ -379,15 +379,36 @@ pub fn Locale.short_forms(self, group: [Name], earlier: [Text] = []) -> List<Sho
     if form is :ambiguous(text, _) { @ladder(group[who]).last() == text }
   }
 
+  // An entry that counts is kept, unless it can grow and someone else has had it too or ends there.
+  claim every who, form in result {
+    if has_entry(@ladders(group), earlier, who) and form.text() != earlier[who] {
+      @ladder(group[who]).last() != earlier[who] and any other in 0..result.size {
+        other != who
+          and (@reading_key(result[other].text()) == @reading_key(earlier[who])
+            or (has_entry(@ladders(group), earlier, other)
+              and @reading_key(earlier[other]) == @reading_key(earlier[who])))
+      }
+    }
+  }
+
+  // If everyone has an entry that counts, and only last forms are shared, they're all kept.
+  claim if can_all_keep(@ladders(group), earlier, @spelling) {
+    every who, form in result { form.text() == earlier[who] }
+  }
+
+  // Nobody is newly given a form that such a member has needed, unless it's their last.
+  claim every who, form in result {
+    if is_needed(@reading_key(form.text()), @ladders(group), earlier, @spelling) {
+      earlier.get(who) == form.text() or @ladder(group[who]).last() == form.text()
+    }
+  }
+
   // A newcomer's form only grows if the shortest could be someone else's.
   claim every who, form in result {
-    (who < earlier.size and @ladder(group[who]).has(earlier[who]))
-      or form.text() == @ladder(group[who])[0]
-      or any other in 0..group.size {
-        other != who and any theirs in @ladder(group[other]) {
-          @reading_key(theirs) == @reading_key(@ladder(group[who])[0])
-        }
-      }
+    shortest = @ladder(group[who])[0]
+    has_entry(@ladders(group), earlier, who)
+      or form.text() == shortest
+      or is_anothers(shortest, who, @ladders(group), @spelling)
   }
 
   // Each form has grown until nobody else has needed it, and no further than it had to.
@@ -402,21 +423,48 @@ pub fn Locale.short_forms(self, group: [Name], earlier: [Text] = []) -> List<Sho
   ladders = open_ladders(@ladders(group), earlier, @spelling)
   keys = @reading_keys(ladders)
   steps = choose_steps(keys)
-  prove every who, step in steps {
-    step == 0 or any other in 0..group.size {
-      other != who and any at in 0..ladders[other].size {
-        @reading_key(ladders[other][at]) == @reading_key(ladders[who][0])
-      }
-    }
-  } by {
-    prove step == 0 or is_contested(keys, steps, who, keys[who][0])
-  }
+  proof reasons_to_move(@ladders(group), earlier, @spelling, ladders, keys, steps)
 
   clashes = find_clashes(List.filled_by(group.size, who => keys[who][steps[who]]))
   List.filled_by(group.size, who => {
     form = ladders[who][steps[who]]
     if clashes[who] is some(first) { :ambiguous(form, first) } else { :distinct(form) }
   })
+}
+
+// A group that gives back the forms that it just got has the same answers again.
+pub proof fn short_forms_stay(locale: Locale, group: [Name], earlier: [Text], texts: [Text]) {
+  require texts.size == group.size
+  require every who, form in locale.short_forms(group, earlier) { texts[who] == form.text() }
+
+  claim locale.short_forms(group, texts) == locale.short_forms(group, earlier)
+
+  before = locale.short_forms(group, earlier)
+  after = locale.short_forms(group, texts)
+  prove can_all_keep(locale.ladders(group), texts, locale.spelling)
+  same_reports(locale, before, after)
+}
+
+// Who's reported depends on the texts alone.
+proof fn same_reports(locale: Locale, a: [ShortForm], b: [ShortForm]) {
+  require a.size == b.size and every who, form in a { form.text() == b[who].text() }
+  require locale.reports_clashes(a), locale.reports_clashes(b)
+
+  claim a == b
+
+  prove every who, form in a { form == b[who] }
+}
+
+spec fn Locale.reports_clashes(self, forms: [ShortForm]) -> Bool {
+  every who, form in forms {
+    (form is :ambiguous(_, _))
+        == (any other in 0..forms.size { other != who and @reads_same(form, forms[other]) })
+      and if form is :ambiguous(_, first) {
+        first < forms.size
+          and @reads_same(form, forms[first])
+          and every other in 0..first { not @reads_same(form, forms[other]) }
+      }
+  }
 }
 
 fn Locale.ladders(self, group: [Name]) -> List<Ladder> {
