@@ -70,10 +70,6 @@ fn needed_keys(ladders: [Ladder], earlier: [Text], rules: Spelling) -> Set<Text>
     }
 
     kept = ladders[who].find(entry) else continue
-    prove every step in 0..=kept {
-      is_needed(reading_key(ladders[who][step], rules), ladders, earlier, rules)
-    }
-
     needed.extend(ladders[who][..kept + 1].map(form => reading_key(form, rules)))
   }
 

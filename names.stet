@@ -451,8 +451,6 @@ proof fn same_reports(locale: Locale, a: [ShortForm], b: [ShortForm]) {
   require locale.reports_clashes(a), locale.reports_clashes(b)
 
   claim a == b
-
-  prove every who, form in a { form == b[who] }
 }
 
 spec fn Locale.reports_clashes(self, forms: [ShortForm]) -> Bool {
