@@ -61,10 +61,34 @@ demo/main.stet is a longer example, which `stet run demo/main.stet` runs. tests/
 | `Locale(conventions)` | Reads and checks the patterns, each of which can have up to 1,000 bytes. It fails with `PatternError` or `MissingPatterns`. |
 | `locale.format(name, style)` | Returns the `:formal`, `:informal` or `:sorted` form. |
 | `locale.short_forms(group)` | Returns `:distinct(text)` or `:ambiguous(text, first)` for each member. `first` is the position of the first member with that form. |
+| `locale.short_forms(group, earlier)` | Does the same, but lets members keep the forms that they had. See Joining a team. |
 | `locale.sort_order(group)` | Returns the members' positions in sorted order, comparing name by name and ignoring case, accents and punctuation. |
 | `locale.sort_parts(name)` | Returns the names that someone is filed under, such as `["Stone", "Sam"]`. Family fields in a row make one name. `sort_order` knows no language's alphabet, so give these to a collator if Å has to follow Z. |
 
 A million names take about half a second to format, and 2 to 4 seconds to shorten or sort.
+
+## Joining a team
+Pass the short forms that the members had before, and it's the newcomer who takes a longer one. With the locale above:
+
+```stet
+var team: List<Name> = [
+  Name(Person { given: "Sam", family: ["Stone"] }),
+  Name(Person { given: "Ada", family: ["King"] }),
+]
+
+var badges = locale.short_forms(team).map(form => copy form.text())
+Console.print(badges.join("; "))  // Sam; Ada
+
+team.push(Name(Person { given: "Sam", family: ["Green"] }))
+badges = locale.short_forms(team, badges).map(form => copy form.text())
+Console.print(badges.join("; "))  // Sam; Ada; Sam G.
+```
+
+The earlier forms are in the group's order, so when someone leaves, remove their entry too. An entry only counts if it's exactly one of the forms that the member can have today. If it isn't, or is empty or missing, they're a newcomer. Extra entries are ignored.
+
+A member keeps their form even if a shorter one is now free. They count as having needed it and their forms before it, going by the first step that gives it. So beside a "Sam S.", Sam Green is "Sam G." and not "Sam".
+
+**A kept form still grows if it would otherwise be reported,** unless it's the member's last. That happens if two members had the same form, or if someone else has no longer one. So Sam Stone becomes "Sam S." when someone with the single name Sam joins. Compare the answers with the earlier forms to see which badges need printing.
 
 ## Patterns
 **Fields** are `{title}`, `{given}`, `{middle}`, `{family}` and `{suffix}`. `{family}` is all of the family names. For some of them, use `{first_family}` and `{later_family}`, or `{earlier_family}` and `{last_family}`.
@@ -142,7 +166,9 @@ The proofs start from a pattern's list of fields, so they don't show that its te
 **Groups**
 - A person's possible short forms are those of the steps that suit them, in order, with their preferred name in place of a first step that doesn't. A preferred name that's split is always the first form. Someone who is left with none gets all their names. Which steps suit them is only tested.
 - Each member gets one of their own forms, and is reported exactly when it reads the same as another member's. The number is the position of the first member with that form.
-- Each member stops at a form that nobody else has come to, or at their last, and only a last form is reported. No way of doing that lets anyone stop sooner.
+- Each member stops at a form that nobody else has come to, or at their last, and only a last form is reported. No way of doing that lets anyone stop sooner. With no earlier forms, everyone goes through all of their forms in turn. With some, a member whose entry counts starts there, and forms that such a member has needed are otherwise skipped, except as someone's last.
+- A member whose entry counts gets exactly that form, unless it isn't their last and it reads the same as another member's answer, or as another entry that counts. That an empty entry never counts is only tested.
+- A group that gives back the forms that it just got has the same answers again.
 - `sort_order` lists each member once, in order of their sort parts' keys, then of their sorted forms, and then as they were given.
 
 **Any input.** No call panics or runs forever, though one could run out of memory. No locale accepts a pattern of more than 1,000 bytes.
@@ -155,4 +181,4 @@ tests/model.tests compares the calls with a slow model, on generated locales, pe
 - What counts as reading the same. That ignores case, spacing, encoding, invisible characters and the kind of hyphen or apostrophe, but not accents. Look-alike letters from different alphabets count as different. With Turkish capitals, I, İ, ı and i are one letter, so "IŞIK" is "Işık" and "MIKE" is "Mike". "Sıla" and "Sila" then read the same too.
 - Which of a pattern's fields become sort parts, and the keys that ignore their case, accents and punctuation.
 - That a stated list of particles replaces the locale's, and that with no list a family name is whole.
-- That a group's short forms don't depend on its order, and that a group of 200,000, or a name of as many words, is handled in good time, even with 600 particles.
+- That a group's short forms don't depend on its order, and that a group of 200,000, or a name of as many words, is handled in good time, even with 600 particles or with earlier forms.
