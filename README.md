@@ -144,32 +144,33 @@ A preferred name also matches a family name without its leading particle, which 
 A locale's list is read once, and its length hardly matters. A person's own is read by `Name(person)`, which takes about 30 µs for 600 entries in ASCII, and longer for others.
 
 ## What's proved
-The proofs start from a pattern's list of fields, so they don't show that its text was read as you meant it. They assume that Stet's own libraries do what they claim.
+The proofs start from a pattern's list of fields, so they don't show that its text was read as you meant it. They also take as given which texts *read the same*, which is only tested. They assume that Stet's own libraries do what they claim.
 
 **Names,** before any particles are looked for
-- Only a person with no name is refused. A part with only placeholder characters, such as "." or "~", is dropped, any other part that's kept is just trimmed or takes its spelling from the preferred name, and family names stay in order. Which characters are placeholders is only tested.
-- A `Name` doesn't keep the given and middle names that a preferred one replaces, so no pattern can show them. Nor does it put a whole preferred name beside a family name that reads the same, unless the given name did too. Whether a preferred name reads the same as one of their others is only tested.
+- Only a person with no name is refused. A part with only placeholder characters, such as "." or "~", is dropped. Any other part that's kept is just trimmed, or takes its spelling from the preferred name. Family names stay in order. Which characters are placeholders is only tested.
+- A `Name` doesn't keep the given and middle names that a preferred one replaces, so no pattern can show them. Nor does it put a whole preferred name beside a family name that reads the same, unless the given name did too.
 - If a preferred name is split, one end of it is the given name and the other is a family name, or all of them. One that reads as the given name, or as the given and middle names, is never split. Which others are split, and where, is only tested.
 
 **Particles**
 - A particle, the space after it and the core are exactly the family name, and the core is never empty or a placeholder. That name is the one that was written, for anyone with no preferred name. Which entry is the particle, and that the space has only spaces in it, are only tested.
-- Particles don't change a title, a middle name, a suffix, a stated order or a preferred name. They can only change the given and family names of someone with a preferred name, and how they do is only tested.
-- A pattern only counts as naming someone if they have a part for one of its name fields, which a `:particle` field isn't.
+- Particles don't change a title, a middle name, a suffix, a stated order or a preferred name. Nor do they change a given or a family name, unless the person has a preferred name. What they change then is only tested.
+- A pattern can only name someone if it has a field for a given, middle or family name that they have. A `:particle` field doesn't count.
 
 **Forms**
 - Someone with a single name gets exactly that name, whatever particles are listed: in every style, as their only sort part, and as their short form in any group.
-- Anyone else's forms and sort parts come from the patterns that you supplied for that style and for their stated order, or else the default one, with the locale's spelling. Of the patterns that can name them, a style uses the first that's complete, or else the last. For someone with a preferred name, the informal style only counts those that spell it out, and is that name alone if none does or if it's split. Whether a pattern is complete, can name someone or spells out their preferred name is only tested, as is the form that lists all their names when none can.
-- A form has each of its pattern's fields, in the pattern's order, and a field with no modifier is its part, byte for byte. Which part each field stands for, and what comes between the fields, are only tested.
+- Anyone else's forms and sort parts come from the patterns that you supplied for that style and for their stated order, or else the default one, with the locale's spelling. Of the patterns that can name them, a style uses the first that's complete, or else the last. Whether a pattern is complete or can name someone is only tested, as is the form that lists all their names when none can.
+- Someone with a preferred name is only greeted by an informal pattern that spells it out. If none does, or if the name is split, they're greeted by that name alone. The greeting has the name exactly as written, with any particle, provided that no informal pattern for their order has `:upper`, `:lower` or `:capital`. If one does, the greeting is only tested.
+- A form has each of its pattern's fields, in the pattern's order, and a field with no modifier is its part, byte for byte. Which part each field stands for, and what else the form has before, between or after them, are only tested.
 - A formal, informal or short form is a single or preferred name alone, or else comes from a pattern that has its fields in the person's order, apart from `:particle` ones.
-- The informal form has the preferred name in it, exactly as written and with any particle, provided that no informal pattern for that order has `:upper`, `:lower` or `:capital`.
 
 **Groups**
-- A person's possible short forms are those of the steps that suit them, in order, with their preferred name in place of a first step that doesn't. A preferred name that's split is always the first form. Someone who is left with none gets all their names. Which steps suit them is only tested.
+- A person's possible short forms are those of the steps that suit them, in order, with their preferred name in place of a first step that doesn't. A preferred name that's split is always the first form. Someone who is left with none gets all their names. A step suits someone if it can name them and uses their preferred name, if they have one. Which steps do is only tested.
 - Each member gets one of their own forms, and is reported exactly when it reads the same as another member's. The number is the position of the first member with that form.
-- Each member stops at a form that nobody else has come to, or at their last, and only a last form is reported. No way of doing that lets anyone stop sooner. With no earlier forms, everyone goes through all of their forms in turn. With some, a member whose entry counts starts there, and forms that such a member has needed are otherwise skipped, except as someone's last.
-- A member whose entry counts gets exactly that form, unless it isn't their last and it reads the same as another member's answer, or as another entry that counts. That an empty entry never counts is only tested.
+- A member's form grows a step at a time, until nobody else has needed it or it's their last. It grows no further than that takes, and only a last form is reported.
+- A member whose earlier form counts starts from that form. Nobody is newly given it, or one of that member's forms before it, unless they have nothing longer. That an empty entry never counts is only tested.
+- A member only loses an earlier form that counts if it isn't their last, and it reads the same as another member's answer or as another earlier form that counts. So a newcomer with nothing longer can take it from them.
 - A group that gives back the forms that it just got has the same answers again.
-- `sort_order` lists each member once, in order of their sort parts' keys, then of their sorted forms, and then as they were given.
+- `sort_order` lists each member once, in order of their sort parts, then of their sorted forms, and then as they were given. How two parts compare is only tested.
 
 **Any input.** No call panics or runs forever, though one could run out of memory. No locale accepts a pattern of more than 1,000 bytes.
 
@@ -179,6 +180,6 @@ tests/model.tests compares the calls with a slow model, on generated locales, pe
 - That an absent part leaves no punctuation, and that nobody is shown as a blank, a bare title or a bare particle.
 - Initials and capitals, what `:core` and `:particle` show, and how the two are joined.
 - What counts as reading the same. That ignores case, spacing, encoding, invisible characters and the kind of hyphen or apostrophe, but not accents. Look-alike letters from different alphabets count as different. With Turkish capitals, I, İ, ı and i are one letter, so "IŞIK" is "Işık" and "MIKE" is "Mike". "Sıla" and "Sila" then read the same too.
-- Which of a pattern's fields become sort parts, and the keys that ignore their case, accents and punctuation.
+- Which of a pattern's fields become sort parts, and that comparing them ignores case, accents and punctuation.
 - That a stated list of particles replaces the locale's, and that with no list a family name is whole.
 - That a group's short forms don't depend on its order, and that a group of 200,000, or a name of as many words, is handled in good time, even with 600 particles or with earlier forms.
