@@ -76,3 +76,11 @@ pub fn japanese() -> Conventions {
 }
 
 pub fn named(given: Str, family: Str) -> Name { Name(Person { given, family: [family] }) }
+
+// The Dutch locale, with one given-first pattern for both formal and sorted use.
+pub fn dutch_with(pattern: Str) -> Conventions {
+  var conventions = dutch()
+  conventions.given_first.formal = [pattern]
+  conventions.given_first.sorted = [pattern]
+  conventions
+}
