@@ -383,10 +383,24 @@ fn Model.best(self, patterns: [List<Slot>]) -> List<Slot> {
   usable.first_where(slots => slots.all(slot => @has(slot))) else usable.last() else @all_names()
 }
 
-fn Model.formal(self) -> Text {
-  if names_of(@person) is [only] { return only }
-  @fill(@best(valid(@lists.formal, @order)))
+// Whether the preferred name alone takes the place of a formal or a sorted pattern.
+fn Model.replaces(self, slots: [Slot]) -> Bool {
+  if @person.preferred == "" or not slots.any(slot => slot.field is :given) { return false }
+
+  shown = slots
+    .filter(slot => slot.is_family())
+    .flat_map(slot => copy @positions(slot).first_items(if slot.is_one_letter() { 1 } else { 3 }))
+
+  names = Set.of(shown).keys().sorted().map(at => @person.family[at])
+  @person.given == "" and not names.has(@person.preferred) and names.join(" ") != @person.preferred
 }
+
+fn Model.full_form(self, patterns: [List<Slot>]) -> Text {
+  if names_of(@person) is [only] { return only }
+  if @replaces(@best(patterns)) { @person.preferred } else { @fill(@best(patterns)) }
+}
+
+fn Model.formal(self) -> Text { @full_form(valid(@lists.formal, @order)) }
 
 fn Model.informal(self) -> Text {
   if names_of(@person) is [only] { return only }
@@ -399,14 +413,14 @@ fn Model.informal(self) -> Text {
   if greetings.is_empty() { @person.preferred } else { @fill(@best(greetings)) }
 }
 
-fn Model.sorted(self) -> Text {
-  if names_of(@person) is [only] { return only }
-  @fill(@best(valid(@lists.sorted, none)))
-}
+fn Model.sorted(self) -> Text { @full_form(valid(@lists.sorted, none)) }
 
 fn Model.sort_parts(self) -> List<Text> {
   if names_of(@person).size == 1 { return names_of(@person) }
-  slots = @best(valid(@lists.sorted, none)).filter(slot => slot.is_name())
+  chosen = @best(valid(@lists.sorted, none))
+  if @replaces(chosen) { return [@person.preferred] }
+
+  slots = chosen.filter(slot => slot.is_name())
   var runs = List<List<Slot>>()
   for at, slot in slots {
     if not (at > 0 and slot.is_family() and slots[at - 1].is_family()) { runs.push([]) }

@@ -47,3 +47,43 @@ test "a family name that someone has twice is needed as often as they prefer it"
   expect form(pattern, Person { ..ana, preferred: "García" }) == "Sra. García"
   expect form(pattern, Person { ..ana, preferred: "García García" }) == "García García"
 }
+
+// No other part has a core's first character, so a form shows the name just if it has that one.
+table Surname | text: Str      | core: Str {
+  ruiz        | "Ruiz"         | "Ruiz"
+  berg        | "van der Berg" | "Berg"
+  sayed       | "al-Sayed"     | "Sayed"
+  star        | "★"            | "★"
+  moon        | "de ☾"         | "☾"
+}
+
+type FamilyField = family | first_family | later_family | last_family | earlier_family
+type Pick = Int where 0 <= it <= 2
+data FamilySlot { field: FamilyField, portion: Pick, shortening: Pick }
+type FamilySlots = List<FamilySlot> where it.size <= 2
+
+fn source(slots: [FamilySlot]) -> Text {
+  (portions, shortenings) = (["", ":core", ":particle"], ["", ":initials", ":letter"])
+  slots
+    .map(slot => " \{{slot.field.name}{portions[slot.portion]}{shortenings[slot.shortening]}}")
+    .join("")
+}
+
+test "no pattern with a given name leaves out a family name that someone goes by" (
+  drawn: [Surname; 3],
+  slots: FamilySlots,
+) {
+  surnames = Set.of(drawn).keys()
+  start = each(0..surnames.size + 1)
+  wanted = if start < surnames.size { surnames[start..start + 1] } else { surnames[..] }
+  var typed = wanted.map(surname => surname.text)
+  if each(false, true) { typed[0] = wanted[0].core }
+
+  family = surnames.map(surname => "{surname.text}")
+  name = Name(Person { title: "Dr", given: "Gwen", family, preferred: typed.join(" ") })
+  locale = Locale(dutch_with(each(`{title} {given}`, `{given:letter}`) + source(slots)))
+  forms = [locale.format(name, :formal), locale.format(name, :sorted)]
+  for shown in forms[..] + [locale.sort_parts(name).join(" ")] {
+    expect wanted.all(surname => shown.contains(surname.core.first_chars(1)))
+  }
+}
