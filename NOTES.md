@@ -17,6 +17,7 @@
 11. Particles never change my single name, or take anything from my preferred name when I'm greeted.
 12. If nobody has joined, left or changed, and we give back the short forms that we just got, we all get the same answers again.
 13. If my earlier short form is still one of mine, I keep it, unless I'd be reported with it while it could still grow.
+14. If I go by a family name, no formal or sorted pattern with `{given}` leaves it out.
 
 ## Other rules
 - Whitespace around a part is trimmed. A part is absent if it has only punctuation, invisible characters, and ASCII symbols or ー in either width, since people type "." or "~" for a family name that they don't have. Any other symbol, such as "★", is a name.
@@ -35,6 +36,7 @@
 - Someone with only the family name "al-Biruni" who prefers "Biruni" is "Biruni". It's their preferred name that changes the single name, and not the particle.
 - A `:core` field doesn't spell out a preferred name, or a piece of one, that includes the particle, even beside a `:particle` field. A short step doesn't use the name through such a field either, unless it's shortened: the V of "de Vries" stands for that name.
 - If no informal pattern spells out a preferred name, the informal form is that name alone. A formal or sorted pattern with no `{given}`, as in "Dr. King", is used as it is.
+- Someone who has a family name twice, and goes by it, may be shown by either. If they go by all of their family names, a pattern has to show each, so "García" isn't enough for "García García".
 - Short steps that don't use a preferred name are skipped, and if the first doesn't, the preferred name alone takes its place. One that's split always takes the first step's place, and a later step may spell out its family names in several fields, or in capitals.
 - A pattern that spells out a name is passed over for someone who would get only initials from it. Someone whom no pattern can name gets all their names, with spaces between.
 - A locale needs at least one pattern in each list, for both orders. A formal, informal or short pattern in the opposite order to its list is refused, as is one with no name field or with an unmatched bracket.

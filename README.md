@@ -95,6 +95,8 @@ A member keeps their form even if a shorter one is now free. They count as havin
 
 **A preferred name** takes the place of `{given}` and `{middle}`. If it begins or ends with a family name, or with all of them, it's split, and just the rest takes their place. So Robert Hall who prefers "Bob Hall" is filed as "Hall, Bob". His informal form and first short form are "Bob Hall", as he wrote it, and a later step is only used if it spells out both pieces. A family name in the middle, as in "Bob Hall Jr.", or with no space beside it, as in "田中ケン", isn't recognized. Nor is a title or a suffix that's typed into a preferred name, so "Dr. Hall" is split like "Bob Hall", and is filed as "Hall, Dr.".
 
+Someone may also go by one of their family names, or by all of them. If their formal or sorted pattern has `{given}` but would leave out such a name, the form is the preferred name alone, which is then their only sort part too. So Pablo Ruiz Picasso who prefers "Picasso" is just that under `{given} {first_family}`. A name's core or initial counts as showing it. A pattern with no `{given}` is used as it is, and may give "Sr. Ruiz".
+
 **Modifiers** follow a colon, as in `{family:letter:upper}`. `:initials` makes "J.-P. M." of "Jean-Paul Marie", and `:letter` makes "J". `:upper` and `:lower` change case, and `:capital` makes just the first character a capital. A field can have one of those three, which applies last. The conventions' `spelling` sets the marks after and between initials, and Turkish capitals. A family field can also have `:core` or `:particle`, which are described under Particles.
 
 **Which pattern is used.** A person's stated order, or else the default one, picks `given_first` or `family_first`. Of a style's patterns, the first for which they have every part is used, or else the last that shows one of their names. Each pattern in `short` is a step, and someone takes the next one when another member has needed the same form. A form never grows past the last step, so middle names only tell people apart if a step has `{middle}`. Someone with a single name gets just that name, so put the words of a greeting around the result and not in the pattern.

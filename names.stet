@@ -194,8 +194,8 @@ pub fn Locale.format(self, name: Name, style: Style) -> Text {
   claim if resolved.has_several() {
     own = @patterns_for(name)
     match style {
-      :formal => result == own.best(own.formal, resolved).format(resolved, @spelling)
-      :sorted => result == own.best(own.sorted, resolved).format(resolved, @spelling)
+      :formal => result == @full_form(own.best(own.formal, resolved), resolved)
+      :sorted => result == @full_form(own.best(own.sorted, resolved), resolved)
       :informal if resolved.is_split() => result == name.preferred
       :informal if name.preferred == "" =>
         result == own.best(own.informal, resolved).format(resolved, @spelling)
@@ -224,8 +224,8 @@ pub fn Locale.format(self, name: Name, style: Style) -> Text {
 
   set = @patterns_for(name)
   match style {
-    :formal => set.best(set.formal, shown).format(shown, @spelling)
-    :sorted => set.best(set.sorted, shown).format(shown, @spelling)
+    :formal => @full_form(set.best(set.formal, shown), shown)
+    :sorted => @full_form(set.best(set.sorted, shown), shown)
     :informal if shown.is_split() => name.preferred
     :informal if name.preferred == "" => set.best(set.informal, shown).format(shown, @spelling)
     :informal => {
@@ -233,6 +233,17 @@ pub fn Locale.format(self, name: Name, style: Style) -> Text {
       set.informal[at].format(shown, @spelling)
     }
   }
+}
+
+// Returns a formal or a sorted form, given the pattern that was chosen for it.
+fn Locale.full_form(self, chosen: Pattern, name: Name) -> Text {
+  claim if chosen.loses_preferred(name) {
+    result == name.preferred and result != ""
+  } else {
+    result == chosen.format(name, @spelling)
+  }
+
+  if chosen.loses_preferred(name) { name.preferred } else { chosen.format(name, @spelling) }
 }
 
 // Whether the text is just one of the person's names, or else one of the locale's patterns shows
@@ -285,17 +296,24 @@ pub fn Locale.sort_parts(self, name: Name) -> List<Text> {
     if name.is_just(only) or resolved.is_just(only) { result == [only] }
   }
 
-  // Anyone else is filed by the same pattern that makes their sorted form.
+  // Anyone else is filed by the same pattern, or preferred name, that makes their sorted form.
   claim if resolved.has_several() {
     own = @patterns_for(name)
-    result == own.best(own.sorted, resolved).names_shown(resolved, @spelling)
+    best = own.best(own.sorted, resolved)
+    if best.loses_preferred(resolved) {
+      result == [name.preferred]
+    } else {
+      result == best.names_shown(resolved, @spelling)
+    }
   }
 
   shown = name.with_particles(@particles) else name
   if shown.single() is some(only) { return [only] }
 
   set = @patterns_for(name)
-  set.best(set.sorted, shown).names_shown(shown, @spelling)
+  chosen = set.best(set.sorted, shown)
+  if chosen.loses_preferred(shown) { return [name.preferred] }
+  chosen.names_shown(shown, @spelling)
 }
 
 // Returns the positions of the names, in the order of their sorted forms. They're compared part by

@@ -4,7 +4,7 @@ import ./layout { Joint, Layout }
 import ./particles { Divided }
 import ./person { Name, Order, is_family_name }
 import ./problem { PatternError }
-import ./spelling { Spelling, letter }
+import ./spelling { Spelling, has_initial, letter }
 
 // A personal name is a given or a middle one. An extra isn't a name at all.
 type Kind = personal | family | extra
@@ -181,6 +181,25 @@ fn Slot.names_kept(self, name: Name) -> List<Text> {
   names
 }
 
+// Returns the positions of the family names that the slot shows, if only as a core or an initial.
+// A name such as "★" only has an initial if it's first, and there's no letter to take.
+fn Slot.positions_shown(self, name: Name) -> List<Int> {
+  if @kind() is not :family { return [] }
+
+  first = @first_position(name) else return []
+  names = @family_names(name)
+  count = if @shortening is some(:letter) { 1 } else { names.size }
+  if @shortening is not none and not has_initial(@part(name)) { return [first] }
+
+  var shown = List<Int>()
+  for at, part in names.first_items(count) {
+    core = name.divided_at(first + at)?.core else part
+    if @shortening is none or has_initial(core) { shown.push(first + at) }
+  }
+
+  shown
+}
+
 fn Slot.format(self, name: Name, rules: Spelling) -> Text {
   // A part only changes if the pattern asks.
   claim if @shortening is none and @casing is none { result == @part(name) }
@@ -330,6 +349,21 @@ pub fn Pattern.spells_pieces(self, name: Name) -> Bool {
   whole = @slots.filter(slot => slot.is_whole_name())
   family = whole.flat_map(slot => slot.names_kept(name)).join(" ")
   whole.any(slot => slot.field is :given) and " {family} ".contains(" {name.preferred_family} ")
+}
+
+pub fn Pattern.has_given(self) -> Bool { @slots.any(slot => slot.field is :given) }
+
+// Whether the pattern has a place for the preferred name, and yet wouldn't call the person by it.
+pub fn Pattern.loses_preferred(self, name: Name) -> Bool {
+  claim if result { @has_given() and name.goes_by_family() }
+
+  name.goes_by_family() and @has_given() and not @shows_preferred_family(name)
+}
+
+// Whether the pattern shows the family name that the person goes by, or each if that's all of them.
+fn Pattern.shows_preferred_family(self, name: Name) -> Bool {
+  shown = Set.of(@slots.flat_map(slot => slot.positions_shown(name)))
+  shown.size == name.family.size or shown.any(at => name.family.get(at) == name.preferred)
 }
 
 // Whether all the names that `order` puts first come before all those that it puts last.

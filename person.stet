@@ -357,6 +357,9 @@ spec fn is_matched(
 // Whether the preferred name is in two pieces, a given name and a family one.
 internal fn Name.is_split(self) -> Bool { @preferred_family != "" }
 
+// Whether the preferred name is one of the family names, or all of them, in place of a given one.
+internal fn Name.goes_by_family(self) -> Bool { @preferred != "" and @given == "" }
+
 // Returns the name of someone who has only one. A title or a suffix isn't a name.
 pub fn Name.single(self) -> Text? {
   match (@given != "", @middle != "", @family.size) {

@@ -18,6 +18,9 @@ pub fn letter(part: Str) -> Str {
   find_letter(part) else find_symbol(part) else unicode.first_graphemes(part, 1)
 }
 
+// Whether the part has a letter or a digit to be its initial.
+pub fn has_initial(part: Str) -> Bool { part.chars.any(can_be_initial) }
+
 // Returns an initial for each word. Hyphens stay, so "Jean-Paul Marie" becomes "J.-P. M.".
 pub fn Spelling.initials(self, part: Str) -> Text {
   joined = without_periods_before_dashes(part)  // "J.-P." is one word.
