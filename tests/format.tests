@@ -2,7 +2,7 @@ import names {
   Conventions, Locale, MissingPatterns, Name, NoName, Order, PatternError, Patterns, Person,
   Spelling, Style,
 }
-import ./samples { english, japanese, named, readme }
+import ./samples { dutch, dutch_with, english, japanese, named, readme }
 
 // The formal, informal and sorted forms.
 fn forms(conventions: Conventions, person: Person) -> List<Text> {
@@ -260,4 +260,22 @@ test "a pattern of more than 1,000 bytes is refused, with the limit" {
   source = `{given}` + each("x".repeat(994), "é".repeat(497), " ".repeat(994), "(".repeat(80_000))
   conventions.given_first.formal = [source]
   expect refusal(conventions) == "the pattern \"{source}\" is over the limit of 1,000 bytes"
+}
+
+test "the raised ending of an abbreviation isn't an initial" {
+  (given, formal) =
+    each(("M.ª José", "M. J. Ruiz"), ("Mª José", "M. J. Ruiz"), ("Ant.º", "A. Ruiz"))
+  ruiz = Person { given, family: ["Ruiz"] }
+  expect forms(dutch_with(`{given:initials} {family}`), ruiz)[0] == formal
+  expect forms(dutch_with(`{given} {family}`), ruiz)[0] == "{given} Ruiz"
+
+  jose = Person { given: "José", middle: "M.ª", family: ["García"] }
+  expect forms(dutch(), jose)[0] == "José M. García"
+}
+
+test "a small initial isn't a final sigma, though a whole name may end with one" {
+  var conventions = dutch_with(`{given:initials:lower} {family:lower}`)
+  conventions.spelling = Spelling { initial_separator: "" }
+  kostas = Person { given: "Κώστας Σπύρος", family: ["ΠΑΠΠΑΣ"] }
+  expect forms(conventions, kostas)[0] == "κ.σ. παππας"
 }
