@@ -1,7 +1,7 @@
 // Tries the rules in NOTES.md on generated patterns, people and groups.
 import names { Conventions, Locale, Name, Order, Patterns, Person, ShortForm, Spelling, Style }
 import unicode
-import ./samples { dutch, english, japanese, named }
+import ./samples { dutch, dutch_with, english, japanese, named }
 
 // Each part has its own words, so a test can tell from the output which were shown.
 type Given = Int where 0 <= it <= 2
@@ -329,4 +329,38 @@ test "a particle and then its core are the family names as they were written" (f
   name = Name(Person { given: "Gwen", family })
   expect Locale(conventions).format(name, :formal) == "Gwen {family.join(" ")}"
   expect Locale(conventions).sort_parts(name)[0].starts_with(families[0].core)
+}
+
+table Stem | text: Str  | capital: Str | small: Str {
+  letter   | "M"        | "M"          | "m"
+  letters  | "Ant"      | "A"          | "a"
+  accented | "A\u{301}" | "A\u{301}"   | "a\u{301}"
+  sigma    | "Σπύρος"   | "Σ"          | "σ"
+  kappa    | "ΚΩΣΤΑΣ"   | "Κ"          | "κ"
+}
+
+type Ending = Int where 0 <= it <= 5
+data Word { stem: Stem, ending: Ending, is_hyphenated: Bool }
+type Words = List<Word> where 1 <= it.size <= 4
+
+test "each name has one initial, however it's abbreviated and whatever is beside it" (
+  words: Words,
+) {
+  spelling = Spelling { initial_mark: each(".", ""), initial_separator: each(" ", "") }
+  var given = "", capitals = "", small = ""
+  for at, word in words {
+    if at > 0 {
+      given.add(if word.is_hyphenated { "-" } else { " " })
+      between = if word.is_hyphenated { "-" } else { spelling.initial_separator[..] }
+      capitals.add(between)
+      small.add(between)
+    }
+
+    given.add(word.stem.text + ["", ".", "ª", ".ª", ".º", "．ª"][word.ending])
+    capitals.add(word.stem.capital + spelling.initial_mark)
+    small.add(word.stem.small + spelling.initial_mark)
+  }
+
+  conventions = Conventions { ..dutch_with(`{given:initials}/{given:initials:lower}`), spelling }
+  expect Locale(conventions).format(named(given, "Ruiz"), :formal) == "{capitals}/{small}"
 }
