@@ -48,6 +48,7 @@
 - A particle is joined to its core as it was written if only spaces are left between them once absent fields are dropped. The pattern's own spacing stays if it has no space there, as in `{family:particle}{family:core}`, or if the particle has `:letter` or `:initials`.
 - `:capital` gives Unicode's title case, so "ǆ" becomes "ǅ" and "ﬁ" becomes "Fi". It leaves a first character that has none, as in "'t Hooft".
 - Initials keep their case, so "van Gogh" gives "v. G.". A part with no letter or digit has its first symbol as its initial, with no mark after it.
+- Initials pass over a ª or º that follows a letter and a period, so "M.ª" gives "M.". Under `:lower`, an initial is "σ" and never "ς".
 - In comparing and sorting, every kind of hyphen is the same, and so is every kind of apostrophe, including ´, ` and the ʻ and ʿ of Hawaiian and romanized Arabic.
 - Look-alike letters and direction overrides aren't detected. "Sam" with a Cyrillic а, or "maS" after a right-to-left override, is distinct from "Sam".
 - A short form never grows past the last step. If no step has `{middle}`, Siti Aminah and Siti Nur are both reported as "Siti".

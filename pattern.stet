@@ -214,6 +214,7 @@ fn Slot.format(self, name: Name, rules: Spelling) -> Text {
   match @casing {
     none => text
     some(:upper) => rules.upper(text)
+    some(:lower) if @shortening is not none => rules.lower_initials(text)
     some(:lower) => rules.lower(text)
     some(:capital) => rules.capital(text)
   }

@@ -23,17 +23,23 @@ pub fn has_initial(part: Str) -> Bool { part.chars.any(can_be_initial) }
 
 // Returns an initial for each word. Hyphens stay, so "Jean-Paul Marie" becomes "J.-P. M.".
 pub fn Spelling.initials(self, part: Str) -> Text {
-  joined = without_periods_before_dashes(part)  // "J.-P." is one word.
-  words = unicode.split_where(joined, is_between_words)
+  words = unicode.split_where(with_plain_abbreviations(part), is_between_words)
     .map(word => @hyphenated_initials(word))
     .filter(initials => initials != "")
 
   if words.is_empty() { letter(part) } else { words.join(@initial_separator) }
 }
 
-fn without_periods_before_dashes(part: Str) -> Text {
-  var kept = "", rest = part
+// Drops the ª of "M.ª" and the first period of "J.-P.", since each of those is one word.
+fn with_plain_abbreviations(part: Str) -> Text {
+  var kept = "", rest = part, last = ' '
   while rest.next_char() is some(c) {
+    if is_period(c) and unicode.is_letter(last) and rest.chars.first() is some('ª' | 'º') {
+      _ = rest.next_char()
+    } else if not is_accent(c) {
+      last = c
+    }
+
     if not (is_period(c) and rest.chars.first() is some(next) and is_dash(next)) {
       kept.push_char(c)
     }
@@ -41,6 +47,8 @@ fn without_periods_before_dashes(part: Str) -> Text {
 
   kept
 }
+
+fn is_accent(c: Char) -> Bool { unicode.category(c) is :nonspacing_mark | :spacing_mark }
 
 fn Spelling.hyphenated_initials(self, word: Str) -> Text {
   var initials = "", rest = word, hyphen: Str = ""
@@ -91,6 +99,9 @@ pub fn Spelling.lower(self, text: Str) -> Text {
   if not @has_dotted_i { return unicode.lower(text) }
   unicode.lower(unicode.nfc(text).replace("I", "ı").replace("İ", "i"))
 }
+
+// An initial begins a word, so it's never the sigma that ends one.
+pub fn Spelling.lower_initials(self, initials: Str) -> Text { @lower(initials).replace("ς", "σ") }
 
 // Makes the first character a capital. One that stands for several letters, as "ǆ" and "ﬁ" do, only
 // gets a capital for the first of them.
