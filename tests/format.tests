@@ -279,3 +279,17 @@ test "a small initial isn't a final sigma, though a whole name may end with one"
   kostas = Person { given: "Κώστας Σπύρος", family: ["ΠΑΠΠΑΣ"] }
   expect forms(conventions, kostas)[0] == "κ.σ. παππας"
 }
+
+test "another script's comma goes with an absent part" {
+  comma = each("፣", "､", "՝", "၊", "፤")
+  conventions = dutch_with(`{given} {family}` + comma + ` {suffix}`)
+  abebe = Person { given: "Abebe", family: ["Bikila"] }
+  expect forms(conventions, abebe)[0] == "Abebe Bikila"
+  expect forms(conventions, Person { ..abebe, suffix: "PhD" })[0] == "Abebe Bikila{comma} PhD"
+}
+
+test "another script's comma beats a space" {
+  var conventions = dutch()
+  conventions.given_first.sorted = [`{family}､{middle} {given}`]
+  expect forms(conventions, Person { given: "Abebe", family: ["Bikila"] })[2] == "Bikila､Abebe"
+}
