@@ -231,6 +231,26 @@ test "just the strongest separator stays between two fields" (slots: List<(Link,
   expect filled(pattern) == expected
 }
 
+// Each punctuation mark that has COMMA or SEMICOLON in its name in Unicode's data, and the Burmese
+// comma, which is named a section sign.
+const commas: List<u32> = [
+  0x2c, 0x3b, 0x55d, 0x60c, 0x61b, 0x7f8, 0x1363, 0x1364, 0x1802, 0x1808, 0x204f, 0x2e32, 0x2e34,
+  0x2e35, 0x2e41, 0x2e49, 0x2e4c, 0x3001, 0xa4fe, 0xa60d, 0xa6f5, 0xa6f6, 0xfe10, 0xfe11, 0xfe14,
+  0xfe50, 0xfe51, 0xfe54, 0xff0c, 0xff1b, 0xff64, 0x1144d, 0x1145a, 0x16e97, 0x1da87, 0x1da89,
+  0x104a,
+]
+
+test "every comma and semicolon acts as the ASCII comma does, in any pattern" (picks: [u8; 10]) {
+  all = [",", ", ", `{A}`, `{_}`, `{_}`, " ", "-", "y", ".", `({_})`, `'y {A} {_}'`]
+  pattern = picks.map(pick => all[Int(pick) % all.size]).join("")
+  expected = filled(pattern) catch _ { "refused" }
+  for code in commas {
+    comma = Char.of(code) else panic("it's a character")
+    shown = filled(pattern.replace(",", "{comma}")) catch _ { "refused" }
+    expect shown == expected.replace(",", "{comma}")
+  }
+}
+
 table Quote | open: Str  | close: Str {
   bare      | ""         | ""
   straight  | "'"        | "'"
