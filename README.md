@@ -111,6 +111,8 @@ Someone may also go by one of their family names, or by all of them. If their fo
 | `{given} ({middle}) {family}` | Ada King | Brackets and quotes stay only while they hold something. |
 | `{family} {given} {middle}様` | King Ada様 | A word at the end is for the whole name. |
 
+The Burmese "၊", and every punctuation mark that Unicode names a comma or a semicolon, acts as "," does.
+
 A `<` and a later `>` are brackets if a field is between them. Other marks, such as `*`, don't pair up, and go with the field that they touch. So `*{family} {suffix}*` gives "\*King" without a suffix.
 
 ## Particles

@@ -2,7 +2,7 @@
 // with that field. It knows nothing of names.
 import unicode
 import ./in_turn { shows_in_turn, shows_more, shows_one, shows_padded }
-import ./marks { is_blank, is_dash }
+import ./marks { is_blank, is_comma, is_dash }
 import ./problem { PatternError }
 
 // `fields` has the text between each pair of braces. A group comes after those that are inside it,
@@ -273,9 +273,7 @@ fn has_letter(text: Str) -> Bool { text.char_list().any(unicode.is_letter) }
 
 fn is_divider(c: Char) -> Bool { c.is_space() or is_pause(c) or is_joiner(c) }
 
-fn is_pause(c: Char) -> Bool {
-  c is ',' | ';' | ':' | '!' | '?' | '、' | '，' | '；' | '：' | '！' | '？' | '،' | '؛'
-}
+fn is_pause(c: Char) -> Bool { is_comma(c) or c is ':' | '!' | '?' | '：' | '！' | '？' }
 
 fn is_joiner(c: Char) -> Bool {
   is_dash(c) or c is '/' | '|' | '·' | '•' | '・' | '･' | '‧' | '＝'
