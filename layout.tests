@@ -335,6 +335,66 @@ test "angle brackets never get a pattern refused, whatever they cross" (picks: L
   expect filled(pattern) == pattern.trim().replace(`{A}`, "A")
 }
 
+// Pairs of tags, and the brackets that stand for them. The last two have fields in an attribute.
+table Element | opening: Str                     | closing: Str | open: Str | close: Str {
+  bold        | `<b>`                            | `</b>`       | "("       | ")"
+  recased     | `<I>`                            | `</i >`      | "["       | "]"
+  quoted      | `<x-y a="b, (c>" d='e/f' g=h j>` | `</x-y>`     | "「"      | "」"
+  with_field  | `<a href="/{A}" id=k>`           | `</a>`       | "『"      | "』"
+  with_absent | `<u title='of {_}, {_}'>`        | `</u>`       | "（"      | "）"
+}
+
+type Step = open(Element) | close | piece(u8) | other_piece(u8)
+
+// Makes a pattern whose tags are all closed. Each pair has at least `inner` in it.
+fn nested(steps: [Step], pieces: [Str], inner: Str) -> Text {
+  var pattern = "", closings = List<Text>()
+  for step in steps {
+    match step {
+      :open(element) => {
+        pattern.add(element.opening)
+        closings.push(inner + element.closing)
+      }
+      :close => pattern.add(closings.pop() else " ")
+      :piece(pick) | :other_piece(pick) => pattern.add(pieces[Int(pick) % pieces.size])
+    }
+  }
+
+  pattern + closings.reversed().join("")
+}
+
+fn with_brackets(text: Str) -> Text {
+  var plain = copy text
+  for element in Element.all {
+    shown = element.opening.replace(`{A}`, "A").replace(`of {_}, {_}`, "")
+    plain = plain.replace(shown, element.open).replace(element.closing, element.close)
+  }
+
+  plain
+}
+
+test "a pair of tags around a field acts as brackets do" (drawn: List<Step>) {
+  steps = drawn.filter(step => step is not :open(:with_field | :with_absent))
+  pieces = [`{A}`, `{_}`, " ", ", ", "-", "y", ".", "< ", ">", `'y {A} {_}' `]
+  pattern = nested(steps, pieces, each(`{A}`, `{_}`))
+  expect with_brackets(filled(pattern)) == filled(with_brackets(pattern))
+}
+
+test "an absent field leaves no piece of a tag, and no half of a pair" (steps: List<Step>) {
+  lone = [`<br>`, `<b/>`, `<img alt=":) a/b" />`, `</p>`]
+  pattern = nested(steps, [`{A}`, `{_}`, `{_}`, " ", ", ", "-", "é", "."][..] + lone, "")
+  var rest = with_brackets(filled(pattern))
+  for piece in lone[..] + ["A", " ", ",", "-", "é", "."] { rest = rest.replace(piece, "") }
+  for _ in steps {
+    for element in Element.all { rest = rest.replace(element.open + element.close, "") }
+  }
+
+  expect rest == ""
+
+  complete = pattern.replace(`{_}`, `{A}`)
+  expect filled(complete) == complete.trim().replace(`{A}`, "A")
+}
+
 test "any text is either refused or can be filled" (pattern: Text) {
   layout = Layout.parse(pattern, _ => false) catch _ { return }
   expect layout.fill(layout.fields.map(_ => "")) == ""
