@@ -26,6 +26,9 @@ type Body = field(Size) | group(Size)
 // on either side of it may stand in for another.
 type Gap { separator: Text = "", word: Text = "", after_word: Text = "" }
 
+// A pattern's pieces, once its brackets are known. Each closer is for the last opener that's free.
+type Token = text(Text) | field(Text) | opener(Char) | closer(Text)
+
 // A group whose end hasn't been read. `literal` is the text since its last item, in pieces that
 // can't be split: a character, or brackets with no field in them.
 type Draft {
@@ -74,9 +77,7 @@ spec fn are_nested(groups: [Group], field_count: Int) -> Bool {
 pub fn Layout.parse(pattern: Str, is_shortened: fn(Str) -> Bool) -> Layout fails PatternError {
   var fields = List<Text>(), groups = List<Group>()
   var draft = Draft.new(none, 0), outer = List<Draft>()
-  var rest = unicode.trim(pattern), last = ' '
-  angles = find_angle_brackets(rest)
-  while rest.next_char() is some(c) {
+  for token in read_tokens(pattern) {
     // The open drafts share out the fields so far, and only refer to groups that are finished.
     invariant are_nested(groups, fields.size)
     invariant draft.span.end == fields.size and refers_to(draft.items, groups, groups.size)
@@ -88,34 +89,26 @@ pub fn Layout.parse(pattern: Str, is_shortened: fn(Str) -> Bool) -> Layout fails
         and open.span.start == if at == 0 { 0 } else { outer[at - 1].span.end }
     }
 
-    before = replace(edit last, c)
-    is_angle = angles.has(rest.size)
-    if c == '{' {
-      (field, after) = rest.cut('}')
-      rest = after else fail unmatched(pattern, c)
-      follows_whole_field = draft.items.last()?.body is some(:field(_))
-        and fields.last() is some(previous)
-        and not is_shortened(previous)
+    match token {
+      :field(field) => {
+        follows_whole_field = draft.items.last()?.body is some(:field(_))
+          and fields.last() is some(previous)
+          and not is_shortened(previous)
 
-      draft.add(:field(fields.size), fields.size + 1, period_divides: follows_whole_field)
-      fields.push(field)
-    } else if is_elision(before, c, rest) {
-      draft.literal.push("{c}")
-    } else if draft.opener is some(opener) and (closes(opener, c) or (is_angle and c == '>')) {
-      inner = replace(edit draft, outer.pop() else panic("a bracket is inside the pattern"))
-      if inner.items.is_empty() {
-        draft.literal.push("{opener}{inner.literal.join("")}{c}")
-      } else {
-        draft.add(:group(groups.size), fields.size, period_divides: false)
-        groups.push(inner.finish("{opener}", "{c}"))
+        draft.add(:field(fields.size), fields.size + 1, period_divides: follows_whole_field)
+        fields.push(field)
       }
-    } else if opens(before, c, rest) or is_angle {
-      outer.push(replace(edit draft, Draft.new(c, fields.size)))
-      last = ' '  // A word can start here.
-    } else if unicode.category(c) is :close_punctuation {
-      fail unmatched(pattern, c)
-    } else {
-      draft.literal.push("{c}")
+      :opener(opener) => outer.push(replace(edit draft, Draft.new(opener, fields.size)))
+      :closer(closer) if draft.opener is some(opener) => {
+        inner = replace(edit draft, outer.pop() else panic("a bracket is inside the pattern"))
+        if inner.items.is_empty() {
+          draft.literal.push("{opener}{inner.literal.join("")}{closer}")
+        } else {
+          draft.add(:group(groups.size), fields.size, period_divides: false)
+          groups.push(inner.finish("{opener}", closer))
+        }
+      }
+      :text(text) | :closer(text) => draft.literal.push(text)
     }
   }
 
@@ -124,29 +117,52 @@ pub fn Layout.parse(pattern: Str, is_shortened: fn(Str) -> Bool) -> Layout fails
   Layout { fields, groups }
 }
 
-// A > pairs with the nearest free < in the same brackets or quotes, and they're brackets if a field
-// is between them. Returns how many bytes of the pattern come after each one that is.
-fn find_angle_brackets(pattern: Str) -> Set<Size> {
-  var found = Set<Size>(), open = List<(Char, Size)>()
-  var rest = pattern, last = ' ', after_field = pattern.size
+fn read_tokens(pattern: Str) -> List<Token> fails PatternError {
+  var tokens = List<Token>(), brackets = List<Char>()
+  var rest = unicode.trim(pattern), last = ' '
   while rest.next_char() is some(c) {
-    before = replace(edit last, c)
-    if is_elision(before, c, rest) { continue }
+    before = replace(edit last, if c == '<' { ' ' } else { c })
     if c == '{' {
-      rest = rest.cut('}').1 else break
-      after_field = rest.size
-    } else if open.find_last_where(mark => mark.0 != '<') is some(at) and closes(open[at].0, c) {
-      open.truncate(at)
-    } else if c == '<' or opens(before, c, rest) {
-      open.push((c, rest.size))
-      last = ' '
-    } else if c == '>' and open.last() is some(('<', after_opener)) {
-      if after_field < after_opener { found.extend([after_opener, rest.size]) }
-      _ = open.pop()
+      (field, after) = rest.cut('}')
+      rest = after else fail unmatched(pattern, c)
+      tokens.push(:field(field))
+    } else if is_elision(before, c, rest) {
+      tokens.push(:text("{c}"))
+    } else if brackets.last() is some(opener) and closes(opener, c) {
+      _ = brackets.pop()
+      tokens.push(:closer("{c}"))
+    } else if opens(before, c, rest) {
+      brackets.push(c)
+      tokens.push(:opener(c))
+      last = ' '  // A word can start here, as it can after a <.
+    } else if unicode.category(c) is :close_punctuation {
+      fail unmatched(pattern, c)
+    } else {
+      tokens.push(:text("{c}"))
     }
   }
 
-  found
+  pair_angles(edit tokens)
+  tokens
+}
+
+// A > pairs with the nearest free < in the same brackets or quotes, and they're brackets if a field
+// is between them.
+fn pair_angles(edit tokens: [Token]) {
+  var free = List<Size>(), outer = List<List<Size>>(), last_field = -1
+  for at in 0..tokens.size {
+    match tokens[at] {
+      :field(_) => last_field = at
+      :opener(_) => outer.push(replace(edit free, []))
+      :closer(_) => free = outer.pop() else []
+      :text("<") => free.push(at)
+      :text(">") => if free.pop() is some(start) and start < last_field {
+        tokens[start] = :opener('<')
+        tokens[at] = :closer(">")
+      }
+      :text(_) => {}
+    }
+  }
 }
 
 fn unmatched(pattern: Str, mark: Char) -> PatternError {
@@ -329,7 +345,6 @@ fn closes(opener: Char, c: Char) -> Bool {
     '‹' | '›' => c is '‹' | '›'
     '(' => c == ')'
     '[' => c == ']'
-    '<' => false  // Only find_angle_brackets can tell which > does.
     else => c != '}' and unicode.category(c) is :close_punctuation
   }
 }
