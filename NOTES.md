@@ -8,7 +8,7 @@
 2. If I've said which of my names comes first, that's how I'm addressed, whatever the locale's default.
 3. If I have a preferred name, I'm greeted by it, and the given name that it replaces is never shown. If it includes my family name, I'm still greeted exactly as I wrote it.
 4. My name is spelled and capitalized as I wrote it, unless the pattern asks for a change.
-5. A part that I don't have leaves no punctuation behind, and I'm never shown as a blank or a bare title.
+5. A part that I don't have leaves no punctuation, piece of a tag or half of a pair of tags behind, and I'm never shown as a blank or a bare title.
 6. Nobody in my group has the same short form as I do, unless we're both reported.
 7. My short form only grows because someone else needed the shorter one too, and I'm only reported once it can't grow any more.
 8. In a Turkish locale, capitals alone never tell two people apart.
@@ -43,7 +43,10 @@
 - A pattern's period isn't added after a part that ends with one, even as a separator. It's only a separator if it's all that's between two fields, so the one in `{given}.({middle})` stays with the given name.
 - A word between two fields, such as "y" or "bin", goes with the field after it. It's left out too if no field before it is shown.
 - A ' or a ’ in a pattern is an apostrophe, as in `d'{family}`, unless it starts a word or a field and another one closes it.
-- A > pairs with the nearest free < inside the same brackets or quotes. A pair with no field in it, as in `<b>`, is plain text, and so is one that's unpaired, which isn't refused.
+- A > pairs with the nearest free < inside the same brackets or quotes. A pair with no field in it is plain text, and so is one that's unpaired, which isn't refused. Tags are paired first.
+- A tag's name begins with a letter, and its ASCII case is ignored. `<b/>` pairs with nothing. Of two pairs that cross, only the one that closes first is a pair. An unpaired tag is placed as a word is.
+- A pair of tags with no field between them is never split. It's a separator if that's all it holds, as in `<b>,</b>`, and otherwise a word.
+- An attribute's value may have fields, as in `<a title="{family}">`. The tag and its closing one are then shown whole if any field in them or between them is, even if that leaves a value or the contents empty. A field anywhere else makes angle brackets and not a tag, as in `<aka {middle}>`.
 - An entry that ends with a hyphen or an apostrophe may still have a space after it in a name, so "al- Sayed" has the core "Sayed".
 - A particle is joined to its core as it was written if only spaces are left between them once absent fields are dropped. The pattern's own spacing stays if it has no space there, as in `{family:particle}{family:core}`, or if the particle has `:letter` or `:initials`.
 - `:capital` gives Unicode's title case, so "ǆ" becomes "ǅ" and "ﬁ" becomes "Fi". It leaves a first character that has none, as in "'t Hooft".

@@ -115,6 +115,10 @@ The Burmese "၊", and every punctuation mark that Unicode names a comma or a se
 
 A `<` and a later `>` are brackets if a field is between them. Other marks, such as `*`, don't pair up, and go with the field that they touch. So `*{family} {suffix}*` gives "\*King" without a suffix.
 
+**Tags** pair up too. A closing tag pairs with the nearest free opening one of its name, inside the same brackets or quotes, and the opening one may have attributes. If a field is between them, they're brackets, so `{given} <i>{middle}</i> {family}` gives "Ada King". A comma inside them stays with what they hold, so write `<b>{family}</b>, {suffix}`. Any other tag is plain text that's shown whole or not at all.
+
+**Names aren't escaped for HTML.** A `<` or a `&` in a name is shown as it is, so a form isn't safe to use as HTML unless you trust the names.
+
 ## Particles
 A locale may list the particles that family names begin with. This Dutch one starts from the conventions above:
 

@@ -4,6 +4,7 @@ import unicode
 import ./in_turn { shows_in_turn, shows_more, shows_one, shows_padded }
 import ./marks { is_blank, is_comma, is_dash }
 import ./problem { PatternError }
+import ./tags { Tag, read_tag, without_tags }
 
 // `fields` has the text between each pair of braces. A group comes after those that are inside it,
 // so the last is the whole pattern.
@@ -14,8 +15,15 @@ pub type Layout { pub readonly fields: List<Text>, groups: List<Group> }
 // The positions of the fields that are in some part of a pattern.
 spec data Span { start: Int, end: Int }
 
-// The whole pattern, or a part in brackets or quotes. It's shown if any of its items is.
-type Group { opening: Text, items: List<Item>, closing: Text, span: ProofOnly<Span> }
+// The whole pattern, or a part in brackets, quotes or tags. It's shown if any of its items is. If
+// it's markup, the text between its items is part of a tag, and is then shown whichever they are.
+type Group {
+  opening: Text,
+  items: List<Item>,
+  closing: Text,
+  is_markup: Bool,
+  span: ProofOnly<Span>,
+}
   claim covers(@items, @span)
 
 // The prefix and suffix touch the item, and are shown only with it. The gap comes before it.
@@ -27,12 +35,21 @@ type Body = field(Size) | group(Size)
 type Gap { separator: Text = "", word: Text = "", after_word: Text = "" }
 
 // A pattern's pieces, once its brackets are known. Each closer is for the last opener that's free.
-type Token = text(Text) | field(Text) | opener(Char) | closer(Text)
+type Token = text(Text) | field(Text) | opener(Opener) | closer(Text)
+
+// `mark` is what a pattern is refused for if this isn't closed.
+type Opener { mark: Char, text: Text, is_markup: Bool = false }
+
+// Starts an attribute's value, or the contents, of a tag that has a field in it.
+const inside_markup = Opener { mark: '<', text: "" }
+
+// An opening bracket or quote, or else an opening tag's name and the position of its last token.
+type Unclosed = bracket(Char) | tag(Text, Size)
 
 // A group whose end hasn't been read. `literal` is the text since its last item, in pieces that
-// can't be split: a character, or brackets with no field in them.
+// can't be split: a character, a tag, or brackets or a pair of tags with no field in them.
 type Draft {
-  opener: Char?,
+  opener: Opener?,
   opening: Text = "",
   items: List<Item> = [],
   literal: List<Text> = [],
@@ -100,41 +117,52 @@ pub fn Layout.parse(pattern: Str, is_shortened: fn(Str) -> Bool) -> Layout fails
       }
       :opener(opener) => outer.push(replace(edit draft, Draft.new(opener, fields.size)))
       :closer(closer) if draft.opener is some(opener) => {
+        opening = copy opener.text
         inner = replace(edit draft, outer.pop() else panic("a bracket is inside the pattern"))
         if inner.items.is_empty() {
-          draft.literal.push("{opener}{inner.literal.join("")}{closer}")
+          draft.literal.push("{opening}{inner.literal.join("")}{closer}")
         } else {
           draft.add(:group(groups.size), fields.size, period_divides: false)
-          groups.push(inner.finish("{opener}", closer))
+          groups.push(inner.finish(opening, closer))
         }
       }
       :text(text) | :closer(text) => draft.literal.push(text)
     }
   }
 
-  if draft.opener is some(opener) { fail unmatched(pattern, opener) }
+  if draft.opener is some(opener) { fail unmatched(pattern, opener.mark) }
   groups.push(draft.finish("", ""))
   Layout { fields, groups }
 }
 
 fn read_tokens(pattern: Str) -> List<Token> fails PatternError {
-  var tokens = List<Token>(), brackets = List<Char>()
+  var tokens = List<Token>(), unclosed = List<Unclosed>()
   var rest = unicode.trim(pattern), last = ' '
-  while rest.next_char() is some(c) {
+  loop {
+    decreases rest.size
+
+    if read_tag(rest) is some((tag, after)) {
+      add_tag(edit tokens, edit unclosed, tag, pattern)
+      last = if tag.kind is :opening { ' ' } else { '>' }
+      rest = after
+      continue
+    }
+
+    c = rest.next_char() else break
     before = replace(edit last, if c == '<' { ' ' } else { c })
     if c == '{' {
-      (field, after) = rest.cut('}')
-      rest = after else fail unmatched(pattern, c)
-      tokens.push(:field(field))
+      tokens.push(read_field(edit rest, pattern))
     } else if is_elision(before, c, rest) {
       tokens.push(:text("{c}"))
-    } else if brackets.last() is some(opener) and closes(opener, c) {
-      _ = brackets.pop()
+    } else if unclosed.find_last_where(each => each is :bracket(_)) is some(at)
+        and unclosed[at] is :bracket(opener)
+        and closes(opener, c) {
+      unclosed.truncate(at)
       tokens.push(:closer("{c}"))
-    } else if opens(before, c, rest) {
-      brackets.push(c)
-      tokens.push(:opener(c))
-      last = ' '  // A word can start here, as it can after a <.
+    } else if opens(before, c, rest, unclosed) {
+      unclosed.push(:bracket(c))
+      tokens.push(:opener(Opener { mark: c, text: "{c}" }))
+      last = ' '  // A word can start here, as it can after a < or an opening tag.
     } else if unicode.category(c) is :close_punctuation {
       fail unmatched(pattern, c)
     } else {
@@ -144,6 +172,68 @@ fn read_tokens(pattern: Str) -> List<Token> fails PatternError {
 
   pair_angles(edit tokens)
   tokens
+}
+
+// Reads what follows an opening brace.
+fn read_field(edit rest: Str, pattern: Str) -> Token fails PatternError {
+  (field, after) = rest.cut('}')
+  rest = after else fail unmatched(pattern, '{')
+  :field(field)
+}
+
+// A tag is text until a closing one pairs with it. One with a field in it is a group of markup,
+// whose items are its values.
+fn add_tag(edit tokens: List<Token>, edit unclosed: List<Unclosed>, tag: Tag, pattern: Str) {
+  if find_opening(unclosed, tag) is some((depth, start)) {
+    unclosed.truncate(depth)
+    pair_tags(edit tokens, start, tag.end)
+    return
+  }
+
+  for at, value in tag.values {
+    opener = Opener { mark: '<', text: value.before, is_markup: true }
+    tokens.extend([
+      if at == 0 { :opener(opener) } else { :text(value.before) },
+      :opener(inside_markup),
+    ])
+    var rest = value.text[..]
+    while rest.next_char() is some(c) {
+      tokens.push(if c == '{' { read_field(edit rest, pattern) } else { :text("{c}") })
+    }
+
+    tokens.push(:closer(""))
+  }
+
+  if tag.kind is :opening { unclosed.push(:tag(tag.name, tokens.size)) }
+  tokens.push(if tag.values.is_empty() { :text(tag.end) } else { :closer(tag.end) })
+}
+
+// A closing tag pairs with the nearest free opening one of its name, in the same brackets or
+// quotes. Returns that one's position, and its last token's.
+fn find_opening(unclosed: [Unclosed], tag: Tag) -> (Size, Size)? {
+  if tag.kind is not :closing { return none }
+  for depth, each in reverse unclosed {
+    :tag(name, start) = each else return none
+    if name == tag.name { return (depth, start) }
+  }
+
+  none
+}
+
+// Makes brackets of the opening tag whose last token is at `start`, and a closing one.
+fn pair_tags(edit tokens: List<Token>, start: Size, closing: Str) {
+  require start < tokens.size
+
+  if tokens[start] is :text(opening) {
+    tokens[start] = :opener(Opener { mark: '<', text: opening })
+  } else if tokens[start] is :closer(end) {
+    // The markup goes on to the closing tag, with the contents as its last item.
+    tokens[start] = :text(end)
+    tokens.insert(start + 1, :opener(inside_markup))
+    tokens.push(:closer(""))
+  }
+
+  tokens.push(:closer(closing))
 }
 
 // A > pairs with the nearest free < in the same brackets or quotes, and they're brackets if a field
@@ -157,7 +247,7 @@ fn pair_angles(edit tokens: [Token]) {
       :closer(_) => free = outer.pop() else []
       :text("<") => free.push(at)
       :text(">") => if free.pop() is some(start) and start < last_field {
-        tokens[start] = :opener('<')
+        tokens[start] = :opener(Opener { mark: '<', text: "<" })
         tokens[at] = :closer(">")
       }
       :text(_) => {}
@@ -169,7 +259,7 @@ fn unmatched(pattern: Str, mark: Char) -> PatternError {
   PatternError { pattern, problem: :unmatched(mark) }
 }
 
-fn Draft.new(opener: Char?, first_field: Size) -> Draft {
+fn Draft.new(take opener: Opener?, first_field: Size) -> Draft {
   Draft { opener, span: proof_only(Span { start: first_field, end: first_field }) }
 }
 
@@ -233,6 +323,7 @@ fn Draft.finish(take self, opener: Str, closer: Str) -> Group {
     opening: opener + @opening,
     items,
     closing: @literal[end..].join("") + closer,
+    is_markup: @opener?.is_markup else false,
     span: @span,
   }
 }
@@ -256,7 +347,13 @@ fn Gap.parse(literal: [Text]) -> Gap {
 
 // Returns where the first divider starts and the last one ends.
 fn find_dividers(literal: [Text]) -> (Size, Size)? {
-  find_span(literal.size, at => divides(literal, at))
+  find_span(literal.size, at => divides(literal, at) or is_set_apart(literal[at]))
+}
+
+// Whether the piece has a space or a pause at one end, as a pair of tags around ", née" does.
+fn is_set_apart(piece: Str) -> Bool {
+  seen = without_tags(piece)
+  [seen.first(), seen.last()].any(end => end is some(c) and (c.is_space() or is_pause(c)))
 }
 
 // Returns the shortest range that has every position that matches.
@@ -272,13 +369,16 @@ fn find_span(size: Size, matches: fn(Size) -> Bool) -> (Size, Size)? {
 fn divides(literal: [Text], at: Size) -> Bool {
   require at < literal.size
 
-  [c] = literal[at].char_list() else return false
+  seen = without_tags(literal[at])
 
   // A dash that touches a letter is part of a word, as in "al-" or "-san".
-  is_in_word = is_dash(c)
-    and [at - 1, at + 1].any(near => literal.get(near) is some(next) and has_letter(next))
+  is_in_word = seen is [c]
+    and is_dash(c)
+    and [at - 1, at + 1].any(
+      near => literal.get(near) is some(next) and without_tags(next).any(unicode.is_letter)
+    )
 
-  is_divider(c) and not is_in_word
+  not seen.is_empty() and seen.all(is_divider) and not is_in_word
 }
 
 fn count_periods(literal: [Text]) -> Size {
@@ -306,20 +406,36 @@ fn is_elision(before: Char, c: Char, rest: Str) -> Bool {
 
 fn has_case(c: Char) -> Bool { unicode.is_lower(c) or unicode.is_upper(c) }
 
-fn opens(before: Char, c: Char, rest: Str) -> Bool {
+fn opens(before: Char, c: Char, rest: Str, unclosed: [Unclosed]) -> Bool {
   // These are apostrophes too, unless they start a word or a field and are closed later.
   if c is '\'' | '’' {
-    return (is_divider(before) or rest.starts_with(`{`)) and is_closed_later(c, rest)
+    return (is_divider(before) or rest.starts_with(`{`)) and is_closed_later(c, rest, unclosed)
   }
 
   c is '"' | '\u{ff02}' | '“' | '”' | '‘' | '«' | '»' | '‹' | '›'
     or unicode.category(c) is :open_punctuation
 }
 
-// Whether the next quote of this kind ends a word, and is inside the same brackets.
-fn is_closed_later(quote: Char, text: Str) -> Bool {
-  var rest = text, before = ' ', depth = 0
-  while rest.next_char() is some(c) {
+// Whether the next quote of this kind ends a word, and is inside the same brackets and tags.
+fn is_closed_later(quote: Char, text: Str, unclosed: [Unclosed]) -> Bool {
+  var rest = text, before = ' ', depth = 0, opened = List<Text>()
+  loop {
+    decreases rest.size
+
+    if read_tag(rest) is some((tag, after)) {
+      if tag.kind is :opening {
+        opened.push(tag.name)
+      } else if tag.kind is :closing and opened.find(tag.name) is some(at) {
+        _ = opened.remove(at)
+      } else if find_opening(unclosed, tag) is not none {
+        return false
+      }
+
+      rest = after
+      continue
+    }
+
+    c = rest.next_char() else return false
     if c == quote and not is_elision(before, c, rest) {
       return depth == 0 and not before.is_space()
     }
@@ -332,8 +448,6 @@ fn is_closed_later(quote: Char, text: Str) -> Bool {
     if depth < 0 { return false }
     before = c
   }
-
-  false
 }
 
 fn closes(opener: Char, c: Char) -> Bool {
@@ -384,6 +498,7 @@ fn Group.fill(self, values: [Text], groups: [Text], joints: [Joint]) -> Text {
 
   claim shows_span(result, values, @span)
 
+  shows_all = @is_markup and @items.any(item => item.body is :group(at) and groups[at] != "")
   var text = "", separator: Str = "", last_shown: read Item? = none
   for done, item in @items {
     invariant shows_span(text, values, Span {
@@ -402,7 +517,7 @@ fn Group.fill(self, values: [Text], groups: [Text], joints: [Joint]) -> Text {
     spec before = text
     prove shows_in_turn(value, own) by { shows_one(value) }
     prove earlier + own == values[@span.start..item.span.end]
-    if value.is_empty() {
+    if value.is_empty() and not shows_all {
       proof shows_more(text, earlier, value, own)
       prove text + value == text
       separator = stronger(separator, item.gap.after_word)
@@ -459,7 +574,7 @@ fn stronger(earlier: Str, later: Str) -> Str {
 fn strength(separator: Str) -> Int {
   if separator.is_empty() { return 0 }
 
-  chars = separator.char_list()
+  chars = without_tags(separator)
   is_spaced = chars.any(c => c.is_space())
   if chars.any(is_pause) or (is_spaced and chars.any(is_joiner)) {
     3

@@ -162,8 +162,8 @@ test "a < or a > is a plain mark unless the pair is around a field, in the same 
   pattern = each(
     `{A}<<{_}<{B}`,
     `{A}> {_}> <{B} <{_}`,
-    `<b>{A} {_}</b>`,
-    `{_}<a b> {A}`,
+    `<1>{A} {_}</1>`,
+    `{_}< a b> {A}`,
     `<{A} ({B} {_}>) {C}`,
     `(<{_} {A}) {B} {_}>`,
     `"<{A}" "{B} {_}>"`,
@@ -286,13 +286,26 @@ test "quotes stay in pairs, and each particle stays with its field" (phrases: Li
   expect filled(pattern) == expected
 }
 
-// Writes each innermost pair that has a field in it as parentheses, and the rest as other symbols.
+const tag_letters = [("<", "L"), (">", "R"), (" ", "S"), (",", "C"), (".", "P")]
+
+// Writes each innermost pair that has a field in it as parentheses, a tag as one word, and the rest
+// as other symbols.
 fn without_angles(pieces: [Str]) -> Text {
   var plain = pieces.map(piece => "{piece}")
   for end in 0..plain.size {
     if plain[end] != ">" { continue }
     start = plain[..end].find_last_where(piece => piece == "<") else continue
     has_field = plain[start..end].any(piece => piece.starts_with(`{`))
+    inside = pieces[start + 1..end].join("")
+    if inside.starts_with("y")
+        and not (has_field or inside.has('<') or inside.cut(' ').0.has(',')) {
+      for edit piece in plain[start..end + 1] {
+        for (mark, letter) in tag_letters { piece = piece.replace(mark, letter) }
+      }
+
+      continue
+    }
+
     plain[start] = if has_field { "(" } else { "≤" }
     plain[end] = if has_field { ")" } else { "≥" }
   }
@@ -308,6 +321,7 @@ test "paired angle brackets act as parentheses, and others as any symbol" (picks
     expected = expected.replace(mark, angle)
   }
 
+  for (mark, letter) in tag_letters { expected = expected.replace(letter, mark) }
   expect filled(pieces.join("")) == expected
 }
 
@@ -333,6 +347,48 @@ test "angle brackets never get a pattern refused, whatever they cross" (picks: L
 
   pattern.add(closers.reversed().join("") + `{A}`)
   expect filled(pattern) == pattern.trim().replace(`{A}`, "A")
+}
+
+test "a closing tag pairs with the nearest free opening one of its name, in the same brackets" {
+  expect filled(`<b>{A} {_}</b>`) == "<b>A</b>"
+  expect filled(`<b>{A} <b>{_}</b> {_}</b>`) == "<b>A</b>"
+  expect filled(`<b>{A} <b>{_}</b>`) == "<b>A"
+  expect filled(`{A} <b>{_} <i>{_}<b/></b>`) == "A"
+  expect filled(`{A} <名>{_}</名>`) == "A"
+  expect filled(`<b>{_} {A} ({_}</b>)`) == "A"
+  expect filled(`"<b>{_} {A}" {_}</b> {B}`) == `"A" B`
+  expect filled(`<b>{A} <i>{_}</b> {_}</i> {B}`) == "<b>A</b> B"
+}
+
+test "any other tag is shown whole or not at all, and isn't refused" {
+  tag = each(`<br>`, `<br />`, `</b>`, `<img alt="a, (b>" src=/c>`, `<a (b>`, `<i>de la</i>`)
+  expect filled(`{A}` + tag + ` {_}`) == "A{tag}"
+  expect filled(`{_}` + tag + ` {A}`) == "A"
+  expect filled(`{A} ` + tag + `{_}`) == "A"
+  expect filled(`{A}` + tag + `{_}` + tag + `{B}`) == "A{tag}B"
+  expect filled(`{A}<a b="c> {_}`) == `A<a b="c>`
+}
+
+test "a separator is still one inside tags, or beside one" {
+  expect filled(`{A}<b>,</b> {_}`) == "A"
+  expect filled(`{A}<b>,</b> {_} {B}`) == "A<b>,</b> B"
+  expect filled(`{A}, {_}<b> </b>{B}`) == "A, B"
+  expect filled(`{A}<i>, née</i> {_}`) == "A"
+  expect filled(`{A}<br>- {_}`) == "A<br>"
+}
+
+test "an apostrophe isn't closed by one that's in a tag, or outside its own pair" {
+  expect filled(`{A} van 't <i id='x'>{B}</i>`) == "A van 't <i id='x'>B</i>"
+  expect filled(`<i>'t {_}</i> {A}'s`) == "A's"
+  expect filled(`<i>{A} 'née <i>{B}</i> {_}'</i>`) == "<i>A 'née <i>B</i>'</i>"
+}
+
+test "a tag with a field in an attribute stays whole, along with its closing tag" {
+  expect filled(`{A} <a id="{_}">{_}</a>`) == "A"
+  expect filled(`<a id="{_}" b=c>{_} {A}</a>`) == `<a id="" b=c>A</a>`
+  expect filled(`<a id="{A}, {_}">née {_}</a>`) == `<a id="A"></a>`
+  expect filled(`<img id="{_}" b=c alt="{A}"> <img alt="{_}">`) == `<img id="" b=c alt="A">`
+  expect filled(`{A} <aka {_} {B}>`) == "A <aka B>"
 }
 
 // Pairs of tags, and the brackets that stand for them. The last two have fields in an attribute.
@@ -391,7 +447,7 @@ test "an absent field leaves no piece of a tag, and no half of a pair" (steps: L
 
   expect rest == ""
 
-  complete = pattern.replace(`{_}`, `{A}`)
+  complete = pattern.replace(`{_}`, `{A}`) + `{A}`
   expect filled(complete) == complete.trim().replace(`{A}`, "A")
 }
 
