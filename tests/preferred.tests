@@ -87,3 +87,27 @@ test "no pattern with a given name leaves out a family name that someone goes by
     expect wanted.all(surname => shown.contains(surname.core.first_chars(1)))
   }
 }
+
+fn maria(preferred: Str) -> Person {
+  Person { title: "Sra.", given: "Maria", family: ["Silva"], preferred }
+}
+
+test "a preferred name isn't shown as just the particle that splitting it leaves" {
+  expect form(`{title} {given}`, maria("da Silva")) == "da Silva"
+  expect Locale(dutch_with(`{title} {given}`)).sort_parts(Name(maria("da Silva"))) == ["da Silva"]
+
+  anna = Person { title: "Mw.", given: "Anna", family: ["van der Berg"], preferred: "van Berg" }
+  expect form(`{title} {given}`, anna) == "van Berg"
+}
+
+test "a pattern is still used if it shows another name or initial" {
+  expect form(`{title} {family}`, maria("da Silva")) == "Sra. Silva"
+  expect form(`{title} {given} {family}`, maria("da Silva")) == "Sra. da Silva"
+  expect form(`{title} {given} {family:letter}.`, maria("da Silva")) == "Sra. da S."
+}
+
+test "a part that's recorded on its own is a name, even if it's listed as a particle" {
+  van = Person { title: "Mr.", given: "Van", family: ["Nguyen"] }
+  expect form(`{title} {given}`, van) == "Mr. Van"
+  expect form(`{title} {given}`, Person { ..van, given: "Vance", preferred: "Van" }) == "Mr. Van"
+}
