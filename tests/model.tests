@@ -126,6 +126,8 @@ type Preference =
   | before_last_core
   | after_whole_core
   | between_cores
+  | particle_first
+  | particle_last
 
 data Sketch {
   has_title: Bool,
@@ -170,6 +172,8 @@ fn Sketch.typed(self) -> Person {
       :before_last_core => "Pip {usual_core(last)}"
       :after_whole_core => "{usual_core(whole)} Pip"
       :between_cores => "{usual_core(first)} Pip {last.trim_prefix("de ")}"
+      :particle_first => "de {usual_core(last)}"
+      :particle_last => "{first} la"
     },
     order: @order,
     particles: @particles.map(listed => listed.entries()),
@@ -275,6 +279,7 @@ data Model {
   person: Person,
   piece: Text?,
   particles: List<Text>,
+  entries: List<Text>,
   order: Order,
   lists: Lists,
   is_turkish: Bool,
@@ -285,7 +290,7 @@ fn Model.new(culture: Culture, sketch: Sketch) -> Model {
   lists = if order is :given_first { culture.given_first } else { culture.family_first }
   entries = (sketch.particles else culture.particles).entries()
   Resolved { person, piece, particles } = sketch.resolved(entries)
-  Model { person, piece, particles, order, lists, is_turkish: culture.is_turkish }
+  Model { person, piece, particles, entries, order, lists, is_turkish: culture.is_turkish }
 }
 
 // The positions of the family names that a field is for.
@@ -390,6 +395,8 @@ fn Model.replaces(self, slots: [Slot]) -> Bool {
   shown = slots
     .filter(slot => slot.is_family())
     .flat_map(slot => copy @positions(slot).first_items(if slot.is_one_letter() { 1 } else { 3 }))
+
+  if @piece is not none { return shown.is_empty() and @entries.has(@person.given) }
 
   names = Set.of(shown).keys().sorted().map(at => @person.family[at])
   @person.given == "" and not names.has(@person.preferred) and names.join(" ") != @person.preferred

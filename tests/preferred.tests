@@ -111,3 +111,37 @@ test "a part that's recorded on its own is a name, even if it's listed as a part
   expect form(`{title} {given}`, van) == "Mr. Van"
   expect form(`{title} {given}`, Person { ..van, given: "Vance", preferred: "Van" }) == "Mr. Van"
 }
+
+// What's typed beside a family name, and whether each list of particles has it.
+table Rest  | text: Str      | is_dutch: Bool | is_stated: Bool {
+  da        | "da"           | true           | false
+  van_der   | "VAN\u{a0}der" | true           | true
+  al        | "al‑"          | true           | true
+  t         | "’t"           | true           | false
+  von       | "von"          | false          | true
+  two       | "de da"        | false          | false
+  with_name | "Mia da"       | false          | false
+}
+
+test "a pattern gives way to a split name just when it would show a bare particle" (
+  rest: Rest,
+  slots: FamilySlots,
+  has_own_list: Bool,
+) {
+  person = Person {
+    ..maria(each("{rest.text} Silva", "Silva {rest.text}")),
+    family: each(["Silva"], ["d'Silva"], ["van der Berg", "Silva"]),
+    particles: if has_own_list { ["von", "van der", "al-"] } else { none },
+  }
+
+  // The pattern shows a family name to this person just if it does to one with an ordinary rest.
+  pattern = `{title} {given}` + source(slots)
+  mia = form(pattern, Person { ..person, preferred: "Mia Silva" })
+  is_particle = if has_own_list { rest.is_stated } else { rest.is_dutch }
+  if is_particle and not mia.trim_prefix("Sra.").chars.any(c => c is 'S' | 'B') {
+    expect form(pattern, person) == person.preferred
+    expect Locale(dutch_with(pattern)).sort_parts(Name(person)) == [person.preferred]
+  } else {
+    expect form(pattern, person) == mia.replace("Mia", rest.text)
+  }
+}
