@@ -13,7 +13,7 @@
 7. My short form only grows because someone else needed the shorter one too, and I'm only reported once it can't grow any more.
 8. In a Turkish locale, capitals alone never tell two people apart.
 9. My particle and core, with the space between them, are exactly my family name as I wrote it. The core is never empty.
-10. I'm never shown as a bare particle.
+10. I'm never shown as a bare particle, even by splitting my preferred name. A part that's recorded on its own, such as the given name "Van", is a name.
 11. Particles never change my single name, or take anything from my preferred name when I'm greeted.
 12. If nobody has joined, left or changed, and we give back the short forms that we just got, we all get the same answers again.
 13. If my earlier short form is still one of mine, I keep it, unless I'd be reported with it while it could still grow.

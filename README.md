@@ -149,6 +149,8 @@ A family name's *particle* is the longest entry that it begins with and that lea
 
 A preferred name also matches a family name without its leading particle, which is then dropped. So Maria da Silva is filed as "Silva, Mia" if she prefers "Mia Silva", and as "Silva, Mia da" if she prefers "Mia da Silva". That happens when a locale shows the name, so a `Name`'s own fields and `single()` never depend on particles.
 
+If splitting a preferred name leaves just a particle, and a formal or sorted pattern would show that and no other name or initial, the preferred name alone is the form and the only sort part. So Maria Silva who prefers "da Silva" is just that under `{title} {given}`. A part that's recorded on its own, such as the given name "Van", is still a name.
+
 A locale's list is read once, and its length hardly matters. A person's own is read by `Name(person)`, which takes about 30 µs for 600 entries in ASCII, and longer for others.
 
 ## What's proved

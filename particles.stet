@@ -25,12 +25,18 @@ pub fn Particles.new(entries: [Text]) -> Particles {
 
 pub fn Particles.is_empty(self) -> Bool { @sizes.is_empty() }
 
-// Keeps just the entries that one of these family names begins with.
-pub fn Particles.for_names(entries: [Text], names: [Text]) -> Particles {
+pub fn Particles.has(self, text: Str) -> Bool { @keys.has(entry_key(text)) }
+
+// Keeps just the entries that one of these family names begins with, or that are at either end of
+// the preferred name.
+pub fn Particles.for_names(entries: [Text], names: [Text], preferred: Str = "") -> Particles {
   keys = names.map(own_name_key).sorted()
+  preferred_key = own_name_key(preferred)
   Particles(entries.filter(entry => {
-    start = entry_key(entry)
-    keys.get(keys.partition_point(key => key < start)) is some(key) and key.starts_with(start)
+    own = entry_key(entry)
+    preferred_key.starts_with(own)
+      or preferred_key.ends_with(own)
+      or (keys.get(keys.partition_point(key => key < own)) is some(key) and key.starts_with(own))
   }))
 }
 

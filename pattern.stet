@@ -354,9 +354,16 @@ pub fn Pattern.spells_pieces(self, name: Name) -> Bool {
 
 pub fn Pattern.has_given(self) -> Bool { @slots.any(slot => slot.field is :given) }
 
-// Whether the pattern has a place for the preferred name, and yet wouldn't call the person by it.
+// Whether the pattern has a place for the preferred name, and yet would leave out a family name
+// that the person goes by, or show no more of their names than a particle.
 pub fn Pattern.loses_preferred(self, name: Name) -> Bool {
-  claim if result { @has_given() and name.goes_by_family() }
+  claim if result {
+    @has_given() and (name.goes_by_family() or name.is_rest_particle)
+  }
+
+  if name.is_rest_particle {
+    return @has_given() and not @slots.any(slot => slot.kind() is :family and slot.has_part(name))
+  }
 
   name.goes_by_family() and @has_given() and not @shows_preferred_family(name)
 }

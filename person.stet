@@ -36,12 +36,14 @@ pub type Name {
   // The family name that `preferred` begins or ends with, if it's split. The rest is in `given`.
   internal readonly preferred_family: Text,
   pub readonly order: Order?,
-  // Of the particles that they've stated, those that a family name begins with.
+  // Of the particles that they've stated, those that their family or preferred names may have.
   own_particles: Particles?,
   // What `preferred` was matched against, if it replaced their given and middle names.
   recorded: Recorded?,
   // The pieces of each family name that has a particle. It's empty until with_particles is called.
   divided: List<Divided?> = [],
+  // Whether splitting `preferred` left just a particle in `given`. with_particles sets this too.
+  internal readonly is_rest_particle: Bool = false,
 }
   claim @given != "" or @middle != "" or @family.size > 0
   claim every part in @family { part != "" }
@@ -64,6 +66,7 @@ pub type Name {
     at < @family.size and if pieces is some(divided) { divided.is_of(@family[at]) }
   }
 
+  claim if @is_rest_particle { @preferred_family != "" }
   claim if @recorded is some(recorded) {
     @preferred != "" and @middle == "" and every part in recorded.family { part != "" }
   }
@@ -176,7 +179,7 @@ pub fn Name.new(person: Person) -> Name fails NoName {
 fn own_particles(person: Person) -> Particles? {
   entries = try person.particles
   family = person.family.map(tidy).filter(part => part != "")
-  Particles.for_names(entries, family + [family.join(" ")])
+  Particles.for_names(entries, family + [family.join(" ")], tidy(person.preferred))
 }
 
 // Returns the name with its particles found, by the person's own list or else by the locale's. It's
@@ -204,7 +207,8 @@ internal fn Name.with_particles(self, listed: Particles) -> Name? {
   // A name that has lost its particle doesn't get another, even if it now begins with an entry.
   divided =
     List.filled_by(family.size, at => if bare == at { none } else { particles.divide(family[at]) })
-  Name { ..self, given, family, preferred_family, divided }
+  is_rest_particle = preferred_family != "" and particles.has(given)
+  Name { ..self, given, family, preferred_family, divided, is_rest_particle }
 }
 
 // Returns the pieces of the family name at this position, if it has a particle.

@@ -98,6 +98,9 @@ test "a preferred name isn't shown as just the particle that splitting it leaves
 
   anna = Person { title: "Mw.", given: "Anna", family: ["van der Berg"], preferred: "van Berg" }
   expect form(`{title} {given}`, anna) == "van Berg"
+
+  van = Person { title: "Mr.", given: "Van", family: ["Nguyen"], preferred: "Van Nguyen" }
+  expect form(`{title} {given}`, van) == "Van Nguyen"
 }
 
 test "a pattern is still used if it shows another name or initial" {
@@ -131,7 +134,7 @@ test "a pattern gives way to a split name just when it would show a bare particl
   person = Person {
     ..maria(each("{rest.text} Silva", "Silva {rest.text}")),
     family: each(["Silva"], ["d'Silva"], ["van der Berg", "Silva"]),
-    particles: if has_own_list { ["von", "van der", "al-"] } else { none },
+    particles: if has_own_list { ["von", "van der", "al-", "d'"] } else { none },
   }
 
   // The pattern shows a family name to this person just if it does to one with an ordinary rest.
