@@ -139,6 +139,7 @@ fn read_tokens(pattern: Str) -> List<Token> fails PatternError {
   var tokens = List<Token>(), unclosed = List<Unclosed>()
   var rest = unicode.trim(pattern), last = ' '
   loop {
+    invariant are_among(unclosed, tokens.size)
     decreases rest.size
 
     if read_tag(rest) is some((tag, after)) {
@@ -174,6 +175,12 @@ fn read_tokens(pattern: Str) -> List<Token> fails PatternError {
   tokens
 }
 
+spec fn are_among(unclosed: [Unclosed], token_count: Int) -> Bool {
+  every each in unclosed {
+    if each is :tag(_, start) { start < token_count }
+  }
+}
+
 // Reads what follows an opening brace.
 fn read_field(edit rest: Str, pattern: Str) -> Token fails PatternError {
   (field, after) = rest.cut('}')
@@ -184,6 +191,10 @@ fn read_field(edit rest: Str, pattern: Str) -> Token fails PatternError {
 // A tag is text until a closing one pairs with it. One with a field in it is a group of markup,
 // whose items are its values.
 fn add_tag(edit tokens: List<Token>, edit unclosed: List<Unclosed>, tag: Tag, pattern: Str) {
+  proved require are_among(unclosed, tokens.size)
+
+  claim if succeeds { are_among(unclosed, tokens.size) }
+
   if find_opening(unclosed, tag) is some((depth, start)) {
     unclosed.truncate(depth)
     pair_tags(edit tokens, start, tag.end)
