@@ -370,8 +370,12 @@ pub fn Pattern.loses_preferred(self, name: Name) -> Bool {
 
 // Whether the pattern shows the family name that the person goes by, or each if that's all of them.
 fn Pattern.shows_preferred_family(self, name: Name) -> Bool {
-  shown = Set.of(@slots.flat_map(slot => slot.positions_shown(name)))
-  shown.size == name.family.size or shown.any(at => name.family.get(at) == name.preferred)
+  shown = @slots.flat_map(slot => slot.positions_shown(name))
+  if name.family.has(name.preferred) {
+    shown.any(at => name.family.get(at) == name.preferred)
+  } else {
+    Set.of(shown).size == name.family.size
+  }
 }
 
 // Whether all the names that `order` puts first come before all those that it puts last.

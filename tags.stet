@@ -76,6 +76,9 @@ fn split_value(text: Str) -> (Str, Str, Str) {
 
 // Returns the characters that a reader would see.
 pub fn without_tags(text: Str) -> List<Char> {
+  // This is a shortcut, since it's asked of the separators in each form.
+  if not text.has('<') { return text.char_list() }
+
   var seen = List<Char>(), rest = text
   loop {
     decreases rest.size
