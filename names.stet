@@ -243,6 +243,14 @@ fn Locale.full_form(self, chosen: Pattern, name: Name) -> Text {
     result == chosen.format(name, @spelling)
   }
 
+  // Nobody who goes by one of their family names is shown without it.
+  claim if name.family.has(name.preferred)
+      and not name.is_split()
+      and chosen.has_given()
+      and chosen.has_no_modifiers() {
+    result.contains(name.preferred)
+  }
+
   if chosen.loses_preferred(name) { name.preferred } else { chosen.format(name, @spelling) }
 }
 

@@ -184,6 +184,10 @@ fn Slot.names_kept(self, name: Name) -> List<Text> {
 // Returns the positions of the family names that the slot shows, if only as a core or an initial.
 // A name such as "★" only has an initial if it's first, and there's no letter to take.
 fn Slot.positions_shown(self, name: Name) -> List<Int> {
+  claim every at in result {
+    name.family.get(at) is some(part) and @family_names(name).has(part)
+  }
+
   if @kind() is not :family { return [] }
 
   first = @first_position(name) else return []
@@ -270,6 +274,12 @@ pub spec fn Pattern.is_shown_by(self, text: Str, name: Name, rules: Spelling) ->
 
 pub spec fn Pattern.keeps_case(self) -> Bool {
   every slot in @slots { slot.casing is none }
+}
+
+pub spec fn Pattern.has_no_modifiers(self) -> Bool {
+  every slot in @slots {
+    slot.portion is none and slot.shortening is none and slot.casing is none
+  }
 }
 
 // Returns the names that the pattern shows, without a title, a suffix, a particle that's alone
@@ -361,6 +371,13 @@ pub fn Pattern.loses_preferred(self, name: Name) -> Bool {
     @has_given() and (name.goes_by_family() or name.is_rest_particle)
   }
 
+  // A pattern that's still used has more of the person's names than a particle.
+  claim if not result and name.is_rest_particle and @can_name(name) {
+    any slot in @slots {
+      slot.portion is not some(:particle) and slot.family_names(name).size > 0
+    }
+  }
+
   if name.is_rest_particle {
     return @has_given() and not @slots.any(slot => slot.kind() is :family and slot.has_part(name))
   }
@@ -370,6 +387,10 @@ pub fn Pattern.loses_preferred(self, name: Name) -> Bool {
 
 // Whether the pattern shows the family name that the person goes by, or each if that's all of them.
 fn Pattern.shows_preferred_family(self, name: Name) -> Bool {
+  claim if result and name.family.has(name.preferred) and @has_no_modifiers() {
+    @spells_preferred(name)
+  }
+
   shown = @slots.flat_map(slot => slot.positions_shown(name))
   if name.family.has(name.preferred) {
     shown.any(at => name.family.get(at) == name.preferred)
