@@ -34,8 +34,7 @@ pub fn Particles.for_names(entries: [Text], names: [Text], preferred: Str = "") 
   preferred_key = own_name_key(preferred)
   Particles(entries.filter(entry => {
     own = entry_key(entry)
-    preferred_key.starts_with(own)
-      or preferred_key.ends_with(own)
+    (preferred != "" and (preferred_key.starts_with(own) or preferred_key.ends_with(own)))
       or (keys.get(keys.partition_point(key => key < own)) is some(key) and key.starts_with(own))
   }))
 }
