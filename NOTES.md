@@ -1,14 +1,15 @@
 # Notes
 
 ## Open questions
-- **Should a member keep an earlier form even if they'd then be reported?** They don't, unless it's their last. The ticket says that they keep it, but rules 6 and 7 say that a shared form is reported, and only once it can't grow, and the ticket doesn't lift those. So Sam Stone ("Sam") becomes "Sam S." when someone with the single name Sam joins, and Sam Stone ("Sam") and Sam Green ("Sam") become "Sam S." and "Sam G.". To report both as "Sam" instead, rule 7 would need an exception.
+- **Is a split name's rest a bare particle if it's also the recorded given name?** It's taken to be one. Under `{title} {given}`, Mr. Van Nguyen is "Mr. Van", but he's "Van Nguyen" if he prefers that. A part that's recorded on its own is a name, but here the preferred name has replaced it.
+- **Should a comma inside a pair of tags go with an absent part that's outside them?** It doesn't, since the tags are brackets and the comma is in them. `<b>{given} {family},</b> {suffix}` gives `<b>Ada King,</b>`, as quotes in their place would, though rule 5 could be read against that.
 
 ## Rules that must always hold
 1. If I have a single name, I get exactly that name, whatever the pattern.
 2. If I've said which of my names comes first, that's how I'm addressed, whatever the locale's default.
 3. If I have a preferred name, I'm greeted by it, and the given name that it replaces is never shown. If it includes my family name, I'm still greeted exactly as I wrote it.
 4. My name is spelled and capitalized as I wrote it, unless the pattern asks for a change.
-5. A part that I don't have leaves no punctuation, piece of a tag or half of a pair of tags behind, and I'm never shown as a blank or a bare title.
+5. A part that I don't have leaves no punctuation, piece of a tag or half of a pair of tags behind, and I'm never shown as a blank or a bare title. README.md's Limits has the exceptions, which are for slashes, dashes and a mark before a final word.
 6. Nobody in my group has the same short form as I do, unless we're both reported.
 7. My short form only grows because someone else needed the shorter one too, and I'm only reported once it can't grow any more.
 8. In a Turkish locale, capitals alone never tell two people apart.
@@ -30,7 +31,7 @@
 - A preferred name is split where whole words at one end are the same as a family name. All the family names together are tried before one alone, then the end before the beginning, and then the longest name first. The middle name goes even if the rest is the given name.
 - One that's split is still the greeting as it was written, even against a stated order. The patterns put its pieces in that order everywhere else.
 - A preferred name is left whole if the rest is a placeholder, or if all of it is the same as the given name, the given and middle names together, or one or all of the family names. So Mary Lee Lee may prefer "Mary Lee".
-- For those rules, "the same" ignores case, spacing and encoding, but not accents, and the preferred spelling wins: SUKARNO who prefers "Sukarno" is "Sukarno". If it respells all the family names together, they become one name.
+- For those rules, "the same" ignores case, the kind and number of spaces between words, and encoding, but not accents, and the preferred spelling wins: SUKARNO who prefers "Sukarno" is "Sukarno". If it respells all the family names together, they become one name.
 - Wherever those rules match one family name or all of them, it also matches without its leading particle. It then has no particle, even if what's left begins with another entry. A name that matches as it stands is taken before another's core that reads the same. Leaving out the particle doesn't by itself make several family names one.
 - When all the family names are matched together, only the first one's particle may be left out. So Ana with "Costa" and "da Silva", who prefers "Ana Costa Silva", matches just "Silva", and is "Ana Costa Costa Silva" in formal use.
 - Someone with only the family name "al-Biruni" who prefers "Biruni" is "Biruni". It's their preferred name that changes the single name, and not the particle.

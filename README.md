@@ -65,7 +65,7 @@ demo/main.stet is a longer example, which `stet run demo/main.stet` runs. tests/
 | `locale.sort_order(group)` | Returns the members' positions in sorted order, comparing name by name and ignoring case, accents and punctuation. |
 | `locale.sort_parts(name)` | Returns the names that someone is filed under, such as `["Stone", "Sam"]`. Family fields in a row make one name. `sort_order` knows no language's alphabet, so give these to a collator if Å has to follow Z. |
 
-A million names take about half a second to format, and 2 to 4 seconds to shorten or sort.
+A million plain names take about half a second to format, and 2 to 4 seconds to shorten or sort. Accents, particles and preferred names can make that many times longer.
 
 ## Joining a team
 Pass the short forms that the members had before, and it's the newcomer who takes a longer one. With the locale above:
@@ -101,11 +101,11 @@ Someone may also go by one of their family names, or by all of them. If their fo
 
 **Which pattern is used.** A person's stated order, or else the default one, picks `given_first` or `family_first`. Of a style's patterns, the first for which they have every part is used, or else the last that shows one of their names. Each pattern in `short` is a step, and someone takes the next one when another member has needed the same form. A form never grows past the last step, so middle names only tell people apart if a step has `{middle}`. Someone with a single name gets just that name, so put the words of a greeting around the result and not in the pattern.
 
-**Punctuation** goes with an absent part:
+**Punctuation** goes with an absent part, apart from the cases under Limits:
 
 | Pattern | Without a middle name | Why |
 |-|-|-|
-| `{given} {middle:letter}. {family}` | Ada King | What touches a field goes with it. |
+| `{given} {middle:letter}. {family}` | Ada King | What touches a field goes with it, unless it's a separator. |
 | `{family}, {middle} {given}` | King, Ada | One separator stays. A comma beats a space, which beats a hyphen. |
 | `{given}.{middle}.{family}` | Ada.King | A period that's alone between two fields is like a hyphen, unless it follows `:letter` or `:initials`. |
 | `{given} ({middle}) {family}` | Ada King | Brackets and quotes stay only while they hold something. |
@@ -113,7 +113,7 @@ Someone may also go by one of their family names, or by all of them. If their fo
 
 The Burmese "၊", and every punctuation mark that Unicode names a comma or a semicolon, acts as "," does.
 
-A `<` and a later `>` are brackets if a field is between them. Other marks, such as `*`, don't pair up, and go with the field that they touch. So `*{family} {suffix}*` gives "\*King" without a suffix.
+A `<` and a later `>` are brackets if a field is between them. Other marks, such as `*`, don't pair up. So `*{family} {suffix}*` gives "\*King" without a suffix.
 
 **Tags** pair up too. A closing tag pairs with the nearest free opening one of its name, inside the same brackets or quotes, and the opening one may have attributes. If a field is between them, they're brackets, so `{given} <i>{middle}</i> {family}` gives "Ada King". A comma inside them stays with what they hold, so write `<b>{family}</b>, {suffix}`. Any other tag is plain text that's shown whole or not at all.
 
@@ -135,7 +135,7 @@ Console.print(Locale(dutch).format(vincent, :sorted))  // Gogh, Vincent van
 
 **Particles are never guessed.** Only the list decides, so Dick Van Dyke is filed under D there, unless he states otherwise. A person's own `particles` replace the locale's, and `particles: []` keeps their family names whole. A single name is always whole.
 
-A family name's *particle* is the longest entry that it begins with and that leaves a name, and the rest is its *core*. A space has to follow the entry, unless it ends with a hyphen or an apostrophe. Case, spacing and the kind of hyphen or apostrophe are ignored, but accents count.
+A family name's *particle* is the longest entry that it begins with and that leaves a name, and the rest is its *core*. A space has to follow the entry, unless it ends with a hyphen or an apostrophe. Case, extra spaces and the kind of space, hyphen or apostrophe are ignored, but accents count.
 
 | Pattern | van Gogh | al-Sayed | King | Why |
 |-|-|-|-|-|
@@ -153,6 +153,14 @@ If splitting a preferred name leaves just a particle, and a formal or sorted pat
 
 A locale's list is read once, and its length hardly matters. A person's own is read by `Name(person)`, which takes about 30 µs for 600 entries in ASCII, and longer for others.
 
+## Limits
+- A slash or a dash is a separator even where it touches a field, so `{given} /{family}/ {suffix}` gives "Ada /King".
+- A mark just before a final word stays with that word, so `{given} {family} *{suffix}*様` gives "Ada King\*様".
+- In a pattern, only "." is an initial's period.
+- An ASCII `"` in a pattern is always a quote, unless it's in a tag, so Hebrew abbreviations need "״".
+- A family name that's left in the rest of a preferred name, or spelled differently there, is shown twice. José García who prefers "Pepe Garcia" is "Pepe Garcia García".
+- "J.R." and "J. R." count as different.
+
 ## What's proved
 The proofs start from a pattern's list of fields, so they don't show that its text was read as you meant it. They also take as given which texts *read the same*, which is only tested. They assume that Stet's own libraries do what they claim.
 
@@ -168,7 +176,10 @@ The proofs start from a pattern's list of fields, so they don't show that its te
 
 **Forms**
 - Someone with a single name gets exactly that name, whatever particles are listed: in every style, as their only sort part, and as their short form in any group.
-- Anyone else's forms and sort parts come from the patterns that you supplied for that style and for their stated order, or else the default one, with the locale's spelling. Of the patterns that can name them, a style uses the first that's complete, or else the last. Whether a pattern is complete or can name someone is only tested, as is the form that lists all their names when none can.
+- Anyone else's forms and sort parts come from the patterns that you supplied for that style and for their stated order, or else the default one, with the locale's spelling, unless a preferred name takes a pattern's place. Of the patterns that can name them, a style uses the first that's complete, or else the last. Whether a pattern is complete or can name someone is only tested, as is the form that lists all their names when none can.
+- A preferred name only takes the place of a formal or sorted pattern that has `{given}`, and only if it's a family name or splits to leave a particle. If it replaces the sorted one, it's the only sort part. That it replaces no pattern needlessly for those people is only tested.
+- Someone who goes by one of their family names has it in their formal or sorted form, if the chosen pattern has `{given}` and no modifiers. With modifiers, or for all of the family names together, that's only tested.
+- If splitting a preferred name leaves a particle, a chosen formal or sorted pattern is only used if it has a field for one of the person's family names, and not just for its particle. Telling that the rest is a particle is only tested.
 - Someone with a preferred name is only greeted by an informal pattern that spells it out. If none does, or if the name is split, they're greeted by that name alone. The greeting has the name exactly as written, with any particle, provided that no informal pattern for their order has `:upper`, `:lower` or `:capital`. If one does, the greeting is only tested.
 - A form has each of its pattern's fields, in the pattern's order, and a field with no modifier is its part, byte for byte. Which part each field stands for, and what else the form has before, between or after them, are only tested.
 - A formal, informal or short form is a single or preferred name alone, or else comes from a pattern that has its fields in the person's order, apart from `:particle` ones.
@@ -187,9 +198,9 @@ The proofs start from a pattern's list of fields, so they don't show that its te
 ## What's only tested
 tests/model.tests compares the calls with a slow model, on generated locales, people and groups. Examples and other generated tests cover the punctuation and Unicode.
 - Reading patterns, and which ones a locale accepts. That a pattern's fields are in its list's order is checked when the locale is made.
-- That an absent part leaves no punctuation, and that nobody is shown as a blank, a bare title or a bare particle.
+- That an absent part takes its punctuation and tags with it, within the limits above, and that nobody is shown as a blank, a bare title or a bare particle.
 - Initials and capitals, what `:core` and `:particle` show, and how the two are joined.
-- What counts as reading the same. That ignores case, spacing, encoding, invisible characters and the kind of hyphen or apostrophe, but not accents. Look-alike letters from different alphabets count as different. With Turkish capitals, I, İ, ı and i are one letter, so "IŞIK" is "Işık" and "MIKE" is "Mike". "Sıla" and "Sila" then read the same too.
+- What counts as reading the same. That ignores case, extra spaces, encoding, invisible characters and the kind of space, hyphen or apostrophe, but not accents. Look-alike letters from different alphabets count as different. With Turkish capitals, I, İ, ı and i are one letter, so "IŞIK" is "Işık" and "MIKE" is "Mike". "Sıla" and "Sila" then read the same too.
 - Which of a pattern's fields become sort parts, and that comparing them ignores case, accents and punctuation.
 - That a stated list of particles replaces the locale's, and that with no list a family name is whole.
 - That a group's short forms don't depend on its order, and that a group of 200,000, or a name of as many words, is handled in good time, even with 600 particles or with earlier forms.
