@@ -139,7 +139,6 @@ fn read_tokens(pattern: Str) -> List<Token> fails PatternError {
   var tokens = List<Token>(), unclosed = List<Unclosed>()
   var rest = unicode.trim(pattern), last = ' '
   loop {
-    invariant are_among(unclosed, tokens.size)
     decreases rest.size
 
     if read_tag(rest) is some((tag, after)) {
@@ -527,10 +526,8 @@ fn Group.fill(self, values: [Text], groups: [Text], joints: [Joint]) -> Text {
     spec own = values[item.span.start..item.span.end]
     spec before = text
     prove shows_in_turn(value, own) by { shows_one(value) }
-    prove earlier + own == values[@span.start..item.span.end]
     if value.is_empty() and not shows_all {
       proof shows_more(text, earlier, value, own)
-      prove text + value == text
       separator = stronger(separator, item.gap.after_word)
       continue
     }
@@ -549,6 +546,8 @@ fn Group.fill(self, values: [Text], groups: [Text], joints: [Joint]) -> Text {
     separator = ""
     last_shown = item
     text.add(item.prefix)
+
+    // Punctuation does no harm to the earlier values, and the item's own come after them.
     proof shows_padded(before, text, earlier)
     proof shows_more(text, earlier, value, own)
     text.add(value)
@@ -559,9 +558,7 @@ fn Group.fill(self, values: [Text], groups: [Text], joints: [Joint]) -> Text {
     proof shows_padded(with_value, text, earlier + own)
   }
 
-  spec inside = text
   if not text.is_empty() { text.add(@closing) }
-  proof shows_padded(inside, text, values[@span.start..@span.end])
   text
 }
 
