@@ -1,9 +1,5 @@
 # Notes
 
-## Open questions
-- **Is a split name's rest a bare particle if it's also the recorded given name?** It's taken to be one. Under `{title} {given}`, Mr. Van Nguyen is "Mr. Van", but he's "Van Nguyen" if he prefers that. A part that's recorded on its own is a name, but here the preferred name has replaced it.
-- **Should a comma inside a pair of tags go with an absent part that's outside them?** It doesn't, since the tags are brackets and the comma is in them. `<b>{given} {family},</b> {suffix}` gives `<b>Ada King,</b>`, as quotes in their place would, though rule 5 could be read against that.
-
 ## Rules that must always hold
 1. If I have a single name, I get exactly that name, whatever the pattern.
 2. If I've said which of my names comes first, that's how I'm addressed, whatever the locale's default.
@@ -29,6 +25,7 @@
 - A single name that's recorded as the family one stays beside another preferred name, as in "Karno Sukarno".
 - A preferred name that's the same as the given name leaves the middle name in place. Otherwise one that's the same as a family name, or as all of them together, is shown once, as the family name.
 - A preferred name is split where whole words at one end are the same as a family name. All the family names together are tried before one alone, then the end before the beginning, and then the longest name first. The middle name goes even if the rest is the given name.
+- The rest of a split name counts as a particle even if it's also the recorded given name. Under `{title} {given}`, Mr. Van Nguyen is "Mr. Van", but he's "Van Nguyen" if he prefers that.
 - One that's split is still the greeting as it was written, even against a stated order. The patterns put its pieces in that order everywhere else.
 - A preferred name is left whole if the rest is a placeholder, or if all of it is the same as the given name, the given and middle names together, or one or all of the family names. So Mary Lee Lee may prefer "Mary Lee".
 - For those rules, "the same" ignores case, the kind and number of spaces between words, and encoding, but not accents, and the preferred spelling wins: SUKARNO who prefers "Sukarno" is "Sukarno". If it respells all the family names together, they become one name.
@@ -47,6 +44,7 @@
 - A > pairs with the nearest free < inside the same brackets or quotes. A pair with no field in it is plain text, and so is one that's unpaired, which isn't refused. Tags are paired first.
 - A tag's name begins with a letter, and its ASCII case is ignored. `<b/>` pairs with nothing. Of two pairs that cross, only the one that closes first is a pair. An unpaired tag is placed as a word is.
 - A pair of tags with no field between them is never split. It's a separator if that's all it holds, as in `<b>,</b>`, and otherwise a word.
+- A comma inside brackets, quotes or tags doesn't go with an absent part that's outside them, so `<b>{given} {family},</b> {suffix}` gives `<b>Ada King,</b>`.
 - An attribute's value may have fields, as in `<a title="{family}">`. The tag and its closing one are then shown whole if any field in them or between them is, even if that leaves a value or the contents empty. A field anywhere else makes angle brackets and not a tag, as in `<aka {middle}>`.
 - An entry that ends with a hyphen or an apostrophe may still have a space after it in a name, so "al- Sayed" has the core "Sayed".
 - A particle is joined to its core as it was written if only spaces are left between them once absent fields are dropped. The pattern's own spacing stays if it has no space there, as in `{family:particle}{family:core}`, or if the particle has `:letter` or `:initials`.
