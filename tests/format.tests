@@ -2,13 +2,7 @@ import names {
   Conventions, Locale, MissingPatterns, Name, NoName, Order, PatternError, Patterns, Person,
   Spelling, Style,
 }
-import ./samples { dutch, dutch_with, english, japanese, named, readme }
-
-// The formal, informal and sorted forms.
-fn forms(conventions: Conventions, person: Person) -> List<Text> {
-  locale = Locale(conventions)
-  Style.all.map(style => locale.format(Name(person), style))
-}
+import ./samples { dutch, dutch_with, english, forms, japanese, named, readme }
 
 test "each style has its own patterns" {
   king = Person { given: "Martin", middle: "Luther", family: ["King"], suffix: "Jr." }

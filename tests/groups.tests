@@ -1,7 +1,5 @@
-import names { Conventions, Locale, Name, Order, Person, ShortForm, Spelling }
-import ./samples { english, japanese, named, readme }
-
-fn distinct(forms: [Str]) -> List<ShortForm> { forms.map(form => ShortForm.distinct(form)) }
+import names { Conventions, Locale, Name, Order, Person, Spelling }
+import ./samples { distinct, english, japanese, named, readme }
 
 test "each form grows only as far as it has to" {
   group = [

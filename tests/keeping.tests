@@ -1,8 +1,7 @@
 // Short forms for a group whose members had some before.
 import names { Conventions, Locale, Name, Person, ShortForm, Spelling }
-import ./samples { dutch, named, readme }
+import ./samples { distinct, dutch, named, readme }
 
-fn distinct(forms: [Str]) -> List<ShortForm> { forms.map(form => ShortForm.distinct(form)) }
 fn sams(families: [Str]) -> List<Name> { families.map(family => named("Sam", family)) }
 
 fn forms_of(group: [Name], earlier: [Text]) -> List<ShortForm> {

@@ -1,14 +1,8 @@
 // Particles, through the public calls.
-import names { Conventions, Locale, Name, PatternError, Person, ShortForm, Spelling, Style }
-import ./samples { dutch, named }
+import names { Conventions, Locale, Name, PatternError, Person, ShortForm, Spelling }
+import ./samples { dutch, forms, named }
 
-// The formal, informal and sorted forms.
-fn forms(conventions: Conventions, name: Name) -> List<Text> {
-  locale = Locale(conventions)
-  Style.all.map(style => locale.format(name, style))
-}
-
-fn sorted(name: Name) -> Text { forms(dutch(), name)[2] }
+fn sorted(name: Name) -> Text { Locale(dutch()).format(name, :sorted) }
 
 fn short_forms(conventions: Conventions, group: [Name]) -> List<Text> {
   forms = Locale(conventions).short_forms(group)
@@ -19,11 +13,11 @@ fn short_forms(conventions: Conventions, group: [Name]) -> List<Text> {
 fn vincent() -> Person { Person { given: "Vincent", family: ["van Gogh"] } }
 
 test "someone is filed under their core, and a title gives their particle a capital" {
-  expect forms(dutch(), Name(vincent())) == ["Vincent van Gogh", "Vincent", "Gogh, Vincent van"]
+  expect forms(dutch(), vincent()) == ["Vincent van Gogh", "Vincent", "Gogh, Vincent van"]
   expect Locale(dutch()).sort_parts(Name(vincent())) == ["Gogh", "Vincent"]
-  expect forms(dutch(), Name(Person { ..vincent(), title: "Dhr." }))[0] == "Dhr. Van Gogh"
+  expect forms(dutch(), Person { ..vincent(), title: "Dhr." })[0] == "Dhr. Van Gogh"
 
-  gerard = Name(Person { title: "Dhr.", given: "Gerard", family: ["'t Hooft"] })
+  gerard = Person { title: "Dhr.", given: "Gerard", family: ["'t Hooft"] }
   expect forms(dutch(), gerard)[0] == "Dhr. 't Hooft"
 }
 
@@ -36,7 +30,7 @@ test "a particle is shown as it was written" {
 }
 
 test "particles are never guessed" {
-  expect forms(Conventions { ..dutch(), particles: [] }, Name(vincent()))[2] == "van Gogh, Vincent"
+  expect forms(Conventions { ..dutch(), particles: [] }, vincent())[2] == "van Gogh, Vincent"
   expect sorted(named("Anna", "Devries")) == "Devries, Anna"
   expect sorted(named("Rahul", "De")) == "De, Rahul"
   expect sorted(named("Els", "Dé Vries")) == "Dé Vries, Els"
@@ -46,10 +40,10 @@ test "particles are never guessed" {
 
 test "a single name stays whole" {
   particles: List<Text>? = each(none, ["al-"])
-  biruni = Name(Person { family: ["al-Biruni"], preferred: each("", "al-Biruni"), particles })
+  biruni = Person { family: ["al-Biruni"], preferred: each("", "al-Biruni"), particles }
   expect forms(dutch(), biruni).all(form => form == "al-Biruni")
-  expect Locale(dutch()).sort_parts(biruni) == ["al-Biruni"]
-  expect short_forms(dutch(), [biruni]) == ["al-Biruni"]
+  expect Locale(dutch()).sort_parts(Name(biruni)) == ["al-Biruni"]
+  expect short_forms(dutch(), [Name(biruni)]) == ["al-Biruni"]
 }
 
 test "a stated list replaces the locale's" {
@@ -95,15 +89,15 @@ test "a short form has the core's letter" {
 }
 
 test "only the particle of a field's first family name counts" {
-  anna = Name(Person { given: "Anna", family: ["de Vries", "van der Berg"] })
-  expect sorted(anna) == "Vries van der Berg, Anna de"
+  anna = Person { given: "Anna", family: ["de Vries", "van der Berg"] }
+  expect sorted(Name(anna)) == "Vries van der Berg, Anna de"
 
   var conventions = dutch()
   conventions.given_first.sorted = [
     `{last_family:core}, {given} {earlier_family} {last_family:particle}`,
   ]
   expect forms(conventions, anna)[2] == "Berg, Anna de Vries van der"
-  expect Locale(conventions).sort_parts(anna) == ["Berg", "Anna", "de Vries"]
+  expect Locale(conventions).sort_parts(Name(anna)) == ["Berg", "Anna", "de Vries"]
 }
 
 test "a particle is joined to its core as it was written, and still isn't a sort part" {
@@ -112,27 +106,27 @@ test "a particle is joined to its core as it was written, and still isn't a sort
   conventions.given_first.sorted = [`{family:particle} {family:core}, {given}`]
   group = [named("Omar", "al-Sayed"), named("Omar", "al-Hakim")]
   expect short_forms(conventions, group) == ["Omar al-S.", "Omar al-H."]
-  expect forms(conventions, group[0])[2] == "al-Sayed, Omar"
+  expect Locale(conventions).format(group[0], :sorted) == "al-Sayed, Omar"
   expect Locale(conventions).sort_parts(group[0]) == ["Sayed", "Omar"]
 }
 
 test "a particle counts as a part in choosing a pattern, but doesn't name anyone" {
   var conventions = dutch()
   conventions.given_first.formal = [`{given} ({family:particle})`, `{given}!`]
-  expect forms(conventions, Name(vincent()))[0] == "Vincent (van)"
-  expect forms(conventions, named("Ada", "King"))[0] == "Ada!"
-  expect forms(conventions, Name(Person { family: ["de Vries", "Smit"] }))[0] == "de Vries Smit"
+  expect forms(conventions, vincent())[0] == "Vincent (van)"
+  expect forms(conventions, Person { given: "Ada", family: ["King"] })[0] == "Ada!"
+  expect forms(conventions, Person { family: ["de Vries", "Smit"] })[0] == "de Vries Smit"
 }
 
 test "a greeting by the core never takes the particle from a preferred name" {
   var conventions = dutch()
   conventions.given_first.informal = [`{family:core}`]
-  expect forms(conventions, Name(vincent()))[1] == "Gogh"
+  expect forms(conventions, vincent())[1] == "Gogh"
 
   anna = Person { given: "Anna", family: ["de Vries", "Smit"] }
   (preferred, greeting) =
     each(("de Vries", "de Vries"), ("de Vries Smit", "de Vries Smit"), ("Smit", "Vries Smit"))
-  expect forms(conventions, Name(Person { ..anna, preferred }))[1] == greeting
+  expect forms(conventions, Person { ..anna, preferred })[1] == greeting
 }
 
 test "a step that leaves out a preferred name's particle is skipped, unless it's an initial" {
@@ -155,8 +149,8 @@ test "initials keep the particle unless they're the core's, and a capital can be
   conventions.given_first.formal = [`{family:initials}`]
   conventions.given_first.informal = [`{family:core:initials}`]
   conventions.given_first.sorted = [`{family:capital}`]
-  expect forms(conventions, Name(vincent()))[..2] == ["v. G.", "G."]
-  expect forms(conventions, named("Ali", "ibn Sina"))[2] == "İbn Sina"
+  expect forms(conventions, vincent())[..2] == ["v. G.", "G."]
+  expect forms(conventions, Person { given: "Ali", family: ["ibn Sina"] })[2] == "İbn Sina"
 }
 
 test "a pattern that misuses a core or a particle is refused" {
@@ -176,8 +170,7 @@ test "a pattern that misuses a core or a particle is refused" {
 test "a particle doesn't count for order" {
   var conventions = dutch()
   conventions.family_first.formal = [`{family:core} {given} {family:particle}`]
-  expect forms(conventions, Name(Person { ..vincent(), order: :family_first }))[0]
-    == "Gogh Vincent van"
+  expect forms(conventions, Person { ..vincent(), order: :family_first })[0] == "Gogh Vincent van"
 }
 
 test "a preferred name matches a family name with or without its particle" {
@@ -190,16 +183,16 @@ test "a preferred name matches a family name with or without its particle" {
     ("Mia DA SILVA", ["Mia DA SILVA", "Mia DA SILVA", "SILVA, Mia DA"]),
   )
 
-  mia = Name(Person { ..maria, preferred })
+  mia = Person { ..maria, preferred }
   expect forms(dutch(), mia) == expected.map(form => "{form}")
-  expect short_forms(dutch(), [mia]) == [preferred]
-  expect Locale(dutch()).sort_parts(mia)[0].lower_ascii() == "silva"
+  expect short_forms(dutch(), [Name(mia)]) == [preferred]
+  expect Locale(dutch()).sort_parts(Name(mia))[0].lower_ascii() == "silva"
 }
 
 test "it only matches without a particle that's listed" {
   mia = Person { given: "Maria", family: ["da Silva"], preferred: "Mia Silva" }
-  expect forms(Conventions { ..dutch(), particles: [] }, Name(mia))[0] == "Mia Silva da Silva"
-  expect forms(dutch(), Name(Person { ..mia, particles: [] }))[0] == "Mia Silva da Silva"
+  expect forms(Conventions { ..dutch(), particles: [] }, mia)[0] == "Mia Silva da Silva"
+  expect forms(dutch(), Person { ..mia, particles: [] })[0] == "Mia Silva da Silva"
 }
 
 test "a preferred name that has a core in it is left whole where any other would be" {
@@ -211,8 +204,7 @@ test "a preferred name that has a core in it is left whole where any other would
     ("Maria", "", "~ da Silva", "~ da Silva da Silva"),
   )
 
-  expect forms(dutch(), Name(Person { given, middle, family: ["da Silva"], preferred }))[0]
-    == formal
+  expect forms(dutch(), Person { given, middle, family: ["da Silva"], preferred })[0] == formal
 }
 
 test "cores are tried in the same order as whole names" {
@@ -231,7 +223,7 @@ test "cores are tried in the same order as whole names" {
   var conventions = dutch()
   conventions.given_first.formal = [`{given}/{first_family}/{later_family}`]
   person = Person { given: "Maria", family: family.split('|').map(part => "{part}"), preferred }
-  expect forms(conventions, Name(person))[0] == expected
+  expect forms(conventions, person)[0] == expected
 }
 
 test "a name that matched without its particle doesn't get another" {
@@ -240,6 +232,6 @@ test "a name that matched without its particle doesn't get another" {
 }
 
 test "someone with only a family name may prefer its core" {
-  biruni = Name(Person { family: ["al-Biruni"], preferred: "Biruni" })
+  biruni = Person { family: ["al-Biruni"], preferred: "Biruni" }
   expect forms(dutch(), biruni).all(form => form == "Biruni")
 }

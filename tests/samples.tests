@@ -1,5 +1,5 @@
-// Locales and people that several tests share.
-import names { Conventions, Locale, Name, Order, Patterns, Person }
+// Locales and helpers that several tests share.
+import names { Conventions, Locale, Name, Patterns, Person, ShortForm, Style }
 
 pub fn english() -> Conventions {
   Conventions {
@@ -57,6 +57,14 @@ pub fn dutch() -> Conventions {
   conventions
 }
 
+// The Dutch locale, with one given-first pattern for both formal and sorted use.
+pub fn dutch_with(pattern: Str) -> Conventions {
+  var conventions = dutch()
+  conventions.given_first.formal = [pattern]
+  conventions.given_first.sorted = [pattern]
+  conventions
+}
+
 pub fn japanese() -> Conventions {
   Conventions {
     default_order: :family_first,
@@ -77,10 +85,10 @@ pub fn japanese() -> Conventions {
 
 pub fn named(given: Str, family: Str) -> Name { Name(Person { given, family: [family] }) }
 
-// The Dutch locale, with one given-first pattern for both formal and sorted use.
-pub fn dutch_with(pattern: Str) -> Conventions {
-  var conventions = dutch()
-  conventions.given_first.formal = [pattern]
-  conventions.given_first.sorted = [pattern]
-  conventions
+// The formal, informal and sorted forms.
+pub fn forms(conventions: Conventions, person: Person) -> List<Text> {
+  locale = Locale(conventions)
+  Style.all.map(style => locale.format(Name(person), style))
 }
+
+pub fn distinct(texts: [Str]) -> List<ShortForm> { texts.map(text => ShortForm.distinct(text)) }
