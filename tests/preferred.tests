@@ -1,6 +1,101 @@
-// When a preferred name takes the place of a formal or a sorted pattern.
+// Preferred names: those that stay whole, those that are split, and those that take the place of a
+// formal or a sorted pattern. groups.tests has their short forms.
 import names { Locale, Name, Person }
-import ./samples { dutch, dutch_with, named }
+import ./samples { dutch, dutch_with, english, forms, japanese, named, readme }
+
+test "a preferred name is used in every style" {
+  paul = Person { given: "James", middle: "Paul", family: ["McCartney"], preferred: "Paul" }
+  expect forms(english(), paul) == ["Paul McCartney", "Paul", "McCartney, Paul"]
+}
+
+test "a preferred name is the greeting even where the locale greets by another" {
+  ken = Person { given: "健一", family: ["田中"], preferred: "ケン" }
+  expect forms(japanese(), ken) == ["田中 ケン様", "ケン", "田中 ケン"]
+
+  gabo = Person { given: "Gabriel", family: ["García", "Márquez"], preferred: "García" }
+  expect forms(english(), gabo) == ["García Márquez", "García", "García Márquez"]
+}
+
+test "a pattern spells out a preferred name that's one of several family names" {
+  var conventions = english()
+  conventions.given_first.informal = [`{family}-san`]
+  preferred = each("García", "Márquez")
+  gabo = Person { given: "Gabriel", family: ["García", "Márquez"], preferred }
+  expect forms(conventions, gabo)[1] == "García Márquez-san"
+}
+
+test "a preferred name that's all of the family names isn't doubled" {
+  gabo = Person { given: "Gabriel", family: ["García", "Márquez"], preferred: "García Márquez" }
+  expect forms(english(), gabo).all(form => form == "García Márquez")
+}
+
+test "a single name isn't doubled by preferring it in other capitals or another encoding" {
+  (recorded, preferred) =
+    each(("SUKARNO", "Sukarno"), ("José", "Jose\u{301}"), ("O'Neil", "O’Neil"), ("IŞIK", "Işık"))
+
+  expect forms(english(), Person { family: [recorded], preferred }).all(form => form == preferred)
+}
+
+test "a preferred name respells the name that it reads the same as" {
+  gabo = Person { given: "GABRIEL", middle: "José", family: ["GARCÍA", "MÁRQUEZ"] }
+  (preferred, formal) = each(
+    ("Gabriel", "Gabriel José GARCÍA MÁRQUEZ"),
+    ("Márquez", "GARCÍA Márquez"),
+    ("García Márquez", "García Márquez"),
+    ("Marquez", "Marquez GARCÍA MÁRQUEZ"),
+  )
+
+  expect forms(english(), Person { ..gabo, preferred })[0] == formal
+}
+
+test "a family name that ends a preferred name is shown once" {
+  family = each("Hall", "HALL")
+  bob = Person { given: "Robert", middle: "James", family: [family], preferred: "Bob Hall" }
+  expect forms(readme(), bob) == ["Bob Hall", "Bob Hall", "Hall, Bob"]
+  expect Locale(readme()).sort_parts(Name(bob)) == ["Hall", "Bob"]
+  expect forms(readme(), Person { ..bob, title: "Mr." })[0] == "Mr. Hall"
+  expect forms(readme(), Person { ..bob, preferred: "Robert Hall" })[0] == "Robert Hall"
+}
+
+test "a preferred name can begin with the family name, or have just one of several" {
+  wei = Person { given: "Wei", family: ["Li"], order: :family_first, preferred: "Li Wei" }
+  expect forms(readme(), wei) == ["Li Wei", "Li Wei", "Li Wei"]
+
+  gabo = Person { given: "Gabriel", family: ["García", "Márquez"], preferred: "Gabo García" }
+  expect forms(readme(), gabo) == ["Gabo García Márquez", "Gabo García", "García Márquez, Gabo"]
+
+  ken = Person { given: "健一", family: ["田中"], preferred: "田中\u{3000}ケン" }
+  expect forms(japanese(), ken) == ["田中 ケン様", "田中\u{3000}ケン", "田中 ケン"]
+}
+
+test "all the family names are tried before one, then the end first, and then the longest" {
+  (family, preferred, sorted) = each(
+    ("García|Márquez", "García Márquez Gabo García", "García Márquez, Gabo García"),
+    ("García|Márquez", "García Gabo Márquez", "García Márquez, García Gabo"),
+    ("Lee", "Lee Ann Lee", "Lee, Lee Ann"),
+    ("Cruz|de la Cruz", "Ana de la Cruz", "Cruz de la Cruz, Ana"),
+  )
+
+  person = Person { family: family.split('|').map(part => "{part}"), preferred }
+  expect forms(readme(), person)[2] == sorted
+}
+
+test "a preferred name is kept whole unless it's a family name and another, with a space between" {
+  preferred = each("Bob Marshall", "Bob Hall Jr.", "Bob-Hall", "Hall, Bob", "- Hall", "Hall ?")
+  bob = Person { given: "Robert", middle: "James", family: ["Hall"], preferred }
+  expect forms(readme(), bob)[..2] == ["{preferred} Hall", preferred]
+}
+
+test "a preferred name isn't split into a family name and a placeholder" {
+  bob = Person { given: "Robert", family: ["Hall"], preferred: "~ Hall" }
+  expect forms(readme(), bob)[0] == "~ Hall Hall"
+}
+
+test "a family name that's also a given or a middle name is still shown twice" {
+  mary = each(Person { given: "Mary", middle: "Lee" }, Person { given: "Mary Lee" })
+  expect forms(readme(), Person { ..mary, family: ["Lee"], preferred: "Mary Lee" })[..2]
+    == ["Mary Lee Lee", "Mary Lee"]
+}
 
 // The pattern's formal form, which has to be its sorted one too.
 fn form(pattern: Str, person: Person) -> Text {
