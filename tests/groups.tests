@@ -1,5 +1,5 @@
 import names { Conventions, Locale, Name, Order, Person, Spelling }
-import ./samples { distinct, english, japanese, named, readme }
+import ./samples { distinct, dutch, english, japanese, named, readme }
 
 test "each form grows only as far as it has to" {
   group = [
@@ -124,6 +124,11 @@ test "another way to type an apostrophe or a hyphen doesn't tell two people apar
   (a, b) = each(("O'Neil", "O\u{b4}Neil"), ("O'Neil", "O`Neil"), ("Lee-Roy", "Lee\u{2212}Roy"))
   expect Locale(english()).short_forms([named("Jo", a), named("Jo", b)])
     == [:ambiguous("Jo {a}", 0), :ambiguous("Jo {b}", 0)]
+}
+
+test "a space between initials tells two people apart" {
+  expect Locale(dutch()).short_forms([named("J.R.", "King"), named("J. R.", "King")])
+    == distinct(["J.R.", "J. R."])
 }
 
 test "a Turkish locale compares forms by its own capitals" {

@@ -42,6 +42,11 @@ test "newcomers who can't be told apart are reported" {
     == [:distinct("Sam"), :ambiguous("Sam Green", 1), :ambiguous("Sam Green", 1)]
 }
 
+test "two people with the same full name aren't reported if one keeps a form" {
+  expect Locale(dutch()).short_forms(sams(["Stone", "Stone"]), ["Sam"])
+    == distinct(["Sam", "Sam S."])
+}
+
 test "forms are kept in a stated order, and with particles" {
   weis = ["Li", "Zhang"].map(family => Name(Person {
     given: "Wei",

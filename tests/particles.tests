@@ -229,6 +229,13 @@ test "cores are tried in the same order as whole names" {
 test "a name that matched without its particle doesn't get another" {
   ana = Person { given: "Ana María", family: ["de la Cruz"], particles: ["de", "la"] }
   expect sorted(Name(Person { ..ana, preferred: "Ana la Cruz" })) == "la Cruz, Ana"
+
+  anna = Person { given: "Anna", family: ["van de Berg"] }
+  expect sorted(Name(anna)) == "de Berg, Anna van"
+
+  an = Name(Person { ..anna, preferred: "An de Berg" })
+  expect sorted(an) == "de Berg, An"
+  expect Locale(dutch()).sort_parts(an) == ["de Berg", "An"]
 }
 
 test "someone with only a family name may prefer its core" {

@@ -1,7 +1,7 @@
 // Preferred names: those that stay whole, those that are split, and those that take the place of a
 // formal or a sorted pattern. groups.tests has their short forms.
 import names { Locale, Name, Person }
-import ./samples { dutch, dutch_with, english, forms, japanese, named, readme }
+import ./samples { distinct, dutch, dutch_with, english, forms, japanese, named, readme }
 
 test "a preferred name is used in every style" {
   paul = Person { given: "James", middle: "Paul", family: ["McCartney"], preferred: "Paul" }
@@ -27,6 +27,15 @@ test "a pattern spells out a preferred name that's one of several family names" 
 test "a preferred name that's all of the family names isn't doubled" {
   gabo = Person { given: "Gabriel", family: ["García", "Márquez"], preferred: "García Márquez" }
   expect forms(english(), gabo).all(form => form == "García Márquez")
+}
+
+test "someone who goes by their only family name has a single name" {
+  hall = Person { title: "Dr.", given: "Robert", family: ["Hall"], preferred: "Hall" }
+  expect forms(dutch(), hall) == ["Hall", "Hall", "Hall"]
+}
+
+test "a single name that's recorded as the family one stays beside another preferred name" {
+  expect forms(dutch(), Person { family: ["Sukarno"], preferred: "Karno" })[0] == "Karno Sukarno"
 }
 
 test "a single name isn't doubled by preferring it in other capitals or another encoding" {
@@ -68,6 +77,17 @@ test "a preferred name can begin with the family name, or have just one of sever
   expect forms(japanese(), ken) == ["田中 ケン様", "田中\u{3000}ケン", "田中 ケン"]
 }
 
+test "a split name is the greeting as it was written, even against a stated order" {
+  wei = Person { given: "Wei", family: ["Li"], order: :family_first, preferred: "David Li" }
+  expect forms(dutch(), wei) == ["Li David", "David Li", "Li David"]
+  expect Locale(dutch()).short_forms([Name(wei)]) == distinct(["David Li"])
+}
+
+test "a title that's typed into a preferred name is taken for a name" {
+  hall = Person { given: "Robert", family: ["Hall"], preferred: "Dr. Hall" }
+  expect forms(dutch(), hall)[2] == "Hall, Dr."
+}
+
 test "all the family names are tried before one, then the end first, and then the longest" {
   (family, preferred, sorted) = each(
     ("García|Márquez", "García Márquez Gabo García", "García Márquez, Gabo García"),
@@ -95,6 +115,11 @@ test "a family name that's also a given or a middle name is still shown twice" {
   mary = each(Person { given: "Mary", middle: "Lee" }, Person { given: "Mary Lee" })
   expect forms(readme(), Person { ..mary, family: ["Lee"], preferred: "Mary Lee" })[..2]
     == ["Mary Lee Lee", "Mary Lee"]
+}
+
+test "a family name that has other accents in the preferred name is shown twice" {
+  jose = Person { given: "José", family: ["García"], preferred: "Pepe Garcia" }
+  expect forms(dutch(), jose)[0] == "Pepe Garcia García"
 }
 
 // The pattern's formal form, which has to be its sorted one too.

@@ -1,6 +1,6 @@
 // The locales and people that are refused, and what the caller is told.
 import names { Conventions, Locale, MissingPatterns, NoName, Order, PatternError }
-import ./samples { english, readme }
+import ./samples { dutch_with, english, readme }
 
 fn refusal(conventions: Conventions) -> Text {
   _ = Locale(conventions) catch e { return "{e}" }
@@ -18,6 +18,11 @@ test "a locale can't override a stated order" {
   conventions = english()
   conventions.given_first.formal = [`{given} {family} ({middle})`]
   expect Locale(conventions) fails PatternError { problem: :wrong_order, .. }
+}
+
+test "a field in an attribute counts for order" {
+  pattern = `<a id="{family}">{given}</a>`
+  expect Locale(dutch_with(pattern)) fails PatternError { pattern, problem: :wrong_order }
 }
 
 test "a locale needs patterns for both orders" {
@@ -57,6 +62,19 @@ test "a refused pattern is quoted, with the reason" {
   var conventions = english()
   conventions.given_first.short.push(source)
   expect refusal(conventions) == "the pattern \"{source}\" {reason}"
+}
+
+test "an unmatched bracket is reported before a fault in a field" {
+  pattern = each(`{surname} ({given}`, `{given:tiny} [({family}`)
+  expect Locale(dutch_with(pattern)) fails PatternError { pattern, problem: :unmatched('(') }
+}
+
+test "a Hebrew abbreviation needs its own mark, since an ASCII one is a quote" {
+  typed = "ד\u{5f4}ר \{given} \{family}"
+  expect refusal(dutch_with(typed)) == "accepted"
+
+  pattern = typed.replace("\u{5f4}", "\"")
+  expect Locale(dutch_with(pattern)) fails PatternError { pattern, problem: :unmatched('"') }
 }
 
 test "a pattern of more than 1,000 bytes is refused, with the limit" {
