@@ -1,10 +1,11 @@
-// Works out which of a pattern's punctuation belongs to which field, so that it can be left out
-// with that field. It knows nothing of names.
+// Lays out a pattern's fields, each with the punctuation that's left out along with it. It knows
+// nothing of names.
 import unicode
 import ./in_turn { shows_in_turn, shows_more, shows_one, shows_padded }
-import ./marks { is_blank, is_comma, is_dash }
+import ./marks { is_blank }
 import ./problem { PatternError }
-import ./tags { Tag, read_tag, without_tags }
+import ./punctuation { Gap, is_divider, share_between, share_leading, share_trailing, stronger }
+import ./tags { Tag, read_tag }
 
 // `fields` has the text between each pair of braces. A group comes after those that are inside it,
 // so the last is the whole pattern.
@@ -29,10 +30,6 @@ type Group {
 // The prefix and suffix touch the item, and are shown only with it. The gap comes before it.
 type Item { gap: Gap, prefix: Text, body: Body, suffix: Text = "", span: ProofOnly<Span> }
 type Body = field(Size) | group(Size)
-
-// What's between two items. A word such as "y" is only shown before its own item, but the separator
-// on either side of it may stand in for another.
-type Gap { separator: Text = "", word: Text = "", after_word: Text = "" }
 
 // A pattern's pieces, once its brackets are known. Each closer is for the last opener that's free.
 type Token = text(Text) | field(Text) | opener(Opener) | closer(Text)
@@ -292,21 +289,14 @@ fn Draft.add(edit self, body: Body, field_count: Int, period_divides: Bool) {
 
   span: ProofOnly<Span> = proof_only(Span { start: @span.end, end: field_count })
   literal = replace(edit @literal, [])
-  dividers: (Size, Size)? = if period_divides and literal is ["."] {
-    (0, 1)
-  } else {
-    find_dividers(literal)
-  }
-
   if edit @items.last() is some(last) {
-    (start, end) = dividers else (count_periods(literal), literal.size)
-    last.suffix = literal[..start].join("")
-    gap = Gap.parse(literal[start..end])
-    @items.push(Item { gap, prefix: literal[end..].join(""), body, span })
+    (suffix, gap, prefix) = share_between(literal, period_divides)
+    last.suffix = suffix
+    @items.push(Item { gap, prefix, body, span })
   } else {
-    (_, end) = dividers else (0, 0)
-    @opening = literal[..end].join("")
-    @items.push(Item { gap: Gap {}, prefix: literal[end..].join(""), body, span })
+    (opening, prefix) = share_leading(literal)
+    @opening = opening
+    @items.push(Item { gap: Gap {}, prefix, body, span })
   }
 
   @span = proof_only(Span { start: @span.start, end: field_count })
@@ -318,91 +308,16 @@ fn Draft.finish(take self, opener: Str, closer: Str) -> Group {
     result.items[at].body == item.body and result.items[at].span == item.span
   }
 
-  (start, _) = find_dividers(@literal) else (@literal.size, @literal.size)
-
-  // A word at the end, such as "-san" or "様", is for the whole name and not for its last field.
-  end = if @literal[..start].any(piece => has_letter(piece)) {
-    count_periods(@literal)
-  } else {
-    start
-  }
-
+  (suffix, closing) = share_trailing(@literal)
   var items = @items
-  if edit items.last() is some(last) { last.suffix = @literal[..end].join("") }
+  if edit items.last() is some(last) { last.suffix = suffix }
   Group {
     opening: opener + @opening,
     items,
-    closing: @literal[end..].join("") + closer,
+    closing: closing + closer,
     is_markup: @opener?.is_markup else false,
     span: @span,
   }
-}
-
-fn Gap.parse(literal: [Text]) -> Gap {
-  // A symbol with no letters, such as "*", is part of the separator.
-  word = find_span(literal.size, at => not divides(literal, at))
-  if word is not some((first, end))
-      or literal[first..end].find_where(has_letter) is not some(lead) {
-    return Gap { separator: literal.join("") }
-  }
-
-  // So are the marks that tie a word to the item before it, such as the first hyphen of "-al-".
-  start = if first == 0 { lead } else { first }
-  Gap {
-    separator: literal[..start].join(""),
-    word: literal[start..end].join(""),
-    after_word: literal[end..].join(""),
-  }
-}
-
-// Returns where the first divider starts and the last one ends.
-fn find_dividers(literal: [Text]) -> (Size, Size)? {
-  find_span(literal.size, at => divides(literal, at) or is_set_apart(literal[at]))
-}
-
-// Whether the piece has a space or a pause at one end, as a pair of tags around ", née" does.
-fn is_set_apart(piece: Str) -> Bool {
-  seen = without_tags(piece)
-  [seen.first(), seen.last()].any(end => end is some(c) and (c.is_space() or is_pause(c)))
-}
-
-// Returns the shortest range that has every position that matches.
-fn find_span(size: Size, matches: fn(Size) -> Bool) -> (Size, Size)? {
-  var span: (Size, Size)? = none
-  for at in 0..size {
-    if matches(at) { span = (span?.0 else at, at + 1) }
-  }
-
-  span
-}
-
-fn divides(literal: [Text], at: Size) -> Bool {
-  require at < literal.size
-
-  seen = without_tags(literal[at])
-
-  // A dash that touches a letter is part of a word, as in "al-" or "-san".
-  is_in_word = seen is [c]
-    and is_dash(c)
-    and [at - 1, at + 1].any(
-      near => literal.get(near) is some(next) and without_tags(next).any(unicode.is_letter)
-    )
-
-  not seen.is_empty() and seen.all(is_divider) and not is_in_word
-}
-
-fn count_periods(literal: [Text]) -> Size {
-  literal.find_where(piece => piece != ".") else literal.size
-}
-
-fn has_letter(text: Str) -> Bool { text.char_list().any(unicode.is_letter) }
-
-fn is_divider(c: Char) -> Bool { c.is_space() or is_pause(c) or is_joiner(c) }
-
-fn is_pause(c: Char) -> Bool { is_comma(c) or c is ':' | '!' | '?' | '：' | '！' | '？' }
-
-fn is_joiner(c: Char) -> Bool {
-  is_dash(c) or c is '/' | '|' | '·' | '•' | '・' | '･' | '‧' | '＝'
 }
 
 // Whether `c` is an apostrophe that ties a word to another or to a field, as in "d'{family}".
@@ -571,24 +486,4 @@ fn find_joint(joints: [Joint], before: Item, separator: Str, after: Item) -> rea
 
   between = "{before.suffix}{separator}{after.gap.word}{after.gap.after_word}{after.prefix}"
   if between != "" and between.chars.all(is_blank) { joint } else { none }
-}
-
-// Of the separators around absent items, the strongest stays, or the last of equals.
-fn stronger(earlier: Str, later: Str) -> Str {
-  if earlier.is_empty() or strength(later) >= strength(earlier) { later } else { earlier }
-}
-
-// A comma or a spaced dash divides a name more than a space does, and a space more than a hyphen.
-fn strength(separator: Str) -> Int {
-  if separator.is_empty() { return 0 }
-
-  chars = without_tags(separator)
-  is_spaced = chars.any(c => c.is_space())
-  if chars.any(is_pause) or (is_spaced and chars.any(is_joiner)) {
-    3
-  } else if is_spaced {
-    2
-  } else {
-    1
-  }
 }

@@ -28,21 +28,3 @@ pub fn is_invisible(c: Char) -> Bool {
 pub fn is_dash(c: Char) -> Bool {
   unicode.category(c) is :dash_punctuation or c is '⁓' | '\u{2212}' | '⁻' | '₋'
 }
-
-// Whether it's punctuation that Unicode names a comma or a semicolon, or else the Burmese comma.
-pub fn is_comma(c: Char) -> Bool {
-  match c {
-    ',' | ';' | '、' | '､' | '，' | '；' => true
-    // Their vertical and small forms.
-    '\u{fe10}' | '\u{fe11}' | '\u{fe14}' | '\u{fe50}' | '\u{fe51}' | '\u{fe54}' => true
-    // Reversed, turned, raised, stacked and medieval ones.
-    '\u{204f}' | '\u{2e32}' | '\u{2e34}' | '\u{2e35}' | '\u{2e41}' | '\u{2e49}' | '\u{2e4c}' => true
-    // Armenian, Arabic, N'Ko, Burmese and Ethiopic.
-    '\u{55d}' | '\u{60c}' | '\u{61b}' | '\u{7f8}' | '\u{104a}' | '\u{1363}' | '\u{1364}' => true
-    // Mongolian, Lisu, Vai and Bamum.
-    '\u{1802}' | '\u{1808}' | '\u{a4fe}' | '\u{a60d}' | '\u{a6f5}' | '\u{a6f6}' => true
-    // Newa, Medefaidrin and SignWriting.
-    '\u{1144d}' | '\u{1145a}' | '\u{16e97}' | '\u{1da87}' | '\u{1da89}' => true
-    else => false
-  }
-}
