@@ -19,51 +19,83 @@ pub fn Layout.fill(self, values: [Text], joints: [Joint] = []) -> Text {
     filled.push(group.fill(values, filled, joints))
   }
 
-  filled.pop() else panic("the whole pattern is a group")
+  @whole.fill(values, filled, joints)
 }
 
 spec fn shows_span(text: [u8], values: [Text], span: Span) -> Bool {
   0 <= span.start <= span.end <= values.size and shows_in_turn(text, values[span.start..span.end])
 }
 
-fn Group.fill(self, values: [Text], groups: [Text], joints: [Joint]) -> Text {
-  proved require @span.end <= values.size
-  proved require every item in @items {
+// Whether each item in brackets has its text among those of the groups that are filled.
+spec fn Section.is_ready(self, values: [Text], filled: [Text]) -> Bool {
+  every item in @items {
     if item.body is :group(at) {
-      at < groups.size and shows_span(groups[at], values, item.span)
+      at < filled.size and shows_span(filled[at], values, item.span)
     }
   }
+}
+
+fn Group.fill(self, values: [Text], filled: [Text], joints: [Joint]) -> Text {
+  proved require @span.end <= values.size
+  proved require every section in @sections { section.is_ready(values, filled) }
 
   claim shows_span(result, values, @span)
 
-  shows_all = @is_markup and @items.any(item => item.body is :group(at) and groups[at] != "")
-  var text = "", separator: Str = "", last_shown: read Item? = none
-  for done, item in @items {
+  is_shown = @sections.any(section => section.items.any(item => item.value(values, filled) != ""))
+  var text = ""
+  for done, section in @sections {
     invariant shows_span(text, values, Span {
       start: @span.start,
-      end: next_field(@items, @span, done),
+      end: next_field(@sections.map(each => each.span), @span, done),
+    })
+
+    spec before = text
+    if is_shown { text.add(section.opening) }
+    proof shows_padded(before, text, values[@span.start..section.span.start])
+    section.fill(edit text, values, filled, joints, proof_only(@span))
+  }
+
+  if is_shown { text.add(@closing) }
+  text
+}
+
+// Adds the section to the text of its group, whose span is `group`.
+fn Section.fill(
+  self,
+  edit text: Text,
+  values: [Text],
+  filled: [Text],
+  joints: [Joint],
+  group: ProofOnly<Span>,
+) {
+  proved require @span.end <= values.size and @is_ready(values, filled)
+  proved require shows_span(text, values, Span { start: group.start, end: @span.start })
+
+  claim shows_span(text, values, Span { start: group.start, end: @span.end })
+
+  var separator: Str = "", last_shown: read Item? = none
+  for done, item in @items {
+    invariant shows_span(text, values, Span {
+      start: group.start,
+      end: next_field(@items.map(each => each.span), @span, done),
     })
 
     separator = stronger(separator, item.gap.separator)
-    value = match item.body {
-      :field(at) => values[at][..]
-      :group(at) => groups[at][..]
-    }
+    value = item.value(values, filled)
 
-    spec earlier = values[@span.start..item.span.start]
+    spec earlier = values[group.start..item.span.start]
     spec own = values[item.span.start..item.span.end]
     spec before = text
     prove shows_in_turn(value, own) by { shows_one(value) }
-    if value.is_empty() and not shows_all {
+    if value.is_empty() {
       proof shows_more(text, earlier, value, own)
       separator = stronger(separator, item.gap.after_word)
       continue
     }
 
-    if text.is_empty() {
-      text.add(@opening)
-    } else if last_shown is some(last)
-        and find_joint(joints, last, separator, item) is some(joint) {
+    if last_shown is not some(last) {
+      text.add(@leading)
+    } else if find_joint(joints, last, separator, item) is some(joint) {
       text.add(joint.text)
     } else {
       if not (separator == "." and text.ends_with(".")) { text.add(separator) }
@@ -86,8 +118,19 @@ fn Group.fill(self, values: [Text], groups: [Text], joints: [Joint]) -> Text {
     proof shows_padded(with_value, text, earlier + own)
   }
 
-  if not text.is_empty() { text.add(@closing) }
-  text
+  if last_shown is not none { text.add(@trailing) }
+}
+
+fn Item.value(self, values: [Text], filled: [Text]) -> Str {
+  proved require match @body {
+    :field(at) => at < values.size
+    :group(at) => at < filled.size
+  }
+
+  match @body {
+    :field(at) => values[at]
+    :group(at) => filled[at]
+  }
 }
 
 fn find_joint(joints: [Joint], before: Item, separator: Str, after: Item) -> read Joint? {

@@ -4,14 +4,9 @@ import ./problem
 import ./punctuation
 import ./tags
 
-// A pattern's pieces, once its brackets are known. Each closer is for the last opener that's free.
-pub type Token = text(Text) | field(Text) | opener(Opener) | closer(Text)
-
-// `mark` is what a pattern is refused for if this isn't closed.
-pub data Opener { mark: Char, text: Text, is_markup: Bool = false }
-
-// Starts an attribute's value, or the contents, of a tag that has a field in it.
-const inside_markup = Opener { mark: '<', text: "" }
+// Each opening has a closing, and the pairs nest. A partition is the part of a tag that follows an
+// attribute's value, and comes before another or before the contents.
+pub type Token = text(Text) | field(Text) | opening(Text) | partition(Text) | closing(Text)
 
 // An opening bracket or quote, or else an opening tag's name and the position of its last token.
 type Unclosed = bracket(Char) | tag(Text, Size)
@@ -39,16 +34,20 @@ pub fn read_tokens(pattern: Str) -> List<Token> fails problem.PatternError {
         and unclosed[at] is :bracket(opener)
         and closes(opener, c) {
       unclosed.truncate(at)
-      tokens.push(:closer("{c}"))
+      tokens.push(:closing("{c}"))
     } else if opens(before, c, rest, unclosed) {
       unclosed.push(:bracket(c))
-      tokens.push(:opener(Opener { mark: c, text: "{c}" }))
+      tokens.push(:opening("{c}"))
       last = ' '  // A word can start here, as it can after a < or an opening tag.
     } else if unicode.category(c) is :close_punctuation {
       fail unmatched(pattern, c)
     } else {
       tokens.push(:text("{c}"))
     }
+  }
+
+  if unclosed.last_where(each => each is :bracket(_)) is some(:bracket(mark)) {
+    fail unmatched(pattern, mark)
   }
 
   pair_angles(edit tokens)
@@ -82,21 +81,15 @@ fn add_tag(edit tokens: List<Token>, edit unclosed: List<Unclosed>, tag: tags.Ta
   }
 
   for at, value in tag.values {
-    opener = Opener { mark: '<', text: value.before, is_markup: true }
-    tokens.extend([
-      if at == 0 { :opener(opener) } else { :text(value.before) },
-      :opener(inside_markup),
-    ])
+    tokens.push(if at == 0 { :opening(value.before) } else { :partition(value.before) })
     var rest = value.text[..]
     while rest.next_char() is some(c) {
       tokens.push(if c == '{' { read_field(edit rest, pattern) } else { :text("{c}") })
     }
-
-    tokens.push(:closer(""))
   }
 
   if tag.kind is :opening { unclosed.push(:tag(tag.name, tokens.size)) }
-  tokens.push(if tag.values.is_empty() { :text(tag.end) } else { :closer(tag.end) })
+  tokens.push(if tag.values.is_empty() { :text(tag.end) } else { :closing(tag.end) })
 }
 
 // A closing tag pairs with the nearest free opening one of its name, in the same brackets or
@@ -116,15 +109,12 @@ fn pair_tags(edit tokens: List<Token>, start: Size, closing: Str) {
   require start < tokens.size
 
   if tokens[start] is :text(opening) {
-    tokens[start] = :opener(Opener { mark: '<', text: opening })
-  } else if tokens[start] is :closer(end) {
-    // The markup goes on to the closing tag, with the contents as its last item.
-    tokens[start] = :text(end)
-    tokens.insert(start + 1, :opener(inside_markup))
-    tokens.push(:closer(""))
+    tokens[start] = :opening(opening)
+  } else if tokens[start] is :closing(end) {
+    tokens[start] = :partition(end)
   }
 
-  tokens.push(:closer(closing))
+  tokens.push(:closing(closing))
 }
 
 // A > pairs with the nearest free < in the same brackets or quotes, and they're brackets if a field
@@ -134,19 +124,20 @@ fn pair_angles(edit tokens: [Token]) {
   for at in 0..tokens.size {
     match tokens[at] {
       :field(_) => last_field = at
-      :opener(_) => outer.push(replace(edit free, []))
-      :closer(_) => free = outer.pop() else []
+      :opening(_) => outer.push(replace(edit free, []))
+      :partition(_) => free.clear()
+      :closing(_) => free = outer.pop() else []
       :text("<") => free.push(at)
       :text(">") => if free.pop() is some(start) and start < last_field {
-        tokens[start] = :opener(Opener { mark: '<', text: "<" })
-        tokens[at] = :closer(">")
+        tokens[start] = :opening("<")
+        tokens[at] = :closing(">")
       }
       :text(_) => {}
     }
   }
 }
 
-pub fn unmatched(pattern: Str, mark: Char) -> problem.PatternError {
+fn unmatched(pattern: Str, mark: Char) -> problem.PatternError {
   problem.PatternError { pattern, problem: :unmatched(mark) }
 }
 
