@@ -1,4 +1,4 @@
-// Reads the HTML or XML tags in a pattern, such as <span class="family"> and </span>.
+// Reads and pairs the HTML or XML tags in a pattern, such as <span class="family"> and </span>.
 import unicode
 
 pub type Kind = opening | closing | self_closing
@@ -72,6 +72,29 @@ fn split_value(text: Str) -> (Str, Str, Str) {
 
   (value, after) = unicode.split_prefix_where(text, c => not (c.is_space() or c is '<' | '>'))
   ("", value, after)
+}
+
+// The opening tags that a closing one may still pair with, by name and position.
+pub type FreeTags { tags: List<(Text, Size)> }
+
+pub fn FreeTags.new() -> FreeTags { FreeTags { tags: [] } }
+
+// Takes the next tag, and returns the position of the one that it closes, if any. Those that were
+// opened in between stay unpaired, so that pairs never cross.
+pub fn FreeTags.pair(edit self, tag: Tag, position: Size) -> Size? {
+  if tag.kind is :opening { @tags.push((tag.name, position)) }
+
+  at = try @find_opening(tag)
+  start = @tags[at].1
+  @tags.truncate(at)
+  start
+}
+
+pub fn FreeTags.has_opening_for(self, tag: Tag) -> Bool { @find_opening(tag) is not none }
+
+// A closing tag pairs with the nearest free opening one of its name.
+fn FreeTags.find_opening(self, tag: Tag) -> Size? {
+  if tag.kind is :closing { @tags.find_last_where(((name, _)) => name == tag.name) } else { none }
 }
 
 // Returns the characters that a reader would see.
