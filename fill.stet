@@ -6,7 +6,7 @@ pub data Joint { before: Size, after: Size, text: Text }
 
 // Puts a value in each field. An empty value is absent, and takes its punctuation with it.
 pub fn Layout.fill(self, values: [Text], joints: [Joint] = []) -> Text {
-  require values.size == @fields.size
+  require values.size == @field_count
 
   // Each value is shown exactly as it is, in its field's turn.
   claim shows_in_turn(result, values)

@@ -4,15 +4,14 @@ part fill
 
 import ./in_turn { shows_in_turn, shows_more, shows_one, shows_padded }
 import ./marks { is_blank }
-import ./problem { PatternError }
 import ./punctuation { Gap, share_between, share_leading, share_trailing, stronger }
-import ./tokens { read_tokens }
+import ./tokens { Token, fields_of }
 
-// `fields` has the text between each pair of braces. A group comes after those that are inside it.
-pub type Layout { pub readonly fields: List<Text>, groups: List<Group>, whole: Group }
-  claim are_nested(@groups, @fields.size)
+// A group comes after those that are inside it.
+pub type Layout { pub readonly field_count: Size, groups: List<Group>, whole: Group }
+  claim are_nested(@groups, @field_count)
     and sections_refer_to(@whole.sections, @groups, @groups.size)
-  claim @whole.span.start == 0 and @whole.span.end == @fields.size
+  claim @whole.span.start == 0 and @whole.span.end == @field_count
 
 // The whole pattern, or a part in brackets, quotes or tags. If any of its items is shown, so are
 // its closing and the opening of every section.
@@ -41,16 +40,16 @@ type Body = field(Size) | group(Size)
 // A layout of the tokens so far. `draft` is the innermost group that's open, and `outer` has those
 // around it, starting with the whole pattern.
 type Builder {
-  fields: List<Text> = [],
+  field_count: Size = 0,
   groups: List<Group> = [],
   outer: List<Draft> = [],
   draft: Draft,
 }
-  claim are_nested(@groups, @fields.size)
+  claim are_nested(@groups, @field_count)
 
   // The drafts share out the fields so far, and only refer to groups that are finished.
   claim @draft.refers_to(@groups) and every open in @outer { open.refers_to(@groups) }
-  claim @draft.span().end == @fields.size
+  claim @draft.span().end == @field_count
   claim covers(@outer.map(open => open.span()), Span { start: 0, end: @draft.span().start })
 
 // A group whose end hasn't been read. `literal` is the text since the last item of its last
@@ -61,16 +60,22 @@ type Draft { finished: List<Section> = [], section: Section, literal: List<Text>
     end: @section.span.start,
   })
 
-// `is_shortened` says whether a field is an abbreviation, which keeps any period that follows it.
-pub fn Layout.parse(pattern: Str, is_shortened: fn(Str) -> Bool) -> Layout fails PatternError {
+// `is_shortened` says whether each field is an abbreviation, which keeps any period that follows
+// it.
+pub fn Layout.new(take tokens: List<Token>, is_shortened: [Bool]) -> Layout {
+  spec all = (old tokens)
+
+  proved require is_shortened.size == fields_of(tokens).size
+
+  claim result.field_count == is_shortened.size
+
   var builder = Builder { draft: Draft { section: Section("", 0) } }
-  for token in read_tokens(pattern) {
-    match token {
+  for at, token in take tokens {
+    invariant builder.field_count == fields_of(all[..at]).size
+
+    match take token {
       :text(text) => builder.draft.literal.push(text)
-      :field(field) => {
-        follows_shortened = builder.fields.last() is some(previous) and is_shortened(previous)
-        builder.add_field(field, follows_shortened)
-      }
+      :field(_) => builder.add_field(is_shortened)
       :opening(opening) => builder.open_group(opening)
       :partition(opening) => builder.draft.start_section(opening)
       :closing(closing) => builder.close_group(closing)
@@ -80,22 +85,21 @@ pub fn Layout.parse(pattern: Str, is_shortened: fn(Str) -> Bool) -> Layout fails
   builder.finish()
 }
 
-fn Builder.add_field(edit self, field: Str, follows_shortened: Bool) {
-  follows_field = @draft.section.items.last()?.body is some(:field(_))
-  @draft.add(
-    :field(@fields.size),
-    @fields.size + 1,
-    period_divides: follows_field and not follows_shortened,
-  )
-  @fields.push(field)
+fn Builder.add_field(edit self, is_shortened: [Bool]) {
+  require @field_count < is_shortened.size
+
+  period_divides =
+    @draft.section.items.last()?.body is some(:field(last)) and not is_shortened[last]
+  @draft.add(:field(@field_count), @field_count + 1, period_divides)
+  @field_count += 1
 }
 
-fn Builder.open_group(edit self, opening: Str) {
-  @outer.push(replace(edit @draft, Draft { section: Section(opening, @fields.size) }))
+fn Builder.open_group(edit self, take opening: Text) {
+  @outer.push(replace(edit @draft, Draft { section: Section(opening, @field_count) }))
 }
 
 // Brackets with no field in them become one piece of text.
-fn Builder.close_group(edit self, closing: Str) {
+fn Builder.close_group(edit self, take closing: Text) {
   claim @outer.size == max(old @outer.size - 1, 0)
 
   around = @outer.pop() else return @draft.literal.push(closing)
@@ -103,7 +107,7 @@ fn Builder.close_group(edit self, closing: Str) {
   if group.sections.is_empty() {
     @draft.literal.push(group.closing)
   } else {
-    @draft.add(:group(@groups.size), @fields.size, period_divides: false)
+    @draft.add(:group(@groups.size), @field_count, period_divides: false)
     @groups.push(group)
   }
 }
@@ -116,7 +120,7 @@ fn Builder.finish(take self) -> Layout {
     @close_group("")
   }
 
-  Layout { fields: @fields, groups: @groups, whole: @draft.finish("") }
+  Layout { field_count: @field_count, groups: @groups, whole: @draft.finish("") }
 }
 
 fn Section.new(take opening: Text, first_field: Size) -> Section {
@@ -144,7 +148,7 @@ fn Draft.add(edit self, body: Body, field_count: Int, period_divides: Bool) {
 }
 
 // If the section so far has no items, all of it becomes part of the new one's opening.
-fn Draft.start_section(edit self, opening: Str) {
+fn Draft.start_section(edit self, take opening: Text) {
   if edit @section.items.last() is some(last) {
     (suffix, trailing) = share_trailing(@literal)
     last.suffix = suffix
@@ -159,7 +163,7 @@ fn Draft.start_section(edit self, opening: Str) {
 }
 
 // What would have opened another section closes the group.
-fn Draft.finish(take self, closing: Str) -> Group {
+fn Draft.finish(take self, take closing: Text) -> Group {
   @start_section(closing)
   span: ProofOnly<Span> = proof_only(@span())
   Group { sections: @finished, closing: @section.opening, span }

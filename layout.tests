@@ -1,7 +1,13 @@
+import ./problem { PatternError }
+import ./tokens { read_tokens }
+
+fn unshortened(tokens: [Token]) -> Layout { Layout(tokens, fields_of(tokens).map(_ => false)) }
+
 // Each field is filled with its own text, unless that's "_", which makes it absent.
 fn filled(pattern: Str) -> Text {
-  layout = Layout.parse(pattern, _ => false)
-  layout.fill(layout.fields.map(field => if field == "_" { "" } else { field }))
+  tokens = read_tokens(pattern)
+  unshortened(tokens)
+    .fill(fields_of(tokens).map(field => if field == "_" { "" } else { copy field }))
 }
 
 test "a pattern with nothing absent is kept as it is" {
@@ -182,7 +188,7 @@ test "an unmatched mark is refused" {
   (pattern, mark) =
     each((`{A`, '{'), (`A}`, '}'), (`({A}`, '('), (`{A})`, ')'), (`({A}]`, ']'), (`“{A}`, '“'))
 
-  expect Layout.parse(pattern, _ => false) fails PatternError { pattern, problem: :unmatched(mark) }
+  expect read_tokens(pattern) fails PatternError { pattern, problem: :unmatched(mark) }
 }
 
 type Separator = space | comma | dash | hyphen | dot
@@ -452,7 +458,8 @@ test "an absent field leaves no piece of a tag, and no half of a pair" (steps: L
 }
 
 test "any text is either refused or can be filled" (pattern: Text) {
-  layout = Layout.parse(pattern, _ => false) catch _ { return }
-  expect layout.fill(layout.fields.map(_ => "")) == ""
-  expect layout.fill(layout.fields.map(_ => "\u{e123}")).count("\u{e123}") >= layout.fields.size
+  layout = unshortened(read_tokens(pattern)) catch _ { return }
+  expect layout.fill(List.filled(layout.field_count, "")) == ""
+  expect layout.fill(List.filled(layout.field_count, "\u{e123}")).count("\u{e123}")
+    >= layout.field_count
 }

@@ -5,6 +5,7 @@ import ./particles { Divided }
 import ./person { Name, Order, is_family_name }
 import ./problem { PatternError }
 import ./spelling { Spelling, has_initial, letter }
+import ./tokens { fields_of, read_tokens }
 
 // A personal name is a given or a middle one. An extra isn't a name at all.
 type Kind = personal | family | extra
@@ -34,7 +35,7 @@ type Slot {
   claim @portion is none or @field.kind is :family
 
 pub type Pattern { slots: List<Slot>, layout: Layout }
-  claim @slots.size == @layout.fields.size
+  claim @slots.size == @layout.field_count
 
 // Patterns may come from a customer's settings, and what one costs can grow with its size squared.
 const max_pattern_size = 1000
@@ -46,17 +47,14 @@ pub fn Pattern.parse(source: Str) -> Pattern fails PatternError {
     fail PatternError { pattern: source, problem: :too_long(max_pattern_size) }
   }
 
-  layout = Layout.parse(source, is_shortened)
-  slots = layout.fields.map(text => parse_slot(source, text))
+  tokens = read_tokens(source)
+  slots = fields_of(tokens).map(text => parse_slot(source, text))
   if not slots.any(slot => slot.is_name()) {
     fail PatternError { pattern: source, problem: :shows_no_name }
   }
 
+  layout = Layout(tokens, slots.map(slot => slot.shortening is not none))
   Pattern { slots, layout }
-}
-
-fn is_shortened(field: Str) -> Bool {
-  field.split(':').any(word => Shortening.from_name(word.trim()) is not none)
 }
 
 // Reads a field and its modifiers, as in "family:letter:upper".

@@ -45,6 +45,11 @@ pub fn read_tokens(pattern: Str) -> List<Token> fails PatternError {
   tokens
 }
 
+// Returns the text between each pair of braces.
+pub fn fields_of(tokens: [Token]) -> List<Str> {
+  tokens.filter_map(token => if token is :field(field) { field } else { none })
+}
+
 fn Reader.read_symbols(edit self) fails PatternError {
   loop {
     decreases @rest.size
