@@ -9,12 +9,13 @@ import ./spelling { Spelling }
 // Where capitals are Turkish, a name may still have been typed with another language's, so I can be
 // the capital of either i or ı.
 pub fn reading_key(form: Str, rules: Spelling) -> Text {
-  if rules.has_dotted_i { own_name_key(form) } else { unicode.name_key(with_plain_marks(form)) }
+  if rules.has_dotted_i { neutral_key(form) } else { unicode.name_key(with_plain_marks(form)) }
 }
 
-// The key for comparing one person's names with each other. A Name has no locale, so i and ı are
-// one letter here, whichever capital they have.
-pub fn own_name_key(name: Str) -> Text {
+// The reading key that holds whichever language's capitals were typed, so I, İ, ı and i are one
+// letter. Particles and one person's own names are always compared by it, since a Name has no
+// locale, and so are different people's forms in a Turkish locale.
+pub fn neutral_key(name: Str) -> Text {
   // This is a shortcut, since each person may state a list of hundreds of particles.
   if is_plain_ascii(name) { return name.lower_ascii() }
   with_plain_i(unicode.name_key(with_plain_marks(name)))
@@ -44,7 +45,7 @@ fn with_plain_i(key: Str) -> Text {
   unicode.nfc(plain)
 }
 
-// Splits a name at the spaces that became byte `at` of its own_name_key, and leaves them out.
+// Splits a name at the spaces that became byte `at` of its neutral_key, and leaves them out.
 pub fn split_at_key(name: Str, at: Int) -> (Str, Str)? {
   claim if result is some((before, after)) {
     name.starts_with(before) and name.ends_with(after) and before.size + after.size < name.size
@@ -66,12 +67,12 @@ pub fn split_at_key(name: Str, at: Int) -> (Str, Str)? {
   }
 
   // Making a key for every cut would take the square of the name's size.
-  first = cuts.partition_point(cut => own_name_key(cut.0).size < at)
-  end = cuts.partition_point(cut => own_name_key(cut.0).size <= at)
+  first = cuts.partition_point(cut => neutral_key(cut.0).size < at)
+  end = cuts.partition_point(cut => neutral_key(cut.0).size <= at)
   if first < end { (cuts[first].0, cuts[end - 1].1) } else { none }
 }
 
-// Splits a name after its shortest beginning that has this own_name_key, which has to end with a
+// Splits a name after its shortest beginning that has this neutral_key, which has to end with a
 // hyphen or an apostrophe. There's none if that mark came from part of a character, as in "ŉ".
 pub fn split_after_key(name: Str, key: Str) -> (Str, Str)? {
   from name
@@ -89,8 +90,8 @@ pub fn split_after_key(name: Str, key: Str) -> (Str, Str)? {
     cuts.push((name[..name.size - rest.size], rest))
   }
 
-  cut = try cuts.get(cuts.partition_point(each => own_name_key(each.0).size < key.size))
-  if own_name_key(cut.0) == key { cut } else { none }
+  cut = try cuts.get(cuts.partition_point(each => neutral_key(each.0).size < key.size))
+  if neutral_key(cut.0) == key { cut } else { none }
 }
 
 // Returns the form in one encoding, with one kind of space, hyphen and apostrophe.

@@ -88,7 +88,7 @@ test "nor is a name, whatever accents it has and however they're encoded" (picks
   name = picks.map(pick => "{alphabet[Int(pick) % alphabet.size]}").join("")
   for form in recased(name) + recased(unicode.nfd(name)) {
     expect turkish_key(form) == turkish_key(name)
-    expect own_name_key(form) == own_name_key(name)
+    expect neutral_key(form) == neutral_key(name)
   }
 }
 
@@ -96,7 +96,7 @@ test "the shortcut for ASCII gives the key that the long way does" {
   ascii = List.filled_by(128, code => Char(u8(code)))
   for a in ascii {
     for name in ascii.flat_map(b => ["{a}{b}", "X{a}{b}y"]) {
-      expect own_name_key(name) == with_plain_i(unicode.name_key(with_plain_marks(name)))
+      expect neutral_key(name) == with_plain_i(unicode.name_key(with_plain_marks(name)))
     }
   }
 }

@@ -11,6 +11,9 @@ pub fn is_placeholder(c: Char) -> Bool {
     or c is 'ー' | 'ｰ'
 }
 
+// Whether the text is empty, or has only placeholders.
+pub fn says_nothing(text: Str) -> Bool { text.chars.all(is_placeholder) }
+
 // Whether the character is punctuation or can't be seen.
 pub fn is_filler(c: Char) -> Bool {
   is_blank(c) or is_invisible(c) or is_dash(c) or unicode.category(c).label.starts_with("P")

@@ -1,7 +1,7 @@
 // Finds the particle that a family name begins with, such as "van der" or "al-".
 import unicode
-import ./compare { own_name_key, split_after_key, split_at_key }
-import ./marks { is_placeholder }
+import ./compare { neutral_key, split_after_key, split_at_key }
+import ./marks { says_nothing }
 
 // A list of particles, by their keys. `sizes` has each size of key once, with the largest first, so
 // that a name takes one lookup for each size and not one for each entry.
@@ -12,11 +12,11 @@ pub data Divided { particle: Text, space: Text, core: Text }
 
 // Whether these are the name's pieces, byte for byte, and the core is more than a placeholder.
 pub spec fn Divided.is_of(self, name: Str) -> Bool {
-  @particle + @space + @core == name and @core != "" and is_name(@core)
+  @particle + @space + @core == name and @core != "" and not says_nothing(@core)
 }
 
 pub fn Particles.new(entries: [Text]) -> Particles {
-  keys = entries.filter(is_name).map(entry_key)
+  keys = entries.filter(entry => not says_nothing(entry)).map(entry_key)
   var sizes = keys.map(key => Size(key.size))
   sizes.sort_by_int(size => -size)
   sizes.dedup()
@@ -30,8 +30,8 @@ pub fn Particles.has(self, text: Str) -> Bool { @keys.has(entry_key(text)) }
 // Keeps just the entries that one of these family names begins with, or that are at either end of
 // the preferred name.
 pub fn Particles.for_names(entries: [Text], names: [Text], preferred: Str = "") -> Particles {
-  keys = names.map(own_name_key).sorted()
-  preferred_key = own_name_key(preferred)
+  keys = names.map(neutral_key).sorted()
+  preferred_key = neutral_key(preferred)
   Particles(entries.filter(entry => {
     own = entry_key(entry)
     (preferred != "" and (preferred_key.starts_with(own) or preferred_key.ends_with(own)))
@@ -43,13 +43,13 @@ pub fn Particles.for_names(entries: [Text], names: [Text], preferred: Str = "") 
 pub fn Particles.divide(self, name: Str) -> Divided? {
   claim if result is some(divided) { divided.is_of(name) }
 
-  key = own_name_key(name)
+  key = neutral_key(name)
   for size in @sizes {
     entry = key.slice(0, size) else continue
     if not @keys.has(entry) { continue }
 
     (particle, core) = split_off(name, key, entry) else continue
-    if is_name(core) {
+    if not says_nothing(core) {
       return Divided { particle, space: name[particle.size..name.size - core.size], core }
     }
   }
@@ -69,6 +69,4 @@ fn split_off(name: Str, key: Str, entry: Str) -> (Str, Str)? {
   if entry.ends_with("-") or entry.ends_with("'") { split_after_key(name, entry) } else { none }
 }
 
-fn entry_key(entry: Str) -> Text { own_name_key(unicode.trim(entry)) }
-
-fn is_name(text: Str) -> Bool { not text.chars.all(is_placeholder) }
+fn entry_key(entry: Str) -> Text { neutral_key(unicode.trim(entry)) }

@@ -1,3 +1,5 @@
+import ./marks { is_placeholder }
+
 // The particle, the space and the core, with a bar between each two.
 fn divided(entries: Str, name: Str) -> Text {
   particles = Particles(entries.split('|').map(entry => "{entry}"))
@@ -68,7 +70,7 @@ test "a name is divided as trying every position would" (
   name = unicode.trim("{text_of(start)}{text_of(end)}")
   entries =
     lengths[..].map(length => text_of(picks.first_items(Int(length) % 7))) + [text_of(other)]
-  keys = entries.filter(entry => not entry.chars.all(is_placeholder)).map(own_name_key)
+  keys = entries.filter(entry => not entry.chars.all(is_placeholder)).map(neutral_key)
 
   var expected: Divided? = none
   for at in 1..name.size {
@@ -77,7 +79,7 @@ test "a name is divided as trying every position would" (
     can_end = space != "" or ["-", "’", "\u{b4}"].any(mark => particle.ends_with(mark))
     if can_end
         and particle == unicode.trim(particle)
-        and keys.has(own_name_key(particle))
+        and keys.has(neutral_key(particle))
         and not core.chars.all(is_placeholder) {
       expected = Divided { particle, space, core }
     }
@@ -95,5 +97,5 @@ test "any name is exactly its pieces, and its particle reads as an entry" (
   entries = ["", "-", "'"].map(mark => "{unicode.trim(entry)}{mark}")[..]
   found = Particles(entries).divide(name) else return
   expect "{found.particle}{found.space}{found.core}" == name and found.core != ""
-  expect entries.map(own_name_key).has(own_name_key(found.particle))
+  expect entries.map(neutral_key).has(neutral_key(found.particle))
 }

@@ -1,7 +1,7 @@
 // What a caller knows about someone's name, and the name that's shown for them.
 import unicode
-import ./compare { own_name_key, split_at_key }
-import ./marks { is_blank, is_placeholder }
+import ./compare { neutral_key, split_at_key }
+import ./marks { is_blank, is_placeholder, says_nothing }
 import ./particles { Divided, Particles }
 
 pub type Order = given_first | family_first
@@ -144,11 +144,11 @@ pub fn Name.new(person: Person) -> Name fails NoName {
   var given = tidy(person.given), middle = tidy(person.middle), preferred_family = ""
   var recorded: Recorded? = none
   if preferred != "" {
-    key = own_name_key(preferred)
-    if key == own_name_key(given) {
+    key = neutral_key(preferred)
+    if key == neutral_key(given) {
       given = preferred
     } else {
-      can_split = preferred.chars.any(is_blank) and key != own_name_key(personal_names(person))
+      can_split = preferred.chars.any(is_blank) and key != neutral_key(personal_names(person))
       written_names = Recorded { family, can_split }
       matched = written_names.match_with(preferred, [])
       given = matched.given
@@ -248,8 +248,8 @@ fn Recorded.match_with(self, preferred: Str, cores: [Text]) -> Matched {
   // Many others type their whole name.
   if @can_split
       and split_off_family(preferred, @family, cores) is some((rest, words))
-      and tidy(rest) != ""
-      and tidy(words) != ""
+      and not says_nothing(rest)
+      and not says_nothing(words)
       and respell_name_or_core(@family, cores, words) is some((family, bare)) {
     return Matched { given: rest, family, preferred_family: words, bare }
   }
@@ -262,13 +262,13 @@ fn Recorded.match_with(self, preferred: Str, cores: [Text]) -> Matched {
 fn split_off_family(preferred: Str, family: [Text], cores: [Text]) -> (Str, Str)? {
   claim if result is some((rest, words)) { has_ends(preferred, rest, words) }
 
-  whole = own_name_key(preferred)
-  var all: List<Text> = [own_name_key(family.join(" "))]
+  whole = neutral_key(preferred)
+  var all: List<Text> = [neutral_key(family.join(" "))]
   if family.size > 0 and cores.size > 0 {
-    all.push(own_name_key(with_core(family, cores, 0).join(" ")))
+    all.push(neutral_key(with_core(family, cores, 0).join(" ")))
   }
 
-  for keys in [all, family.map(own_name_key) + cores.map(own_name_key)] {
+  for keys in [all, family.map(neutral_key) + cores.map(neutral_key)] {
     if keys.filter(key => whole.ends_with(" {key}")).max_by(key => key.size) is some(key) {
       return split_at_key(preferred, whole.size - key.size - 1)
     }
@@ -302,8 +302,8 @@ fn respell_name_or_core(family: [Text], cores: [Text], preferred: Str) -> (List<
   if respell(family, preferred) is some(names) { return (names, none) }
   if cores.is_empty() { return none }
 
-  key = own_name_key(preferred)
-  at = cores.find(preferred) else cores.find_where(core => own_name_key(core) == key) else 0
+  key = neutral_key(preferred)
+  at = cores.find(preferred) else cores.find_where(core => neutral_key(core) == key) else 0
   (try respell(with_core(family, cores, at), preferred), at)
 }
 
@@ -327,13 +327,13 @@ fn respell(family: [Text], preferred: Str) -> List<Text>? {
   var names = copy family
   if family.has(preferred) or (family.size > 1 and all == preferred) { return names }
 
-  key = own_name_key(preferred)
-  if family.find_where(part => own_name_key(part) == key) is some(at) {
+  key = neutral_key(preferred)
+  if family.find_where(part => neutral_key(part) == key) is some(at) {
     names[at] = preferred
     return names
   }
 
-  if family.size > 1 and own_name_key(all) == key { [preferred] } else { none }
+  if family.size > 1 and neutral_key(all) == key { [preferred] } else { none }
 }
 
 // Whether the only change is that the preferred name has taken the place of what reads the same.
@@ -398,7 +398,7 @@ spec fn is_among(name: Str, family: [Text]) -> Bool {
 
 // Every real text is within this size, but one that's joined in a claim isn't known to be.
 spec fn is_same_name(a: Str, b: Str) -> Bool {
-  a.size <= Size.max_items() and b.size <= Size.max_items() and own_name_key(a) == own_name_key(b)
+  a.size <= Size.max_items() and b.size <= Size.max_items() and neutral_key(a) == neutral_key(b)
 }
 
 // Trims a part, and makes it empty if it says nothing. Forms that insist on a family name lead
@@ -410,5 +410,5 @@ fn tidy(part: Str) -> Text {
     result == unicode.trim(part)
   }
 
-  if part.chars.all(is_placeholder) { "" } else { unicode.trim(part) }
+  if says_nothing(part) { "" } else { unicode.trim(part) }
 }
