@@ -2,7 +2,8 @@
 import ./in_turn { joined_has, shows_each, shows_in_turn }
 import ./layout { Joint, Layout }
 import ./particles { Divided }
-import ./person { Name, Order, is_family_name }
+import ./person { Name, Order }
+import ./preferred { is_family_name }
 import ./problem { PatternError }
 import ./spelling { Spelling, has_initial, letter }
 import ./tokens { fields_of, read_tokens }

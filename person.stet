@@ -1,8 +1,11 @@
 // What a caller knows about someone's name, and the name that's shown for them.
 import unicode
-import ./compare { neutral_key, split_at_key }
+import ./compare { neutral_key }
 import ./marks { is_blank, is_placeholder, says_nothing }
 import ./particles { Divided, Particles }
+import ./preferred {
+  Matched, Recorded, has_ends, is_among, is_family_name, is_respelled, is_same_name,
+}
 
 pub type Order = given_first | family_first
 
@@ -70,14 +73,6 @@ pub type Name {
   claim if @recorded is some(recorded) {
     @preferred != "" and @middle == "" and every part in recorded.family { part != "" }
   }
-
-// The family names before a preferred name respelled any. A Name has no locale, so this is kept to
-// match them again once their particles are known.
-type Recorded { family: List<Text>, can_split: Bool }
-
-// The names that a preferred one leaves someone with. `bare` is the position of a family name that
-// matched without its particle.
-type Matched { given: Text, family: List<Text>, preferred_family: Text = "", bare: Size? = none }
 
 // The person has no given, middle, family or preferred name.
 pub data NoName {}
@@ -216,148 +211,6 @@ internal fn Name.divided_at(self, at: Int) -> read Divided? { try @divided.get(a
 
 fn personal_names(person: Person) -> Text { "{tidy(person.given)} {tidy(person.middle)}" }
 
-// Finds the family name that's in a preferred one. `cores` has each family name without its
-// particle, or is empty if there are no particles to look for.
-fn Recorded.match_with(self, preferred: Str, cores: [Text]) -> Matched {
-  require cores.is_empty() or cores.size == @family.size
-
-  claim if result.preferred_family == "" {
-    (result.given == preferred and result.family == @family)
-      or (result.given == "" and is_family_name(preferred, result.family))
-  } else {
-    result.given != ""
-      and is_family_name(result.preferred_family, result.family)
-      and has_ends(preferred, result.given, result.preferred_family)
-      and @can_split
-  }
-
-  claim result.given == "" or not is_among(preferred, @family)
-
-  // Only a name that matched can have changed, and only `bare` can have lost its particle.
-  claim result.family == @family or {
-    words = if result.preferred_family == "" { preferred } else { result.preferred_family[..] }
-    (result.given == "" or result.preferred_family != "")
-      and is_matched(@family, cores, result.bare, result.family, words)
-  }
-
-  // Many people go by a family name, which mustn't then be shown twice.
-  if respell_name_or_core(@family, cores, preferred) is some((family, bare)) {
-    return Matched { given: "", family, bare }
-  }
-
-  // Many others type their whole name.
-  if @can_split
-      and split_off_family(preferred, @family, cores) is some((rest, words))
-      and not says_nothing(rest)
-      and not says_nothing(words)
-      and respell_name_or_core(@family, cores, words) is some((family, bare)) {
-    return Matched { given: rest, family, preferred_family: words, bare }
-  }
-
-  Matched { given: preferred, family: @family }
-}
-
-// If words at one end of the preferred name read as a family name, returns the rest and then them.
-// The longest match wins, so that "Ana de la Cruz" isn't taken for "Ana de la" and "Cruz".
-fn split_off_family(preferred: Str, family: [Text], cores: [Text]) -> (Str, Str)? {
-  claim if result is some((rest, words)) { has_ends(preferred, rest, words) }
-
-  whole = neutral_key(preferred)
-  var all: List<Text> = [neutral_key(family.join(" "))]
-  if family.size > 0 and cores.size > 0 {
-    all.push(neutral_key(with_core(family, cores, 0).join(" ")))
-  }
-
-  for keys in [all, family.map(neutral_key) + cores.map(neutral_key)] {
-    if keys.filter(key => whole.ends_with(" {key}")).max_by(key => key.size) is some(key) {
-      return split_at_key(preferred, whole.size - key.size - 1)
-    }
-
-    if keys.filter(key => whole.starts_with("{key} ")).max_by(key => key.size) is some(key) {
-      (words, rest) = try split_at_key(preferred, key.size)
-      return (rest, words)
-    }
-  }
-
-  none
-}
-
-// Whether the text begins with one of the pieces and ends with the other, with something between.
-pub spec fn has_ends(text: Str, a: Str, b: Str) -> Bool {
-  a.size + b.size < text.size
-    and ((text.starts_with(a) and text.ends_with(b)) or (text.starts_with(b) and text.ends_with(a)))
-}
-
-// Like respell, but if no name matches as it stands, one may without its particle, or all of them
-// without the first one's. The position of the name that lost its particle is returned too.
-fn respell_name_or_core(family: [Text], cores: [Text], preferred: Str) -> (List<Text>, Size?)? {
-  require cores.is_empty() or cores.size == family.size
-
-  claim match result {
-    some((names, bare)) =>
-      is_family_name(preferred, names) and is_matched(family, cores, bare, names, preferred)
-    none => not is_among(preferred, family)
-  }
-
-  if respell(family, preferred) is some(names) { return (names, none) }
-  if cores.is_empty() { return none }
-
-  key = neutral_key(preferred)
-  at = cores.find(preferred) else cores.find_where(core => neutral_key(core) == key) else 0
-  (try respell(with_core(family, cores, at), preferred), at)
-}
-
-fn with_core(family: [Text], cores: [Text], at: Size) -> List<Text> {
-  require at < family.size and at < cores.size
-
-  var names = copy family
-  names[at] = cores[at]
-  names
-}
-
-// If the preferred name is one of the family names, or all of them together, returns them with its
-// spelling.
-fn respell(family: [Text], preferred: Str) -> List<Text>? {
-  claim match result {
-    some(names) => is_family_name(preferred, names) and is_respelled(family, names, preferred)
-    none => not is_among(preferred, family)
-  }
-
-  all = family.join(" ")
-  var names = copy family
-  if family.has(preferred) or (family.size > 1 and all == preferred) { return names }
-
-  key = neutral_key(preferred)
-  if family.find_where(part => neutral_key(part) == key) is some(at) {
-    names[at] = preferred
-    return names
-  }
-
-  if family.size > 1 and neutral_key(all) == key { [preferred] } else { none }
-}
-
-// Whether the only change is that the preferred name has taken the place of what reads the same.
-spec fn is_respelled(before: [Text], after: [Text], preferred: Str) -> Bool {
-  (before.size > 1 and after == [preferred] and is_same_name(preferred, before.join(" ")))
-    or (after.size == before.size and every at, part in after {
-      part == before[at] or (part == preferred and is_same_name(preferred, before[at]))
-    })
-}
-
-// The same, once the name at `bare` has been replaced by its core.
-spec fn is_matched(
-  before: [Text],
-  cores: [Text],
-  bare: Size?,
-  after: [Text],
-  preferred: Str,
-) -> Bool {
-  at = bare else return is_respelled(before, after, preferred)
-  at < before.size
-    and at < cores.size
-    and is_respelled(with_core(before, cores, at), after, preferred)
-}
-
 // Whether the preferred name is in two pieces, a given name and a family one.
 internal fn Name.is_split(self) -> Bool { @preferred_family != "" }
 
@@ -383,22 +236,6 @@ pub spec fn Name.is_just(self, only: Str) -> Bool {
 
 pub spec fn Name.has_several(self) -> Bool {
   [@given, @middle].count(part => part != "") + @family.size > 1
-}
-
-// Whether the name is one of the family names, or all of them together.
-pub spec fn is_family_name(name: Str, family: [Text]) -> Bool {
-  family.has(name) or (family.size > 0 and family.join(" ") == name)
-}
-
-// Whether it reads the same as one of the family names, or as all of them together.
-spec fn is_among(name: Str, family: [Text]) -> Bool {
-  (any part in family { is_same_name(name, part) })
-    or (family.size > 1 and is_same_name(name, family.join(" ")))
-}
-
-// Every real text is within this size, but one that's joined in a claim isn't known to be.
-spec fn is_same_name(a: Str, b: Str) -> Bool {
-  a.size <= Size.max_items() and b.size <= Size.max_items() and neutral_key(a) == neutral_key(b)
 }
 
 // Trims a part, and makes it empty if it says nothing. Forms that insist on a family name lead
