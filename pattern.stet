@@ -356,9 +356,10 @@ pub fn Pattern.spells_preferred(self, name: Name) -> Bool {
 // Whether the pattern spells out both pieces of a preferred name that's split. Several family
 // fields may share the work.
 pub fn Pattern.spells_pieces(self, name: Name) -> Bool {
+  :split(_, words) = name.preference else return false
   whole = @slots.filter(slot => slot.is_whole_name())
   family = whole.flat_map(slot => slot.names_kept(name)).join(" ")
-  whole.any(slot => slot.field is :given) and " {family} ".contains(" {name.preferred_family} ")
+  whole.any(slot => slot.field is :given) and " {family} ".contains(" {words} ")
 }
 
 pub fn Pattern.has_given(self) -> Bool { @slots.any(slot => slot.field is :given) }
@@ -367,7 +368,7 @@ pub fn Pattern.has_given(self) -> Bool { @slots.any(slot => slot.field is :given
 // that the person goes by, or show no more of their names than a particle.
 pub fn Pattern.loses_preferred(self, name: Name) -> Bool {
   claim if result {
-    @has_given() and (name.goes_by_family() or name.is_rest_particle)
+    @has_given() and (name.preference is :family_name(_) or name.is_rest_particle)
   }
 
   // A pattern that's still used has more of the person's names than a particle.
@@ -381,7 +382,7 @@ pub fn Pattern.loses_preferred(self, name: Name) -> Bool {
     return @has_given() and not @slots.any(slot => slot.kind() is :family and slot.has_part(name))
   }
 
-  name.goes_by_family() and @has_given() and not @shows_preferred_family(name)
+  name.preference is :family_name(_) and @has_given() and not @shows_preferred_family(name)
 }
 
 // Whether the pattern shows the family name that the person goes by, or each if that's all of them.

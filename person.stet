@@ -4,7 +4,7 @@ import ./compare { neutral_key }
 import ./marks { is_blank, is_placeholder, says_nothing }
 import ./particles { Divided, Particles }
 import ./preferred {
-  Matched, Recorded, has_ends, is_among, is_family_name, is_respelled, is_same_name,
+  Matched, Preference, Recorded, has_ends, is_among, is_family_name, is_respelled, is_same_name,
 }
 
 pub type Order = given_first | family_first
@@ -36,13 +36,10 @@ pub type Name {
   pub readonly family: List<Text>,
   pub readonly suffix: Text,
   pub readonly preferred: Text,
-  // The family name that `preferred` begins or ends with, if it's split. The rest is in `given`.
-  internal readonly preferred_family: Text,
+  internal readonly preference: Preference,
   pub readonly order: Order?,
   // Of the particles that they've stated, those that their family or preferred names may have.
   own_particles: Particles?,
-  // What `preferred` was matched against, if it replaced their given and middle names.
-  recorded: Recorded?,
   // The pieces of each family name that has a particle. It's empty until with_particles is called.
   divided: List<Divided?> = [],
   // Whether splitting `preferred` left just a particle in `given`. with_particles sets this too.
@@ -53,25 +50,17 @@ pub type Name {
 
   // A preferred name is the given one, or it's a family name and there's no other kind, or else
   // it's one of each.
-  claim if @preferred_family == "" {
-    @preferred == ""
-      or @given == @preferred
-      or (@given == "" and @middle == "" and is_family_name(@preferred, @family))
-  } else {
-    @given != ""
-      and @middle == ""
-      and is_family_name(@preferred_family, @family)
-      and has_ends(@preferred, @given, @preferred_family)
-  }
+  claim @preference.describes(@preferred, @given, @family)
+  claim (@preference is :absent) == (@preferred == "")
 
   // A particle and a core, with the space between them, are exactly the family name.
   claim every at, pieces in @divided {
     at < @family.size and if pieces is some(divided) { divided.is_of(@family[at]) }
   }
 
-  claim if @is_rest_particle { @preferred_family != "" }
-  claim if @recorded is some(recorded) {
-    @preferred != "" and @middle == "" and every part in recorded.family { part != "" }
+  claim if @is_rest_particle { @preference is :split(_, _) }
+  claim if @preference.recorded() is some(recorded) {
+    @middle == "" and every part in recorded.family { part != "" }
   }
 
 // The person has no given, middle, family or preferred name.
@@ -105,7 +94,7 @@ pub fn Name.new(person: Person) -> Name fails NoName {
       or (result.preferred != ""
         and result.given == ""
         and is_respelled(written, result.family, result.preferred))
-      or (result.is_split() and is_respelled(written, result.family, result.preferred_family))
+      or (result.preference is :split(_, words) and is_respelled(written, result.family, words))
   }
 
   // The names that a preferred one replaces are gone.
@@ -136,25 +125,33 @@ pub fn Name.new(person: Person) -> Name fails NoName {
 
   preferred = tidy(person.preferred)
   var family = person.family.map(tidy).filter(part => part != "")
-  var given = tidy(person.given), middle = tidy(person.middle), preferred_family = ""
-  var recorded: Recorded? = none
+  var given = tidy(person.given), middle = tidy(person.middle)
+  if given == "" and middle == "" and preferred == "" and family.is_empty() { fail NoName {} }
+
+  // A list may be long, so only what's needed is kept. A preferred name can make the family names
+  // one.
+  own_particles: Particles? = if person.particles is some(entries) {
+    Particles.for_names(entries, family + [family.join(" ")], preferred)
+  } else {
+    none
+  }
+
+  var preference = Preference.absent
   if preferred != "" {
     key = neutral_key(preferred)
     if key == neutral_key(given) {
+      preference = :same_as_given
       given = preferred
     } else {
       can_split = preferred.chars.any(is_blank) and key != neutral_key(personal_names(person))
-      written_names = Recorded { family, can_split }
-      matched = written_names.match_with(preferred, [])
+      matched = Recorded { family, can_split }.match_with(preferred, [])
+      preference = matched.preference
       given = matched.given
       middle = ""
       family = matched.family
-      preferred_family = matched.preferred_family
-      recorded = written_names
     }
   }
 
-  if given == "" and middle == "" and family.is_empty() { fail NoName {} }
   Name {
     title: tidy(person.title),
     given,
@@ -162,19 +159,10 @@ pub fn Name.new(person: Person) -> Name fails NoName {
     family,
     suffix: tidy(person.suffix),
     preferred,
-    preferred_family,
+    preference,
     order: person.order,
-    own_particles: own_particles(person),
-    recorded,
+    own_particles,
   }
-}
-
-// A list may be long, so only what's needed is kept. A preferred name can make the family names
-// one.
-fn own_particles(person: Person) -> Particles? {
-  entries = try person.particles
-  family = person.family.map(tidy).filter(part => part != "")
-  Particles.for_names(entries, family + [family.join(" ")], tidy(person.preferred))
 }
 
 // Returns the name with its particles found, by the person's own list or else by the locale's. It's
@@ -193,17 +181,17 @@ internal fn Name.with_particles(self, listed: Particles) -> Name? {
   particles = @own_particles else listed
   if particles.is_empty() or @single() is not none { return none }
 
-  recorded = @recorded
+  recorded = @preference.recorded()
     else return Name { ..self, divided: @family.map(part => particles.divide(part)) }
 
   cores = recorded.family.map(part => particles.divide(part)?.core else part)
-  Matched { given, family, preferred_family, bare } = recorded.match_with(@preferred, cores)
+  Matched { given, family, preference, bare } = recorded.match_with(@preferred, cores)
 
   // A name that has lost its particle doesn't get another, even if it now begins with an entry.
   divided =
     List.filled_by(family.size, at => if bare == at { none } else { particles.divide(family[at]) })
-  is_rest_particle = preferred_family != "" and particles.has(given)
-  Name { ..self, given, family, preferred_family, divided, is_rest_particle }
+  is_rest_particle = preference is :split(_, _) and particles.has(given)
+  Name { ..self, given, family, preference, divided, is_rest_particle }
 }
 
 // Returns the pieces of the family name at this position, if it has a particle.
@@ -212,10 +200,7 @@ internal fn Name.divided_at(self, at: Int) -> read Divided? { try @divided.get(a
 fn personal_names(person: Person) -> Text { "{tidy(person.given)} {tidy(person.middle)}" }
 
 // Whether the preferred name is in two pieces, a given name and a family one.
-internal fn Name.is_split(self) -> Bool { @preferred_family != "" }
-
-// Whether the preferred name is one of the family names, or all of them, in place of a given one.
-internal fn Name.goes_by_family(self) -> Bool { @preferred != "" and @given == "" }
+internal fn Name.is_split(self) -> Bool { @preference is :split(_, _) }
 
 // Returns the name of someone who has only one. A title or a suffix isn't a name.
 pub fn Name.single(self) -> Text? {

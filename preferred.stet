@@ -2,46 +2,52 @@
 import ./compare { neutral_key, split_at_key }
 import ./marks { says_nothing }
 
+// What a preferred name is to the person's other names. The kinds that replace their given and
+// middle names keep what it was matched against.
+pub type Preference =
+  | absent
+  | same_as_given          // It respells the given name, and the middle one stays.
+  | nickname(Recorded)     // All of it is now the given name.
+  | family_name(Recorded)  // It's a family name or all of them, and there's no given one.
+  | split(Recorded, Text)  // This family name is at one end, and the rest is now the given name.
+
 // The family names before a preferred name respelled any. A Name has no locale, so this is kept to
 // match them again once their particles are known.
 pub data Recorded { family: List<Text>, can_split: Bool }
 
 // The names that a preferred one leaves someone with. `bare` is the position of a family name that
 // matched without its particle.
-pub data Matched {
-  given: Text,
-  family: List<Text>,
-  preferred_family: Text = "",
-  bare: Size? = none,
+pub data Matched { preference: Preference, given: Text, family: List<Text>, bare: Size? = none }
+
+pub fn Preference.recorded(self) -> read Recorded? {
+  match self {
+    :absent | :same_as_given => none
+    :nickname(recorded) | :family_name(recorded) | :split(recorded, _) => recorded
+  }
 }
 
 // Finds the family name that's in a preferred one. `cores` has each family name without its
 // particle, or is empty if there are no particles to look for.
-pub fn Recorded.match_with(self, preferred: Str, cores: [Text]) -> Matched {
+pub fn Recorded.match_with(take self, preferred: Str, cores: [Text]) -> Matched {
+  spec before = old self
+
   require cores.is_empty() or cores.size == @family.size
 
-  claim if result.preferred_family == "" {
-    (result.given == preferred and result.family == @family)
-      or (result.given == "" and is_family_name(preferred, result.family))
-  } else {
-    result.given != ""
-      and is_family_name(result.preferred_family, result.family)
-      and has_ends(preferred, result.given, result.preferred_family)
-      and @can_split
-  }
-
-  claim result.given == "" or not is_among(preferred, @family)
+  claim result.preference.recorded() == before
+  claim result.preference.describes(preferred, result.given, result.family)
+  claim result.given == "" or not is_among(preferred, before.family)
 
   // Only a name that matched can have changed, and only `bare` can have lost its particle.
-  claim result.family == @family or {
-    words = if result.preferred_family == "" { preferred } else { result.preferred_family[..] }
-    (result.given == "" or result.preferred_family != "")
-      and is_matched(@family, cores, result.bare, result.family, words)
+  claim match result.preference {
+    :family_name(_) => is_matched(before.family, cores, result.bare, result.family, preferred)
+    :split(_, words) =>
+      before.can_split and is_matched(before.family, cores, result.bare, result.family, words)
+    else => result.family == before.family
   }
 
   // Many people go by a family name, which mustn't then be shown twice.
   if respell_name_or_core(@family, cores, preferred) is some((family, bare)) {
-    return Matched { given: "", family, bare }
+    return Matched { preference: :family_name(self), given: "", family, bare }
   }
 
   // Many others type their whole name.
@@ -50,15 +56,18 @@ pub fn Recorded.match_with(self, preferred: Str, cores: [Text]) -> Matched {
       and not says_nothing(rest)
       and not says_nothing(words)
       and respell_name_or_core(@family, cores, words) is some((family, bare)) {
-    return Matched { given: rest, family, preferred_family: words, bare }
+    return Matched { preference: :split(self, words), given: rest, family, bare }
   }
 
-  Matched { given: preferred, family: @family }
+  family = copy @family
+  Matched { preference: :nickname(self), given: preferred, family }
 }
 
 // If words at one end of the preferred name read as a family name, returns the rest and then them.
 // The longest match wins, so that "Ana de la Cruz" isn't taken for "Ana de la" and "Cruz".
 fn split_off_family(preferred: Str, family: [Text], cores: [Text]) -> (Str, Str)? {
+  from preferred
+
   claim if result is some((rest, words)) { has_ends(preferred, rest, words) }
 
   whole = neutral_key(preferred)
@@ -127,6 +136,19 @@ fn respell(family: [Text], preferred: Str) -> List<Text>? {
   }
 
   if family.size > 1 and neutral_key(all) == key { [preferred] } else { none }
+}
+
+// Whether the preferred name is where this kind says that it is.
+pub spec fn Preference.describes(self, preferred: Str, given: Str, family: [Text]) -> Bool {
+  match self {
+    :absent => preferred == ""
+    :same_as_given | :nickname(_) => given == preferred
+    :family_name(_) => given == "" and is_family_name(preferred, family)
+    :split(_, words) => given != ""
+      and words != ""
+      and is_family_name(words, family)
+      and has_ends(preferred, given, words)
+  }
 }
 
 // Whether the text begins with one of the pieces and ends with the other, with something between.
