@@ -12,6 +12,7 @@ import ./particles { Particles }
 import ./pattern { Pattern, choose, is_choice }
 import ./person
 import ./problem
+import ./resolved { Resolved }
 import ./spelling
 
 pub type Person = person.Person
@@ -179,24 +180,23 @@ fn Locale.patterns_for(self, name: Name) -> read PatternSet {
   }
 }
 
-// The name that the patterns are given, once its particles have been found.
-spec fn Locale.resolve(self, name: Name) -> Name { name.with_particles(@particles) else name }
+fn Locale.resolve(self, name: Name) -> Resolved { Resolved(name, @particles) }
 
 pub fn Locale.format(self, name: Name, style: Style) -> Text {
   spec resolved = @resolve(name)
 
   claim terminates
   claim every only: Text {
-    if name.is_just(only) or resolved.is_just(only) { result == only }
+    if name.is_just(only) or resolved.parts().is_just(only) { result == only }
   }
 
   // Anyone else gets the style's best pattern for their order, in the locale's spelling.
-  claim if resolved.has_several() {
+  claim if resolved.parts().has_several() {
     own = @patterns_for(name)
     match style {
       :formal => result == @full_form(own.best(own.formal, resolved), resolved)
       :sorted => result == @full_form(own.best(own.sorted, resolved), resolved)
-      :informal if resolved.is_split() => result == name.preferred
+      :informal if resolved.parts().is_split() => result == name.preferred
       :informal if name.preferred == "" =>
         result == own.best(own.informal, resolved).format(resolved, @spelling)
       :informal => match own.find_greeting(resolved) {
@@ -217,62 +217,68 @@ pub fn Locale.format(self, name: Name, style: Style) -> Text {
   }
 
   // If it's split into a given and a family name, no pattern adds to it or changes it.
-  claim if style is :informal and resolved.is_split() { result == name.preferred }
+  claim if style is :informal and resolved.parts().is_split() { result == name.preferred }
 
-  shown = name.with_particles(@particles) else name
-  if shown.single() is some(only) { return only }
+  @form(@resolve(name), style)
+}
 
-  set = @patterns_for(name)
+fn Locale.form(self, name: Resolved, style: Style) -> Text {
+  parts = name.parts()
+  if parts.single() is some(only) { return only }
+
+  set = @patterns_for(parts)
   match style {
-    :formal => @full_form(set.best(set.formal, shown), shown)
-    :sorted => @full_form(set.best(set.sorted, shown), shown)
-    :informal if shown.is_split() => name.preferred
-    :informal if name.preferred == "" => set.best(set.informal, shown).format(shown, @spelling)
-    :informal => {
-      at = set.find_greeting(shown) else return name.preferred
-      set.informal[at].format(shown, @spelling)
+    :formal => @full_form(set.best(set.formal, name), name)
+    :sorted => @full_form(set.best(set.sorted, name), name)
+    :informal => match parts.preference {
+      :absent => set.best(set.informal, name).format(name, @spelling)
+      :split(_, _) => parts.preferred
+      :same_as_given | :nickname(_) | :family_name(_) => {
+        at = set.find_greeting(name) else return parts.preferred
+        set.informal[at].format(name, @spelling)
+      }
     }
   }
 }
 
 // Returns a formal or a sorted form, given the pattern that was chosen for it.
-fn Locale.full_form(self, chosen: Pattern, name: Name) -> Text {
+fn Locale.full_form(self, chosen: Pattern, name: Resolved) -> Text {
   claim if chosen.loses_preferred(name) {
-    result == name.preferred and result != ""
+    result == name.parts().preferred and result != ""
   } else {
     result == chosen.format(name, @spelling)
   }
 
   // Nobody who goes by one of their family names is shown without it.
-  claim if name.family.has(name.preferred)
-      and not name.is_split()
+  claim if name.parts().family.has(name.parts().preferred)
+      and not name.parts().is_split()
       and chosen.has_given()
       and chosen.has_no_modifiers() {
-    result.contains(name.preferred)
+    result.contains(name.parts().preferred)
   }
 
-  if chosen.loses_preferred(name) { name.preferred } else { chosen.format(name, @spelling) }
+  if chosen.loses_preferred(name) { name.parts().preferred } else { chosen.format(name, @spelling) }
 }
 
 // Whether the text is just one of the person's names, or else one of the locale's patterns shows
 // their parts in the order that they've stated, or in the default one if they haven't.
-spec fn Locale.is_in_own_order(self, text: Str, name: Name) -> Bool {
-  own = @patterns_for(name)
-  name.is_just(text)
-    or (name.preferred != "" and text == name.preferred)
+spec fn Locale.is_in_own_order(self, text: Str, name: Resolved) -> Bool {
+  own = @patterns_for(name.parts())
+  name.parts().is_just(text)
+    or (name.parts().preferred != "" and text == name.parts().preferred)
     or @shows_in_order(own.plain, text, name)
     or (any pattern in own.formal { @shows_in_order(pattern, text, name) })
     or (any pattern in own.informal { @shows_in_order(pattern, text, name) })
     or any pattern in own.short { @shows_in_order(pattern, text, name) }
 }
 
-spec fn Locale.shows_in_order(self, pattern: Pattern, text: Str, name: Name) -> Bool {
-  pattern.is_in(name.order else @default_order)
+spec fn Locale.shows_in_order(self, pattern: Pattern, text: Str, name: Resolved) -> Bool {
+  pattern.is_in(name.parts().order else @default_order)
     and text == pattern.format(name, @spelling)
     and pattern.is_shown_by(text, name, @spelling)
 }
 
-fn PatternSet.best(self, patterns: [Pattern], name: Name) -> read Pattern {
+fn PatternSet.best(self, patterns: [Pattern], name: Resolved) -> read Pattern {
   claim if any pattern in patterns { pattern.can_name(name) } {
     any at, pattern in patterns {
       is_choice(at, patterns, name, _ => true) and identical(result, pattern)
@@ -285,7 +291,7 @@ fn PatternSet.best(self, patterns: [Pattern], name: Name) -> read Pattern {
 }
 
 // Returns the position of the best informal pattern that spells out the person's preferred name.
-fn PatternSet.find_greeting(self, name: Name) -> Size? {
+fn PatternSet.find_greeting(self, name: Resolved) -> Size? {
   claim match result {
     some(at) => is_choice(at, @informal, name, each => each.spells_preferred(name))
     none => every each in @informal { not (each.spells_preferred(name) and each.can_name(name)) }
@@ -301,11 +307,11 @@ pub fn Locale.sort_parts(self, name: Name) -> List<Text> {
 
   claim terminates
   claim every only: Text {
-    if name.is_just(only) or resolved.is_just(only) { result == [only] }
+    if name.is_just(only) or resolved.parts().is_just(only) { result == [only] }
   }
 
   // Anyone else is filed by the same pattern, or preferred name, that makes their sorted form.
-  claim if resolved.has_several() {
+  claim if resolved.parts().has_several() {
     own = @patterns_for(name)
     best = own.best(own.sorted, resolved)
     if best.loses_preferred(resolved) {
@@ -315,13 +321,16 @@ pub fn Locale.sort_parts(self, name: Name) -> List<Text> {
     }
   }
 
-  shown = name.with_particles(@particles) else name
-  if shown.single() is some(only) { return [only] }
+  @names_filed(@resolve(name))
+}
 
-  set = @patterns_for(name)
-  chosen = set.best(set.sorted, shown)
-  if chosen.loses_preferred(shown) { return [name.preferred] }
-  chosen.names_shown(shown, @spelling)
+fn Locale.names_filed(self, name: Resolved) -> List<Text> {
+  parts = name.parts()
+  if parts.single() is some(only) { return [only] }
+
+  set = @patterns_for(parts)
+  chosen = set.best(set.sorted, name)
+  if chosen.loses_preferred(name) { [parts.preferred] } else { chosen.names_shown(name, @spelling) }
 }
 
 // Returns the positions of the names, in the order of their sorted forms. They're compared part by
@@ -371,7 +380,9 @@ pub fn Locale.short_forms(self, group: [Name], earlier: [Text] = []) -> List<Sho
   // The rules on single names and on order hold in any group.
   claim every who, form in result {
     every only: Text {
-      if group[who].is_just(only) or @resolve(group[who]).is_just(only) { form.text() == only }
+      if group[who].is_just(only) or @resolve(group[who]).parts().is_just(only) {
+        form.text() == only
+      }
     }
   }
 
@@ -516,43 +527,43 @@ pub spec fn Locale.reads_same(self, a: ShortForm, b: ShortForm) -> Bool {
 fn Locale.ladder(self, name: Name) -> Ladder {
   claim result == @possible_forms(@resolve(name))
 
-  @possible_forms(name.with_particles(@particles) else name)
+  @possible_forms(@resolve(name))
 }
 
 // Returns the forms that a person can have, without the steps that don't suit them.
-fn Locale.possible_forms(self, name: Name) -> Ladder {
+fn Locale.possible_forms(self, name: Resolved) -> Ladder {
   claim every only: Text {
-    if name.is_just(only) { result == [only] }
+    if name.parts().is_just(only) { result == [only] }
   }
 
   // Anyone else has a form for each step that suits them, or else just one with all their names.
-  claim if name.has_several() {
-    own = @patterns_for(name)
+  claim if name.parts().has_several() {
+    own = @patterns_for(name.parts())
     forms = @forms_for(own.short, name)
     if forms.size > 0 { result == forms } else { result == [own.plain.format(name, @spelling)] }
   }
 
   claim every form in result { @is_in_own_order(form, name) }
-  claim if name.is_split() { result[0] == name.preferred }
+  claim if name.parts().is_split() { result[0] == name.parts().preferred }
 
-  if name.single() is some(only) { return [only] }
+  if name.parts().single() is some(only) { return [only] }
 
-  set = @patterns_for(name)
+  set = @patterns_for(name.parts())
   var forms = List<Text>()
   for at, step in set.short {
     invariant forms == @forms_for(set.short[..at], name)
     invariant every form in forms { @is_in_own_order(form, name) }
 
-    is_allowed = if name.is_split() {
+    is_allowed = if name.parts().is_split() {
       at > 0 and step.spells_pieces(name)
     } else {
-      name.preferred == "" or step.uses_preferred(name)
+      name.parts().preferred == "" or step.uses_preferred(name)
     }
 
     if step.can_name(name) and is_allowed {
       forms.push(step.format(name, @spelling))
-    } else if at == 0 and name.preferred != "" {
-      forms.push(name.preferred)
+    } else if at == 0 and name.parts().preferred != "" {
+      forms.push(name.parts().preferred)
     }
   }
 
@@ -562,19 +573,20 @@ fn Locale.possible_forms(self, name: Name) -> Ladder {
 
 // The forms that some steps give. If the first step doesn't suit someone who has a preferred name,
 // or theirs is split, that name alone takes its place.
-spec fn Locale.forms_for(self, steps: [Pattern], name: Name) -> [Text] {
-  is_replaced =
-    name.preferred != "" and steps.size > 0 and (name.is_split() or not suits(steps[0], name))
+spec fn Locale.forms_for(self, steps: [Pattern], name: Resolved) -> [Text] {
+  is_replaced = name.parts().preferred != ""
+    and steps.size > 0
+    and (name.parts().is_split() or not suits(steps[0], name))
   used = if is_replaced { steps[1..] } else { steps }
   forms = used.filter(step => suits(step, name)).map(step => step.format(name, @spelling))
-  if is_replaced { [name.preferred] + forms } else { forms }
+  if is_replaced { [name.parts().preferred] + forms } else { forms }
 }
 
-spec fn suits(step: Pattern, name: Name) -> Bool {
+spec fn suits(step: Pattern, name: Resolved) -> Bool {
   step.can_name(name)
-    and if name.is_split() {
+    and if name.parts().is_split() {
       step.spells_pieces(name)
     } else {
-      name.preferred == "" or step.uses_preferred(name)
+      name.parts().preferred == "" or step.uses_preferred(name)
     }
 }

@@ -25,7 +25,7 @@ pub fn Particles.new(entries: [Text]) -> Particles {
 
 pub fn Particles.is_empty(self) -> Bool { @sizes.is_empty() }
 
-pub fn Particles.has(self, text: Str) -> Bool { @keys.has(entry_key(text)) }
+pub fn Particles.has(self, text: Str) -> Bool { not @is_empty() and @keys.has(entry_key(text)) }
 
 // Keeps just the entries that one of these family names begins with, or that are at either end of
 // the preferred name.

@@ -2,9 +2,10 @@
 import ./in_turn { joined_has, shows_each, shows_in_turn }
 import ./layout { Joint, Layout }
 import ./particles { Divided }
-import ./person { Name, Order }
+import ./person { Order }
 import ./preferred { is_family_name }
 import ./problem { PatternError }
+import ./resolved { Resolved }
 import ./spelling { Spelling, has_initial, letter }
 import ./tokens { fields_of, read_tokens }
 
@@ -95,7 +96,7 @@ fn Slot.is_name(self) -> Bool { @kind() != :extra }
 fn Slot.is_whole_name(self) -> Bool { @is_name() and @shortening is none }
 
 // Returns the part of the name that the slot is for, which is empty if it's absent.
-fn Slot.part(self, name: Name) -> Text {
+fn Slot.part(self, name: Resolved) -> Text {
   match @portion {
     some(:particle) => @divided(name)?.particle else ""
     some(:core) if @divided(name) is not none => @names_kept(name).join(" ")
@@ -104,68 +105,68 @@ fn Slot.part(self, name: Name) -> Text {
 }
 
 // Choosing a pattern asks this of every slot, so it doesn't build the part.
-fn Slot.has_part(self, name: Name) -> Bool {
+fn Slot.has_part(self, name: Resolved) -> Bool {
   claim if @part(name) returns part { result == (part != "") }
 
   if @portion is some(:particle) { return @part(name) != "" }
   match @field {
-    :title => name.title != ""
-    :given => name.given != ""
-    :middle => name.middle != ""
-    :suffix => name.suffix != ""
+    :title => name.parts().title != ""
+    :given => name.parts().given != ""
+    :middle => name.parts().middle != ""
+    :suffix => name.parts().suffix != ""
     :family | :first_family | :later_family | :last_family | :earlier_family =>
       not @family_names(name).is_empty()
   }
 }
 
 // Returns the part that the slot's field is for, with both its particle and its core.
-fn Slot.whole_part(self, name: Name) -> Text {
+fn Slot.whole_part(self, name: Resolved) -> Text {
   match @field {
-    :title => name.title
-    :given => name.given
-    :middle => name.middle
-    :suffix => name.suffix
+    :title => name.parts().title
+    :given => name.parts().given
+    :middle => name.parts().middle
+    :suffix => name.parts().suffix
     :family | :first_family | :later_family | :last_family | :earlier_family =>
       @family_names(name).join(" ")
   }
 }
 
 // Returns those of the family names that the slot is for.
-fn Slot.family_names(self, name: Name) -> [Text] {
-  spec count = name.family.size
+fn Slot.family_names(self, name: Resolved) -> [Text] {
+  spec count = name.parts().family.size
 
   claim match @field {
-    :family => result == name.family
-    :first_family if count > 0 => result == [name.family[0]]
-    :later_family if count > 0 => result == name.family[1..]
-    :last_family if count > 0 => result == [name.family[count - 1]]
-    :earlier_family if count > 0 => result == name.family[..count - 1]
+    :family => result == name.parts().family
+    :first_family if count > 0 => result == [name.parts().family[0]]
+    :later_family if count > 0 => result == name.parts().family[1..]
+    :last_family if count > 0 => result == [name.parts().family[count - 1]]
+    :earlier_family if count > 0 => result == name.parts().family[..count - 1]
     else => result.size == 0
   }
 
-  others = max(name.family.size - 1, 0)
+  others = max(name.parts().family.size - 1, 0)
   match @field {
-    :title | :given | :middle | :suffix => name.family[..0]
-    :family => name.family
-    :first_family => name.family.first_items(1)
-    :later_family => name.family.last_items(others)
-    :last_family => name.family.last_items(1)
-    :earlier_family => name.family.first_items(others)
+    :title | :given | :middle | :suffix => name.parts().family[..0]
+    :family => name.parts().family
+    :first_family => name.parts().family.first_items(1)
+    :later_family => name.parts().family.last_items(others)
+    :last_family => name.parts().family.last_items(1)
+    :earlier_family => name.parts().family.first_items(others)
   }
 }
 
 // Returns the position of the first family name that the slot is for, if there is one.
-fn Slot.first_position(self, name: Name) -> Int? {
+fn Slot.first_position(self, name: Resolved) -> Int? {
   if @family_names(name).is_empty() { return none }
   match @field {
     :later_family => 1
-    :last_family => name.family.size - 1
+    :last_family => name.parts().family.size - 1
     else => 0
   }
 }
 
 // Of several family names, only the first one's particle counts.
-fn Slot.divided(self, name: Name) -> read Divided? {
+fn Slot.divided(self, name: Resolved) -> read Divided? {
   claim if result is some(divided) {
     @family_names(name).first() is some(first) and divided.is_of(first)
   }
@@ -174,7 +175,7 @@ fn Slot.divided(self, name: Name) -> read Divided? {
 }
 
 // Returns the slot's family names, without a particle that it leaves out.
-fn Slot.names_kept(self, name: Name) -> List<Text> {
+fn Slot.names_kept(self, name: Resolved) -> List<Text> {
   var names = copy @family_names(name)
   if @portion is some(:core) and @divided(name) is some(divided) { names[0] = divided.core }
   names
@@ -182,9 +183,9 @@ fn Slot.names_kept(self, name: Name) -> List<Text> {
 
 // Returns the positions of the family names that the slot shows, if only as a core or an initial.
 // A name such as "★" only has an initial if it's first, and there's no letter to take.
-fn Slot.positions_shown(self, name: Name) -> List<Int> {
+fn Slot.positions_shown(self, name: Resolved) -> List<Int> {
   claim every at in result {
-    name.family.get(at) is some(part) and @family_names(name).has(part)
+    name.parts().family.get(at) is some(part) and @family_names(name).has(part)
   }
 
   if @kind() is not :family { return [] }
@@ -203,7 +204,7 @@ fn Slot.positions_shown(self, name: Name) -> List<Int> {
   shown
 }
 
-fn Slot.format(self, name: Name, rules: Spelling) -> Text {
+fn Slot.format(self, name: Resolved, rules: Spelling) -> Text {
   // A part only changes if the pattern asks.
   claim if @shortening is none and @casing is none { result == @part(name) }
 
@@ -223,12 +224,12 @@ fn Slot.format(self, name: Name, rules: Spelling) -> Text {
   }
 }
 
-pub fn Pattern.format(self, name: Name, rules: Spelling) -> Text {
+pub fn Pattern.format(self, name: Resolved, rules: Spelling) -> Text {
   claim @is_shown_by(result, name, rules)
 
   // A pattern that spells out the preferred name really does.
-  claim if name.preferred != "" and @spells_preferred(name) and @keeps_case() {
-    result.contains(name.preferred)
+  claim if name.parts().preferred != "" and @spells_preferred(name) and @keeps_case() {
+    result.contains(name.parts().preferred)
   }
 
   values = @slots.map(slot => slot.format(name, rules))
@@ -236,11 +237,13 @@ pub fn Pattern.format(self, name: Name, rules: Spelling) -> Text {
   proof shows_each(text, values)
   prove every at, slot in @slots {
     if slot.is_whole_name() and slot.is_preferred(name) and slot.casing is none {
-      text.contains(name.preferred)
+      text.contains(name.parts().preferred)
     }
   } by {
     prove values[at] == slot.part(name) and text.contains(values[at])
-    if slot.part(name) != name.preferred { joined_has(slot.names_kept(name), name.preferred) }
+    if slot.part(name) != name.parts().preferred {
+      joined_has(slot.names_kept(name), name.parts().preferred)
+    }
   }
 
   text
@@ -248,7 +251,7 @@ pub fn Pattern.format(self, name: Name, rules: Spelling) -> Text {
 
 // Joins each particle to the next field that's shown, as the person wrote it, if that starts from
 // its core. A particle that's shortened may have lost its hyphen, so it keeps the pattern's spaces.
-fn Pattern.joints(self, name: Name, values: [Text]) -> List<Joint> {
+fn Pattern.joints(self, name: Resolved, values: [Text]) -> List<Joint> {
   require values.size == @slots.size
 
   var joints = List<Joint>()
@@ -267,7 +270,7 @@ fn Pattern.joints(self, name: Name, values: [Text]) -> List<Joint> {
 }
 
 // Whether the text has what each of the pattern's fields makes of the name, in the pattern's order.
-pub spec fn Pattern.is_shown_by(self, text: Str, name: Name, rules: Spelling) -> Bool {
+pub spec fn Pattern.is_shown_by(self, text: Str, name: Resolved, rules: Spelling) -> Bool {
   shows_in_turn(text, @slots.map(slot => slot.format(name, rules)))
 }
 
@@ -284,7 +287,7 @@ pub spec fn Pattern.has_no_modifiers(self) -> Bool {
 // Returns the names that the pattern shows, without a title, a suffix, a particle that's alone
 // or punctuation between them. Family fields in a row make one name, or one person's second family
 // name would be compared with another's given name.
-pub fn Pattern.names_shown(self, name: Name, rules: Spelling) -> List<Text> {
+pub fn Pattern.names_shown(self, name: Resolved, rules: Spelling) -> List<Text> {
   var names = List<Text>(), family = ""
   for slot in @slots {
     text = slot.format(name, rules)
@@ -301,11 +304,11 @@ pub fn Pattern.names_shown(self, name: Name, rules: Spelling) -> List<Text> {
 }
 
 // Whether the person has every part that the pattern asks for.
-pub fn Pattern.is_complete(self, name: Name) -> Bool { @slots.all(slot => slot.has_part(name)) }
+pub fn Pattern.is_complete(self, name: Resolved) -> Bool { @slots.all(slot => slot.has_part(name)) }
 
 // Whether the pattern shows enough to name the person, which a title alone doesn't. Nor do
 // initials alone, unless they're all that the pattern ever shows.
-pub fn Pattern.can_name(self, name: Name) -> Bool {
+pub fn Pattern.can_name(self, name: Resolved) -> Bool {
   // A particle is never enough, even beside a title or a suffix.
   claim if result {
     any slot in @slots {
@@ -321,42 +324,42 @@ pub fn Pattern.can_name(self, name: Name) -> Bool {
   )
 }
 
-fn Slot.is_preferred(self, name: Name) -> Bool {
+fn Slot.is_preferred(self, name: Resolved) -> Bool {
   // It's found wherever a Name keeps it. Pattern.format claims that what's found is really shown.
-  claim if @field is :given and name.given == name.preferred { result }
+  claim if @field is :given and name.parts().given == name.parts().preferred { result }
   claim if @field is :family
       and @shortening is none
       and (@portion is not some(:core) or @divided(name) is none)
-      and is_family_name(name.preferred, name.family) {
+      and is_family_name(name.parts().preferred, name.parts().family) {
     result
   }
 
   // A core's initial stands for its whole name, but a core that's spelled out doesn't.
   if @portion is some(:core) and @shortening is none {
-    return @part(name) == name.preferred or @names_kept(name).has(name.preferred)
+    return @part(name) == name.parts().preferred or @names_kept(name).has(name.parts().preferred)
   }
 
   family = @family_names(name)
 
   // One letter only stands for the first of several names.
   shown = if @shortening is some(:letter) { family.first_items(1) } else { family }
-  @whole_part(name) == name.preferred or shown.has(name.preferred)
+  @whole_part(name) == name.parts().preferred or shown.has(name.parts().preferred)
 }
 
 // Whether the pattern shows the name that the person prefers, if only as an initial.
-pub fn Pattern.uses_preferred(self, name: Name) -> Bool {
+pub fn Pattern.uses_preferred(self, name: Resolved) -> Bool {
   @slots.any(slot => slot.is_name() and slot.is_preferred(name))
 }
 
 // Whether the pattern shows all of the name that the person prefers.
-pub fn Pattern.spells_preferred(self, name: Name) -> Bool {
+pub fn Pattern.spells_preferred(self, name: Resolved) -> Bool {
   @slots.any(slot => slot.is_whole_name() and slot.is_preferred(name))
 }
 
 // Whether the pattern spells out both pieces of a preferred name that's split. Several family
 // fields may share the work.
-pub fn Pattern.spells_pieces(self, name: Name) -> Bool {
-  :split(_, words) = name.preference else return false
+pub fn Pattern.spells_pieces(self, name: Resolved) -> Bool {
+  :split(_, words) = name.parts().preference else return false
   whole = @slots.filter(slot => slot.is_whole_name())
   family = whole.flat_map(slot => slot.names_kept(name)).join(" ")
   whole.any(slot => slot.field is :given) and " {family} ".contains(" {words} ")
@@ -366,36 +369,36 @@ pub fn Pattern.has_given(self) -> Bool { @slots.any(slot => slot.field is :given
 
 // Whether the pattern has a place for the preferred name, and yet would leave out a family name
 // that the person goes by, or show no more of their names than a particle.
-pub fn Pattern.loses_preferred(self, name: Name) -> Bool {
+pub fn Pattern.loses_preferred(self, name: Resolved) -> Bool {
   claim if result {
-    @has_given() and (name.preference is :family_name(_) or name.is_rest_particle)
+    @has_given() and (name.parts().preference is :family_name(_) or name.is_rest_particle())
   }
 
   // A pattern that's still used has more of the person's names than a particle.
-  claim if not result and name.is_rest_particle and @can_name(name) {
+  claim if not result and name.is_rest_particle() and @can_name(name) {
     any slot in @slots {
       slot.portion is not some(:particle) and slot.family_names(name).size > 0
     }
   }
 
-  if name.is_rest_particle {
+  if name.is_rest_particle() {
     return @has_given() and not @slots.any(slot => slot.kind() is :family and slot.has_part(name))
   }
 
-  name.preference is :family_name(_) and @has_given() and not @shows_preferred_family(name)
+  name.parts().preference is :family_name(_) and @has_given() and not @shows_preferred_family(name)
 }
 
 // Whether the pattern shows the family name that the person goes by, or each if that's all of them.
-fn Pattern.shows_preferred_family(self, name: Name) -> Bool {
-  claim if result and name.family.has(name.preferred) and @has_no_modifiers() {
+fn Pattern.shows_preferred_family(self, name: Resolved) -> Bool {
+  claim if result and name.parts().family.has(name.parts().preferred) and @has_no_modifiers() {
     @spells_preferred(name)
   }
 
   shown = @slots.flat_map(slot => slot.positions_shown(name))
-  if name.family.has(name.preferred) {
-    shown.any(at => name.family.get(at) == name.preferred)
+  if name.parts().family.has(name.parts().preferred) {
+    shown.any(at => name.parts().family.get(at) == name.parts().preferred)
   } else {
-    Set.of(shown).size == name.family.size
+    Set.of(shown).size == name.parts().family.size
   }
 }
 
@@ -426,7 +429,7 @@ pub spec fn Pattern.is_in(self, order: Order) -> Bool {
 
 // Of the patterns that are allowed and can name the person, returns the position of the first
 // that's complete, or else of the last.
-pub fn choose(patterns: [Pattern], name: Name, is_allowed: fn(Pattern) -> Bool) -> Size? {
+pub fn choose(patterns: [Pattern], name: Resolved, is_allowed: fn(Pattern) -> Bool) -> Size? {
   claim (result is none)
     == every pattern in patterns { not (is_allowed(pattern) and pattern.can_name(name)) }
   claim if result is some(at) { is_choice(at, patterns, name, is_allowed) }
@@ -445,7 +448,7 @@ pub fn choose(patterns: [Pattern], name: Name, is_allowed: fn(Pattern) -> Bool) 
 pub spec fn is_choice(
   at: Int,
   patterns: [Pattern],
-  name: Name,
+  name: Resolved,
   is_allowed: fn(Pattern) -> Bool,
 ) -> Bool {
   0 <= at < patterns.size

@@ -1,5 +1,7 @@
 import ./particles { Particles }
-import ./person { Person }
+import ./person { Name, Person }
+
+const no_particles = Particles([])
 
 fn jose() -> Name {
   Name(Person {
@@ -11,7 +13,11 @@ fn jose() -> Name {
   })
 }
 
-fn formatted(source: Str, name: Name) -> Text { Pattern.parse(source).format(name, Spelling {}) }
+fn resolved(name: Name) -> Resolved { Resolved(name, no_particles) }
+
+fn formatted(source: Str, name: Name) -> Text {
+  Pattern.parse(source).format(resolved(name), Spelling {})
+}
 
 test "each field shows its part" {
   expect formatted(`{title} {given} { middle } {family} {suffix}`, jose())
@@ -38,8 +44,11 @@ test "modifiers shorten a part and change its case" {
 }
 
 fn dutch_name(family: [Str]) -> Name {
-  name = Name(Person { given: "Anna", family: family.map(part => "{part}") })
-  name.with_particles(Particles(["van", "van der", "de", "al-"])) else name
+  Name(Person {
+    given: "Anna",
+    family: family.map(part => "{part}"),
+    particles: ["van", "van der", "de", "al-"],
+  })
 }
 
 test "each family field has a core and a particle, which are its first name's" {
@@ -142,8 +151,8 @@ test "a first capital is refused beside another change of case" {
 
 test "initials alone only name someone in a monogram" {
   siti = Name(Person { given: "Siti", middle: "Aminah" })
-  expect not Pattern.parse(`{given:initials} {family}`).can_name(siti)
-  expect Pattern.parse(`{given:letter}{middle:letter}{family:letter}`).can_name(siti)
+  expect not Pattern.parse(`{given:initials} {family}`).can_name(resolved(siti))
+  expect Pattern.parse(`{given:letter}{middle:letter}{family:letter}`).can_name(resolved(siti))
 }
 
 test "a pattern that can't be meant is refused" {
@@ -166,10 +175,11 @@ test "the first complete pattern is chosen, or else the last that can name the p
     source => Pattern.parse(source)
   )
 
-  expect choose(patterns, jose(), _ => true) == 0
-  expect choose(patterns, jose(), pattern => pattern.slots.size == 3) == 1
-  expect choose(patterns, Name(Person { given: "Ada", family: ["King"] }), _ => true) == 1
-  expect choose(patterns[..1], Name(Person { title: "Dr.", given: "Ada" }), _ => true) is none
+  expect choose(patterns, resolved(jose()), _ => true) == 0
+  expect choose(patterns, resolved(jose()), pattern => pattern.slots.size == 3) == 1
+  expect choose(patterns, resolved(Name(Person { given: "Ada", family: ["King"] })), _ => true) == 1
+  expect choose(patterns[..1], resolved(Name(Person { title: "Dr.", given: "Ada" })), _ => true)
+    is none
 }
 
 test "the punctuation in README.md is dropped as it says" {
@@ -195,7 +205,8 @@ test "a period after a letter or initials stays with them" {
   expect formatted(`{given:letter}.{family:letter}`, siti) == "S."
   expect formatted(`{given: upper : letter }.{family}`, siti) == "S."
   expect formatted(`{given:letter}.{title}.{middle}`, siti) == "S.Aminah"
-  expect Pattern.parse(`{given:initials}.{family}`).format(siti, Spelling { initial_mark: "" })
+  expect Pattern.parse(`{given:initials}.{family}`)
+      .format(resolved(siti), Spelling { initial_mark: "" })
     == "S."
 }
 

@@ -2,7 +2,7 @@
 import unicode
 import ./compare { neutral_key }
 import ./marks { is_blank, is_placeholder, says_nothing }
-import ./particles { Divided, Particles }
+import ./particles { Particles }
 import ./preferred {
   Matched, Preference, Recorded, has_ends, is_among, is_family_name, is_respelled, is_same_name,
 }
@@ -39,11 +39,7 @@ pub type Name {
   internal readonly preference: Preference,
   pub readonly order: Order?,
   // Of the particles that they've stated, those that their family or preferred names may have.
-  own_particles: Particles?,
-  // The pieces of each family name that has a particle. It's empty until with_particles is called.
-  divided: List<Divided?> = [],
-  // Whether splitting `preferred` left just a particle in `given`. with_particles sets this too.
-  internal readonly is_rest_particle: Bool = false,
+  internal readonly own_particles: Particles?,
 }
   claim @given != "" or @middle != "" or @family.size > 0
   claim every part in @family { part != "" }
@@ -52,13 +48,6 @@ pub type Name {
   // it's one of each.
   claim @preference.describes(@preferred, @given, @family)
   claim (@preference is :absent) == (@preferred == "")
-
-  // A particle and a core, with the space between them, are exactly the family name.
-  claim every at, pieces in @divided {
-    at < @family.size and if pieces is some(divided) { divided.is_of(@family[at]) }
-  }
-
-  claim if @is_rest_particle { @preference is :split(_, _) }
   claim if @preference.recorded() is some(recorded) {
     @middle == "" and every part in recorded.family { part != "" }
   }
@@ -165,39 +154,16 @@ pub fn Name.new(person: Person) -> Name fails NoName {
   }
 }
 
-// Returns the name with its particles found, by the person's own list or else by the locale's. It's
-// none if there's nothing to look for.
-internal fn Name.with_particles(self, listed: Particles) -> Name? {
-  claim (result is none) == ((@own_particles else listed).is_empty() or not @has_several())
-
-  // Only a preferred name can lead to a change in the parts, and it never changes itself.
-  claim if result is some(name) {
-    (name.title, name.middle, name.suffix) == (@title, @middle, @suffix)
-      and name.preferred == @preferred
-      and name.order == @order
-      and if @preferred == "" { name.given == @given and name.family == @family }
-  }
-
-  particles = @own_particles else listed
-  if particles.is_empty() or @single() is not none { return none }
-
-  recorded = @preference.recorded()
-    else return Name { ..self, divided: @family.map(part => particles.divide(part)) }
-
-  cores = recorded.family.map(part => particles.divide(part)?.core else part)
-  Matched { given, family, preference, bare } = recorded.match_with(@preferred, cores)
-
-  // A name that has lost its particle doesn't get another, even if it now begins with an entry.
-  divided =
-    List.filled_by(family.size, at => if bare == at { none } else { particles.divide(family[at]) })
-  is_rest_particle = preference is :split(_, _) and particles.has(given)
-  Name { ..self, given, family, preference, divided, is_rest_particle }
-}
-
-// Returns the pieces of the family name at this position, if it has a particle.
-internal fn Name.divided_at(self, at: Int) -> read Divided? { try @divided.get(at) }
-
 fn personal_names(person: Person) -> Text { "{tidy(person.given)} {tidy(person.middle)}" }
+
+// Matches the preferred name again, now that a family name may match without its particle. The
+// position of one that does is returned too. It's none unless a preferred name replaced the others.
+internal fn Name.rematch(self, particles: Particles) -> (Name, Size?)? {
+  recorded = try @preference.recorded()
+  cores = recorded.family.map(part => particles.divide(part)?.core else part)
+  Matched { preference, given, family, bare } = recorded.match_with(@preferred, cores)
+  (Name { ..self, preference, given, family }, bare)
+}
 
 // Whether the preferred name is in two pieces, a given name and a family one.
 internal fn Name.is_split(self) -> Bool { @preference is :split(_, _) }
