@@ -4,7 +4,7 @@ part slot
 import ./in_turn { joined_has, shows_each, shows_in_turn }
 import ./layout { Joint, Layout }
 import ./particles { Divided }
-import ./person { Order }
+import ./person { Name, Order }
 import ./preferred { is_family_name }
 import ./problem { PatternError }
 import ./resolved { Resolved }
@@ -46,7 +46,7 @@ pub fn Pattern.format(self, name: Resolved, rules: Spelling) -> Text {
   text = @layout.fill(values, @joints(name, values))
   proof shows_each(text, values)
   prove every at, slot in @slots {
-    if slot.is_whole_name() and slot.is_preferred(name) and slot.casing is none {
+    if slot.is_spelled_out() and slot.is_preferred(name) and slot.casing is none {
       text.contains(name.parts().preferred)
     }
   } by {
@@ -71,7 +71,9 @@ fn Pattern.joints(self, name: Resolved, values: [Text]) -> List<Joint> {
     divided = slot.divided(name) else continue
     after = before + 1 + (values[before + 1..].find_where(value => value != "") else continue)
     next = @slots[after]
-    if next.portion is some(:core) and next.first_position(name) == slot.first_position(name) {
+    (start, _) = slot.field.family_range(name.parts())
+    (next_start, _) = next.field.family_range(name.parts())
+    if next.portion is some(:core) and next_start == start {
       joints.push(Joint { before, after, text: divided.space })
     }
   }
@@ -128,9 +130,9 @@ pub fn Pattern.can_name(self, name: Resolved) -> Bool {
     }
   }
 
-  is_monogram = not @slots.any(slot => slot.is_whole_name())
+  is_monogram = not @slots.any(slot => slot.is_spelled_out())
   @slots.any(
-    slot => slot.is_name() and slot.has_part(name) and (is_monogram or slot.is_whole_name())
+    slot => slot.is_name() and slot.has_part(name) and (is_monogram or slot.is_spelled_out())
   )
 }
 
@@ -141,16 +143,16 @@ pub fn Pattern.uses_preferred(self, name: Resolved) -> Bool {
 
 // Whether the pattern shows all of the name that the person prefers.
 pub fn Pattern.spells_preferred(self, name: Resolved) -> Bool {
-  @slots.any(slot => slot.is_whole_name() and slot.is_preferred(name))
+  @slots.any(slot => slot.is_spelled_out() and slot.is_preferred(name))
 }
 
 // Whether the pattern spells out both pieces of a preferred name that's split. Several family
 // fields may share the work.
 pub fn Pattern.spells_pieces(self, name: Resolved) -> Bool {
   :split(_, words) = name.parts().preference else return false
-  whole = @slots.filter(slot => slot.is_whole_name())
-  family = whole.flat_map(slot => slot.names_kept(name)).join(" ")
-  whole.any(slot => slot.field is :given) and " {family} ".contains(" {words} ")
+  spelled_out = @slots.filter(slot => slot.is_spelled_out())
+  family = spelled_out.flat_map(slot => slot.names_kept(name)).join(" ")
+  spelled_out.any(slot => slot.field is :given) and " {family} ".contains(" {words} ")
 }
 
 pub fn Pattern.has_given(self) -> Bool { @slots.any(slot => slot.field is :given) }
@@ -165,7 +167,7 @@ pub fn Pattern.loses_preferred(self, name: Resolved) -> Bool {
   // A pattern that's still used has more of the person's names than a particle.
   claim if not result and name.is_rest_particle() and @can_name(name) {
     any slot in @slots {
-      slot.portion is not some(:particle) and slot.family_names(name).size > 0
+      slot.portion is not some(:particle) and slot.field.family_names(name.parts()).size > 0
     }
   }
 

@@ -1,5 +1,5 @@
 import ./particles { Particles }
-import ./person { Name, Person }
+import ./person { Person }
 
 const no_particles = Particles([])
 

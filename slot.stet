@@ -62,49 +62,48 @@ fn Slot.kind(self) -> Kind {
 
 fn Slot.is_name(self) -> Bool { @kind() != :extra }
 
-fn Slot.is_whole_name(self) -> Bool { @is_name() and @shortening is none }
+// Whether it's a name, and isn't cut to a letter or initials.
+fn Slot.is_spelled_out(self) -> Bool { @is_name() and @shortening is none }
 
-// Returns those of the family names that the slot is for.
-fn Slot.family_names(self, name: Resolved) -> [Text] {
-  spec count = name.parts().family.size
+// Returns the range of the family names that the field is for, as its start and end.
+fn Field.family_range(self, name: Name) -> (Size, Size) {
+  claim result.0 <= result.1 <= name.family.size
 
-  claim match @field {
-    :family => result == name.parts().family
-    :first_family if count > 0 => result == [name.parts().family[0]]
-    :later_family if count > 0 => result == name.parts().family[1..]
-    :last_family if count > 0 => result == [name.parts().family[count - 1]]
-    :earlier_family if count > 0 => result == name.parts().family[..count - 1]
+  count = name.family.size
+  (second, last) = (min(1, count), max(count - 1, 0))
+  match self {
+    :title | :given | :middle | :suffix => (0, 0)
+    :family => (0, count)
+    :first_family => (0, second)
+    :later_family => (second, count)
+    :last_family => (last, count)
+    :earlier_family => (0, last)
+  }
+}
+
+fn Field.family_names(self, name: Name) -> [Text] {
+  spec count = name.family.size
+
+  claim match self {
+    :family => result == name.family
+    :first_family if count > 0 => result == [name.family[0]]
+    :later_family if count > 0 => result == name.family[1..]
+    :last_family if count > 0 => result == [name.family[count - 1]]
+    :earlier_family if count > 0 => result == name.family[..count - 1]
     else => result.size == 0
   }
 
-  others = max(name.parts().family.size - 1, 0)
-  match @field {
-    :title | :given | :middle | :suffix => name.parts().family[..0]
-    :family => name.parts().family
-    :first_family => name.parts().family.first_items(1)
-    :later_family => name.parts().family.last_items(others)
-    :last_family => name.parts().family.last_items(1)
-    :earlier_family => name.parts().family.first_items(others)
-  }
+  (start, end) = @family_range(name)
+  name.family[start..end]
 }
 
-// Returns the position of the first family name that the slot is for, if there is one.
-fn Slot.first_position(self, name: Resolved) -> Int? {
-  if @family_names(name).is_empty() { return none }
-  match @field {
-    :later_family => 1
-    :last_family => name.parts().family.size - 1
-    else => 0
-  }
-}
-
-// Returns the part that the slot's field is for, with both its particle and its core.
-fn Slot.whole_part(self, name: Resolved) -> Text {
-  match @field {
-    :title => name.parts().title
-    :given => name.parts().given
-    :middle => name.parts().middle
-    :suffix => name.parts().suffix
+// Returns the part that the field is for, before any modifier.
+fn Field.part(self, name: Name) -> Text {
+  match self {
+    :title => name.title
+    :given => name.given
+    :middle => name.middle
+    :suffix => name.suffix
     :family | :first_family | :later_family | :last_family | :earlier_family =>
       @family_names(name).join(" ")
   }
@@ -113,15 +112,16 @@ fn Slot.whole_part(self, name: Resolved) -> Text {
 // Of several family names, only the first one's particle counts.
 fn Slot.divided(self, name: Resolved) -> read Divided? {
   claim if result is some(divided) {
-    @family_names(name).first() is some(first) and divided.is_of(first)
+    @field.family_names(name.parts()).first() is some(first) and divided.is_of(first)
   }
 
-  name.divided_at(try @first_position(name))
+  (start, end) = @field.family_range(name.parts())
+  if start < end { name.divided_at(start) } else { none }
 }
 
 // Returns the slot's family names, without a particle that it leaves out.
 fn Slot.names_kept(self, name: Resolved) -> List<Text> {
-  var names = copy @family_names(name)
+  var names = copy @field.family_names(name.parts())
   if @portion is some(:core) and @divided(name) is some(divided) { names[0] = divided.core }
   names
 }
@@ -131,7 +131,7 @@ fn Slot.part(self, name: Resolved) -> Text {
   match @portion {
     some(:particle) => @divided(name)?.particle else ""
     some(:core) if @divided(name) is not none => @names_kept(name).join(" ")
-    else => @whole_part(name)
+    else => @field.part(name.parts())
   }
 }
 
@@ -146,7 +146,7 @@ fn Slot.has_part(self, name: Resolved) -> Bool {
     :middle => name.parts().middle != ""
     :suffix => name.parts().suffix != ""
     :family | :first_family | :later_family | :last_family | :earlier_family =>
-      not @family_names(name).is_empty()
+      not @field.family_names(name.parts()).is_empty()
   }
 }
 
@@ -170,24 +170,28 @@ fn Slot.format(self, name: Resolved, rules: Spelling) -> Text {
   }
 }
 
+// Returns the range of the family names that the slot stands for. One letter only stands for the
+// first of several.
+fn Slot.range_covered(self, name: Name) -> (Size, Size) {
+  (start, end) = @field.family_range(name)
+  (start, if @shortening is some(:letter) { min(start + 1, end) } else { end })
+}
+
 // Returns the positions of the family names that the slot shows, if only as a core or an initial.
 // A name such as "★" only has an initial if it's first, and there's no letter to take.
 fn Slot.positions_shown(self, name: Resolved) -> List<Int> {
   claim every at in result {
-    name.parts().family.get(at) is some(part) and @family_names(name).has(part)
+    name.parts().family.get(at) is some(part) and @field.family_names(name.parts()).has(part)
   }
 
-  if @kind() is not :family { return [] }
-
-  first = @first_position(name) else return []
-  names = @family_names(name)
-  count = if @shortening is some(:letter) { 1 } else { names.size }
-  if @shortening is not none and not has_initial(@part(name)) { return [first] }
+  (start, end) = @range_covered(name.parts())
+  if @kind() is not :family or start == end { return [] }
+  if @shortening is not none and not has_initial(@part(name)) { return [start] }
 
   var shown = List<Int>()
-  for at, part in names.first_items(count) {
-    core = name.divided_at(first + at)?.core else part
-    if @shortening is none or has_initial(core) { shown.push(first + at) }
+  for at in start..end {
+    core = name.divided_at(at)?.core else name.parts().family[at]
+    if @shortening is none or has_initial(core) { shown.push(at) }
   }
 
   shown
@@ -203,14 +207,13 @@ fn Slot.is_preferred(self, name: Resolved) -> Bool {
     result
   }
 
-  // A core's initial stands for its whole name, but a core that's spelled out doesn't.
+  parts = name.parts()
+
+  // A core's initial stands for the particle too, but a core that's spelled out doesn't.
   if @portion is some(:core) and @shortening is none {
-    return @part(name) == name.parts().preferred or @names_kept(name).has(name.parts().preferred)
+    return @part(name) == parts.preferred or @names_kept(name).has(parts.preferred)
   }
 
-  family = @family_names(name)
-
-  // One letter only stands for the first of several names.
-  shown = if @shortening is some(:letter) { family.first_items(1) } else { family }
-  @whole_part(name) == name.parts().preferred or shown.has(name.parts().preferred)
+  (start, end) = @range_covered(parts)
+  parts.family[start..end].has(parts.preferred) or @field.part(parts) == parts.preferred
 }
