@@ -243,7 +243,7 @@ fn Locale.form(self, name: Resolved, style: Style) -> Text {
 
 // Returns a formal or a sorted form, given the pattern that was chosen for it.
 fn Locale.full_form(self, chosen: Pattern, name: Resolved) -> Text {
-  claim if chosen.loses_preferred(name) {
+  claim if chosen.is_replaced_for(name) {
     result == name.parts().preferred and result != ""
   } else {
     result == chosen.format(name, @spelling)
@@ -257,7 +257,7 @@ fn Locale.full_form(self, chosen: Pattern, name: Resolved) -> Text {
     result.contains(name.parts().preferred)
   }
 
-  if chosen.loses_preferred(name) { name.parts().preferred } else { chosen.format(name, @spelling) }
+  if chosen.is_replaced_for(name) { name.parts().preferred } else { chosen.format(name, @spelling) }
 }
 
 // Whether the text is just one of the person's names, or else one of the locale's patterns shows
@@ -293,11 +293,14 @@ fn PatternSet.best(self, patterns: [Pattern], name: Resolved) -> read Pattern {
 // Returns the position of the best informal pattern that spells out the person's preferred name.
 fn PatternSet.find_greeting(self, name: Resolved) -> Size? {
   claim match result {
-    some(at) => is_choice(at, @informal, name, each => each.spells_preferred(name))
-    none => every each in @informal { not (each.spells_preferred(name) and each.can_name(name)) }
+    some(at) =>
+      is_choice(at, @informal, name, each => each.extent_of_preferred(name) is :spelled_out)
+    none => every each in @informal {
+      not (each.extent_of_preferred(name) is :spelled_out and each.can_name(name))
+    }
   }
 
-  choose(@informal, name, each => each.spells_preferred(name))
+  choose(@informal, name, each => each.extent_of_preferred(name) is :spelled_out)
 }
 
 // Returns the names that a person is filed under, most significant first, as in ["King", "Ada"].
@@ -314,7 +317,7 @@ pub fn Locale.sort_parts(self, name: Name) -> List<Text> {
   claim if resolved.parts().has_several() {
     own = @patterns_for(name)
     best = own.best(own.sorted, resolved)
-    if best.loses_preferred(resolved) {
+    if best.is_replaced_for(resolved) {
       result == [name.preferred]
     } else {
       result == best.names_shown(resolved, @spelling)
@@ -330,7 +333,7 @@ fn Locale.names_filed(self, name: Resolved) -> List<Text> {
 
   set = @patterns_for(parts)
   chosen = set.best(set.sorted, name)
-  if chosen.loses_preferred(name) { [parts.preferred] } else { chosen.names_shown(name, @spelling) }
+  if chosen.is_replaced_for(name) { [parts.preferred] } else { chosen.names_shown(name, @spelling) }
 }
 
 // Returns the positions of the names, in the order of their sorted forms. They're compared part by
@@ -554,10 +557,11 @@ fn Locale.possible_forms(self, name: Resolved) -> Ladder {
     invariant forms == @forms_for(set.short[..at], name)
     invariant every form in forms { @is_in_own_order(form, name) }
 
-    is_allowed = if name.parts().is_split() {
-      at > 0 and step.spells_pieces(name)
-    } else {
-      name.parts().preferred == "" or step.uses_preferred(name)
+    is_allowed = match name.parts().preference {
+      :absent => true
+      :split(_, _) => at > 0 and step.spells_both_pieces(name)
+      :same_as_given | :nickname(_) | :family_name(_) =>
+        step.extent_of_preferred(name) is not :hidden
     }
 
     if step.can_name(name) and is_allowed {
@@ -585,8 +589,8 @@ spec fn Locale.forms_for(self, steps: [Pattern], name: Resolved) -> [Text] {
 spec fn suits(step: Pattern, name: Resolved) -> Bool {
   step.can_name(name)
     and if name.parts().is_split() {
-      step.spells_pieces(name)
+      step.spells_both_pieces(name)
     } else {
-      name.parts().preferred == "" or step.uses_preferred(name)
+      name.parts().preferred == "" or step.extent_of_preferred(name) is not :hidden
     }
 }

@@ -38,7 +38,9 @@ pub fn Pattern.format(self, name: Resolved, rules: Spelling) -> Text {
   claim @is_shown_by(result, name, rules)
 
   // A pattern that spells out the preferred name really does.
-  claim if name.parts().preferred != "" and @spells_preferred(name) and @keeps_case() {
+  claim if name.parts().preferred != ""
+      and @extent_of_preferred(name) is :spelled_out
+      and @keeps_case() {
     result.contains(name.parts().preferred)
   }
 
@@ -46,7 +48,7 @@ pub fn Pattern.format(self, name: Resolved, rules: Spelling) -> Text {
   text = @layout.fill(values, @joints(name, values))
   proof shows_each(text, values)
   prove every at, slot in @slots {
-    if slot.is_spelled_out() and slot.is_preferred(name) and slot.casing is none {
+    if slot.is_spelled_out() and slot.holds_preferred(name) and slot.casing is none {
       text.contains(name.parts().preferred)
     }
   } by {
@@ -136,19 +138,28 @@ pub fn Pattern.can_name(self, name: Resolved) -> Bool {
   )
 }
 
-// Whether the pattern shows the name that the person prefers, if only as an initial.
-pub fn Pattern.uses_preferred(self, name: Resolved) -> Bool {
-  @slots.any(slot => slot.is_name() and slot.is_preferred(name))
-}
+// How much of a name is shown.
+pub type Extent = hidden | shortened | spelled_out
 
-// Whether the pattern shows all of the name that the person prefers.
-pub fn Pattern.spells_preferred(self, name: Resolved) -> Bool {
-  @slots.any(slot => slot.is_spelled_out() and slot.is_preferred(name))
+// Returns the most that any one field shows of the person's preferred name. A greeting has to spell
+// it out, and a short step may shorten it.
+pub fn Pattern.extent_of_preferred(self, name: Resolved) -> Extent {
+  claim (result is :spelled_out)
+    == any slot in @slots { slot.is_spelled_out() and slot.holds_preferred(name) }
+
+  var extent = Extent.hidden
+  for slot in @slots {
+    if not (slot.is_name() and slot.holds_preferred(name)) { continue }
+    if slot.is_spelled_out() { return :spelled_out }
+    extent = :shortened
+  }
+
+  extent
 }
 
 // Whether the pattern spells out both pieces of a preferred name that's split. Several family
 // fields may share the work.
-pub fn Pattern.spells_pieces(self, name: Resolved) -> Bool {
+pub fn Pattern.spells_both_pieces(self, name: Resolved) -> Bool {
   :split(_, words) = name.parts().preference else return false
   spelled_out = @slots.filter(slot => slot.is_spelled_out())
   family = spelled_out.flat_map(slot => slot.names_kept(name)).join(" ")
@@ -157,9 +168,10 @@ pub fn Pattern.spells_pieces(self, name: Resolved) -> Bool {
 
 pub fn Pattern.has_given(self) -> Bool { @slots.any(slot => slot.field is :given) }
 
-// Whether the pattern has a place for the preferred name, and yet would leave out a family name
-// that the person goes by, or show no more of their names than a particle.
-pub fn Pattern.loses_preferred(self, name: Resolved) -> Bool {
+// Whether the preferred name alone replaces this formal or sorted pattern. It does if the pattern
+// has a place for it, and yet would leave out a family name that the person goes by, or show no
+// more of their names than a particle.
+pub fn Pattern.is_replaced_for(self, name: Resolved) -> Bool {
   claim if result {
     @has_given() and (name.parts().preference is :family_name(_) or name.is_rest_particle())
   }
@@ -171,25 +183,30 @@ pub fn Pattern.loses_preferred(self, name: Resolved) -> Bool {
     }
   }
 
-  if name.is_rest_particle() {
-    return @has_given() and not @slots.any(slot => slot.kind() is :family and slot.has_part(name))
+  match name.parts().preference {
+    :absent | :same_as_given | :nickname(_) => false
+    :family_name(_) => @has_given() and @omits_preferred_family(name)
+    :split(_, _) => name.is_rest_particle() and @has_given() and @omits_all_family(name)
   }
-
-  name.parts().preference is :family_name(_) and @has_given() and not @shows_preferred_family(name)
 }
 
-// Whether the pattern shows the family name that the person goes by, or each if that's all of them.
-fn Pattern.shows_preferred_family(self, name: Resolved) -> Bool {
-  claim if result and name.parts().family.has(name.parts().preferred) and @has_no_modifiers() {
-    @spells_preferred(name)
+// If the person goes by all of their family names together, then each is needed.
+fn Pattern.omits_preferred_family(self, name: Resolved) -> Bool {
+  claim if not result and name.parts().family.has(name.parts().preferred) and @has_no_modifiers() {
+    @extent_of_preferred(name) is :spelled_out
   }
 
+  parts = name.parts()
   shown = @slots.flat_map(slot => slot.positions_shown(name))
-  if name.parts().family.has(name.parts().preferred) {
-    shown.any(at => name.parts().family.get(at) == name.parts().preferred)
+  if parts.family.has(parts.preferred) {
+    not shown.any(at => parts.family.get(at) == parts.preferred)
   } else {
-    Set.of(shown).size == name.parts().family.size
+    Set.of(shown).size != parts.family.size
   }
+}
+
+fn Pattern.omits_all_family(self, name: Resolved) -> Bool {
+  not @slots.any(slot => slot.kind() is :family and slot.has_part(name))
 }
 
 // Whether all the names that `order` puts first come before all those that it puts last.

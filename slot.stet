@@ -197,7 +197,7 @@ fn Slot.positions_shown(self, name: Resolved) -> List<Int> {
   shown
 }
 
-fn Slot.is_preferred(self, name: Resolved) -> Bool {
+fn Slot.holds_preferred(self, name: Resolved) -> Bool {
   // It's found wherever a Name keeps it. Pattern.format claims that what's found is really shown.
   claim if @field is :given and name.parts().given == name.parts().preferred { result }
   claim if @field is :family
