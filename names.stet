@@ -216,9 +216,6 @@ pub fn Locale.format(self, name: Name, style: Style) -> Text {
     result.contains(name.preferred)
   }
 
-  // If it's split into a given and a family name, no pattern adds to it or changes it.
-  claim if style is :informal and resolved.parts().is_split() { result == name.preferred }
-
   @form(@resolve(name), style)
 }
 
