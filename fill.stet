@@ -35,7 +35,7 @@ spec fn Section.is_ready(self, values: [Text], filled: [Text]) -> Bool {
   }
 }
 
-fn Group.fill(self, values: [Text], filled: [Text], joints: [Joint]) -> Text {
+inline fn Group.fill(self, values: [Text], filled: [Text], joints: [Joint]) -> Text {
   proved require @span.end <= values.size
   proved require every section in @sections { section.is_ready(values, filled) }
 
@@ -50,17 +50,17 @@ fn Group.fill(self, values: [Text], filled: [Text], joints: [Joint]) -> Text {
     })
 
     spec before = text
-    if is_shown { text.add(section.opening) }
+    if is_shown { punctuate(edit text, section.opening) }
     proof shows_padded(before, text, values[@span.start..section.span.start])
     section.fill(edit text, values, filled, joints, proof_only(@span))
   }
 
-  if is_shown { text.add(@closing) }
+  if is_shown { punctuate(edit text, @closing) }
   text
 }
 
 // Adds the section to the text of its group, whose span is `group`.
-fn Section.fill(
+inline fn Section.fill(
   self,
   edit text: Text,
   values: [Text],
@@ -94,18 +94,18 @@ fn Section.fill(
     }
 
     if last_shown is not some(last) {
-      text.add(@leading)
+      punctuate(edit text, @leading)
     } else if find_joint(joints, last, separator, item) is some(joint) {
-      text.add(joint.text)
+      punctuate(edit text, joint.text)
     } else {
-      if not (separator == "." and text.ends_with(".")) { text.add(separator) }
-      text.add(item.gap.word)
-      text.add(item.gap.after_word)
+      if not (separator == "." and text.ends_with(".")) { punctuate(edit text, separator) }
+      punctuate(edit text, item.gap.word)
+      punctuate(edit text, item.gap.after_word)
     }
 
     separator = ""
     last_shown = item
-    text.add(item.prefix)
+    punctuate(edit text, item.prefix)
 
     // Punctuation does no harm to the earlier values, and the item's own come after them.
     proof shows_padded(before, text, earlier)
@@ -114,11 +114,14 @@ fn Section.fill(
     spec with_value = text
 
     // "Jr." doesn't get a second period.
-    text.add(if value.ends_with(".") { item.suffix.trim_prefix(".") } else { item.suffix })
+    punctuate(
+      edit text,
+      if value.ends_with(".") { item.suffix.trim_prefix(".") } else { item.suffix },
+    )
     proof shows_padded(with_value, text, earlier + own)
   }
 
-  if last_shown is not none { text.add(@trailing) }
+  if last_shown is not none { punctuate(edit text, @trailing) }
 }
 
 fn Item.value(self, values: [Text], filled: [Text]) -> Str {
@@ -131,6 +134,11 @@ fn Item.value(self, values: [Text], filled: [Text]) -> Str {
     :field(at) => values[at]
     :group(at) => filled[at]
   }
+}
+
+// This is a shortcut, since most places for punctuation have none.
+inline fn punctuate(edit text: Text, punctuation: Str) {
+  if punctuation != "" { text.add(punctuation) }
 }
 
 fn find_joint(joints: [Joint], before: Item, separator: Str, after: Item) -> read Joint? {

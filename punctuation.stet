@@ -30,6 +30,8 @@ pub fn share_between(literal: [Text], period_divides: Bool) -> (Text, Gap, Text)
 // Shares out the text after the last item. Returns that one's suffix, and then what trails all of
 // the items.
 pub fn share_trailing(literal: [Text]) -> (Text, Text) {
+  if literal.is_empty() { return ("", "") }
+
   (start, _) = find_dividers(literal) else (literal.size, literal.size)
 
   // A word at the end, such as "-san" or "様", is for the whole name and not for its last field.
@@ -103,6 +105,7 @@ fn has_letter(text: Str) -> Bool { text.char_list().any(unicode.is_letter) }
 
 // Of the separators around absent items, the strongest stays, or the last of equals.
 pub fn stronger(earlier: Str, later: Str) -> Str {
+  if later.is_empty() { return earlier }
   if earlier.is_empty() or strength(later) >= strength(earlier) { later } else { earlier }
 }
 

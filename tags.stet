@@ -14,6 +14,8 @@ pub data Tag { kind: Kind, name: Text, values: List<Value>, end: Text }
 pub fn read_tag(text: Str) -> (Tag, Str)? {
   claim if result is some((_, after)) { after.size < text.size }
 
+  if not text.starts_with("<") { return none }
+
   start = if text.starts_with("</") { "</" } else { "<" }
   (name, attributes) = unicode.split_prefix_where(try text.strip_prefix(start), is_in_name)
   next = try attributes.chars.first()

@@ -28,9 +28,11 @@ type Bracket { mark: Char, tags_outside: FreeTags }
 
 pub fn read_tokens(pattern: Str) -> List<Token> fails PatternError {
   var reader = Reader { pattern, rest: unicode.trim(pattern) }
+  reader.symbols.reserve(pattern.size)
   reader.read_symbols()
 
   var tokens = List<Token>()
+  tokens.reserve(reader.symbols.size)
   for at, symbol in reader.symbols {
     match symbol {
       :char(c) => tokens.push(:text("{c}"))
