@@ -41,7 +41,7 @@ inline fn Group.fill(self, values: [Text], filled: [Text], joints: [Joint]) -> T
 
   claim shows_span(result, values, @span)
 
-  is_shown = @sections.any(section => section.items.any(item => item.value(values, filled) != ""))
+  is_shown = @sections.any(section => section.has_value(values, filled))
   var text = ""
   for done, section in @sections {
     invariant shows_span(text, values, Span {
@@ -57,6 +57,16 @@ inline fn Group.fill(self, values: [Text], filled: [Text], joints: [Joint]) -> T
 
   if is_shown { punctuate(edit text, @closing) }
   text
+}
+
+fn Section.has_value(self, values: [Text], filled: [Text]) -> Bool {
+  proved require @span.end <= values.size and @is_ready(values, filled)
+
+  for item in @items {
+    if item.value(values, filled) != "" { return true }
+  }
+
+  false
 }
 
 // Adds the section to the text of its group, whose span is `group`.

@@ -240,21 +240,35 @@ fn Locale.form(self, name: Resolved, style: Style) -> Text {
 
 // Returns a formal or a sorted form, given the pattern that was chosen for it.
 fn Locale.full_form(self, chosen: Pattern, name: Resolved) -> Text {
+  spec parts = name.parts()
+  spec needs_family = parts.family.has(parts.preferred)
+    and not parts.is_split()
+    and chosen.has_given()
+    and chosen.has_no_modifiers()
+
   claim if chosen.is_replaced_for(name) {
-    result == name.parts().preferred and result != ""
+    result == parts.preferred and result != ""
   } else {
     result == chosen.format(name, @spelling)
   }
 
   // Nobody who goes by one of their family names is shown without it.
-  claim if name.parts().family.has(name.parts().preferred)
-      and not name.parts().is_split()
-      and chosen.has_given()
-      and chosen.has_no_modifiers() {
-    result.contains(name.parts().preferred)
+  claim if needs_family { result.contains(parts.preferred) }
+
+  if chosen.is_replaced_for(name) { return name.parts().preferred }
+
+  prove if needs_family { parts.preferred != "" }
+  prove if needs_family { chosen.keeps_case() }
+  prove if needs_family { chosen.extent_of_preferred(name) is :spelled_out }
+  text = chosen.format(name, @spelling)
+  prove if parts.preferred != ""
+      and chosen.extent_of_preferred(name) is :spelled_out
+      and chosen.keeps_case() {
+    text.contains(parts.preferred)
   }
 
-  if chosen.is_replaced_for(name) { name.parts().preferred } else { chosen.format(name, @spelling) }
+  prove if needs_family { text.contains(parts.preferred) }
+  text
 }
 
 // Whether the text is just one of the person's names, or else one of the locale's patterns shows

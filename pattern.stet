@@ -30,7 +30,7 @@ pub fn Pattern.parse(source: Str) -> Pattern fails PatternError {
     fail PatternError { pattern: source, problem: :shows_no_name }
   }
 
-  layout = Layout(tokens, slots.map(slot => slot.shortening is not none))
+  layout = Layout(tokens, slots.map(slot => slot.is_shortened()))
   Pattern { slots, layout }
 }
 
@@ -68,7 +68,7 @@ fn Pattern.joints(self, name: Resolved, values: [Text]) -> List<Joint> {
 
   var joints = List<Joint>()
   for before, slot in @slots {
-    if slot.portion is not some(:particle) or slot.shortening is not none { continue }
+    if slot.portion is not some(:particle) or slot.is_shortened() { continue }
 
     divided = slot.divided(name) else continue
     after = before + 1 + (values[before + 1..].find_where(value => value != "") else continue)
@@ -144,17 +144,15 @@ pub type Extent = hidden | shortened | spelled_out
 // Returns the most that any one field shows of the person's preferred name. A greeting has to spell
 // it out, and a short step may shorten it.
 pub fn Pattern.extent_of_preferred(self, name: Resolved) -> Extent {
-  claim (result is :spelled_out)
-    == any slot in @slots { slot.is_spelled_out() and slot.holds_preferred(name) }
-
-  var extent = Extent.hidden
-  for slot in @slots {
-    if not (slot.is_name() and slot.holds_preferred(name)) { continue }
-    if slot.is_spelled_out() { return :spelled_out }
-    extent = :shortened
+  if @slots.any(slot => slot.is_spelled_out() and slot.holds_preferred(name)) {
+    :spelled_out
+  } else if @slots.any(
+    slot => slot.is_name() and slot.is_shortened() and slot.holds_preferred(name)
+  ) {
+    :shortened
+  } else {
+    :hidden
   }
-
-  extent
 }
 
 // Whether the pattern spells out both pieces of a preferred name that's split. Several family

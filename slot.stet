@@ -62,8 +62,9 @@ fn Slot.kind(self) -> Kind {
 
 fn Slot.is_name(self) -> Bool { @kind() != :extra }
 
-// Whether it's a name, and isn't cut to a letter or initials.
-fn Slot.is_spelled_out(self) -> Bool { @is_name() and @shortening is none }
+fn Slot.is_shortened(self) -> Bool { @shortening is not none }
+
+fn Slot.is_spelled_out(self) -> Bool { @is_name() and not @is_shortened() }
 
 // Returns the range of the family names that the field is for, as its start and end.
 fn Field.family_range(self, name: Name) -> (Size, Size) {
@@ -164,7 +165,7 @@ fn Slot.format(self, name: Resolved, rules: Spelling) -> Text {
   match @casing {
     none => text
     some(:upper) => rules.upper(text)
-    some(:lower) if @shortening is not none => rules.lower_initials(text)
+    some(:lower) if @is_shortened() => rules.lower_initials(text)
     some(:lower) => rules.lower(text)
     some(:capital) => rules.capital(text)
   }
@@ -186,7 +187,7 @@ fn Slot.positions_shown(self, name: Resolved) -> List<Int> {
 
   (start, end) = @range_covered(name.parts())
   if @kind() is not :family or start == end { return [] }
-  if @shortening is not none and not has_initial(@part(name)) { return [start] }
+  if @is_shortened() and not has_initial(@part(name)) { return [start] }
 
   var shown = List<Int>()
   for at in start..end {
