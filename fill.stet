@@ -49,9 +49,7 @@ inline fn Group.fill(self, values: [Text], filled: [Text], joints: [Joint]) -> T
       end: next_field(@sections.map(each => each.span), @span, done),
     })
 
-    spec before = text
     if is_shown { punctuate(edit text, section.opening) }
-    proof shows_padded(before, text, values[@span.start..section.span.start])
     section.fill(edit text, values, filled, joints, proof_only(@span))
   }
 

@@ -257,6 +257,7 @@ fn Locale.full_form(self, chosen: Pattern, name: Resolved) -> Text {
 
   if chosen.is_replaced_for(name) { return name.parts().preferred }
 
+  // A pattern that isn't replaced meets the conditions of Pattern.format's claim.
   prove if needs_family { parts.preferred != "" }
   prove if needs_family { chosen.keeps_case() }
   prove if needs_family { chosen.extent_of_preferred(name) is :spelled_out }
