@@ -292,43 +292,50 @@ test "quotes stay in pairs, and each particle stays with its field" (phrases: Li
   expect filled(pattern) == expected
 }
 
-const tag_letters = [("<", "L"), (">", "R"), (" ", "S"), (",", "C"), (".", "P")]
-
-// Writes each innermost pair that has a field in it as parentheses, a tag as one word, and the rest
-// as other symbols.
-fn without_angles(pieces: [Str]) -> Text {
-  var plain = pieces.map(piece => "{piece}")
-  for end in 0..plain.size {
-    if plain[end] != ">" { continue }
-    start = plain[..end].find_last_where(piece => piece == "<") else continue
-    has_field = plain[start..end].any(piece => piece.starts_with(`{`))
-    inside = pieces[start + 1..end].join("")
-    if inside.starts_with("y")
-        and not (has_field or inside.has('<') or inside.cut(' ').0.has(',')) {
-      for edit piece in plain[start..end + 1] {
-        for (mark, letter) in tag_letters { piece = piece.replace(mark, letter) }
-      }
-
-      continue
-    }
-
-    plain[start] = if has_field { "(" } else { "≤" }
-    plain[end] = if has_field { ")" } else { "≥" }
-  }
-
-  plain.join("").replace("<", "≤").replace(">", "≥")
+// Returns the tags, such as "<y.y y>", in a pattern whose only letter outside its fields is y.
+fn tags_in(pattern: Str) -> List<Text> {
+  pattern.split('<').list()[1..].filter_map(after_angle => {
+    (inside, after) = after_angle.cut('>')
+    name = inside.cut(' ').0
+    is_tag = after is not none and name.starts_with("y") and not (name.has(',') or inside.has('{'))
+    if is_tag { "<{inside}>" } else { none }
+  })
 }
 
-test "paired angle brackets act as parentheses, and others as any symbol" (picks: List<u8>) {
+// A word that's different for each number, and is in no drawn pattern.
+fn word_for(number: Size) -> Text { "T{"a".repeat(number)}g" }
+
+// Writes each pair of angles that has a field in it as parentheses, and the rest as other symbols.
+fn without_angles(pattern: Str) -> Text {
+  var chars = pattern.char_list()
+  for end in 0..chars.size {
+    if chars[end] != '>' { continue }
+    start = chars[..end].find_last('<') else continue
+    has_field = chars[start..end].has('{')
+    chars[start] = if has_field { '(' } else { '≤' }
+    chars[end] = if has_field { ')' } else { '≥' }
+  }
+
+  Text.from_chars(chars).replace("<", "≤").replace(">", "≥")
+}
+
+test "paired angle brackets act as parentheses, a tag as a word, and others as any symbol" (
+  picks: List<u8>,
+) {
   all = ["<", ">", `{A}`, `{_}`, " ", ", ", "y", "."]
-  pieces = picks.map(pick => all[Int(pick) % all.size])
-  var expected = filled(without_angles(pieces))
+  pattern = picks.map(pick => all[Int(pick) % all.size]).join("")
+  tags = tags_in(pattern)
+
+  var plain = pattern
+  for number, tag in tags { plain = plain.replace(tag, word_for(number)) }
+
+  var expected = filled(without_angles(plain))
   for (mark, angle) in [("(", "<"), ("≤", "<"), (")", ">"), ("≥", ">")] {
     expected = expected.replace(mark, angle)
   }
 
-  for (mark, letter) in tag_letters { expected = expected.replace(letter, mark) }
-  expect filled(pieces.join("")) == expected
+  for number, tag in tags { expected = expected.replace(word_for(number), tag) }
+  expect filled(pattern) == expected
 }
 
 test "angle brackets never get a pattern refused, whatever they cross" (picks: List<u8>) {
