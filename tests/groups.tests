@@ -20,6 +20,16 @@ test "a middle name or a suffix is the last resort" {
     == distinct(["Sam Smith", "Sam Lee Smith", "Sam Smith, Jr."])
 }
 
+test "the last step in README.md tells people apart by their middle names" {
+  (order, expected) = each(
+    (Order.given_first, ["Siti Aminah", "Siti Nur"]),
+    (Order.family_first, ["Aminah Siti", "Nur Siti"]),
+  )
+
+  group = ["Aminah", "Nur"].map(middle => Name(Person { given: "Siti", middle, order }))
+  expect Locale(readme()).short_forms(group) == distinct(expected)
+}
+
 test "those who can't be told apart are reported, in their own spelling" {
   group = [
     named("José", "O'Neil"),
@@ -47,6 +57,22 @@ test "forms grow in each person's stated order" {
   wei = Name(Person { given: "Wei", family: ["Li"], order: :family_first })
   expect Locale(english()).short_forms([wei, named("Wei", "Long")])
     == distinct(["Li Wei", "Wei L."])
+}
+
+test "steps that can't name someone are skipped" {
+  group = [Name(Person { family: ["García", "Márquez"] })]
+  var conventions = english()
+  expect Locale(conventions).short_forms(group) == distinct(["García Márquez"])
+  conventions.given_first.short = [`{given}`]
+  expect Locale(conventions).short_forms(group) == distinct(["García Márquez"])
+}
+
+test "monograms grow too" {
+  var conventions = english()
+  conventions.given_first.short = [`{given:letter}`, `{given:letter}{family:letter}`]
+  bob = Name(Person { given: "Robert", family: ["Hall"], preferred: "Bob" })
+  expect Locale(conventions).short_forms([bob, named("Bea", "Ross"), named("Ada", "King")])
+    == distinct(["BH", "BR", "A"])
 }
 
 test "a preferred name is the one that clashes and grows" {
@@ -99,20 +125,39 @@ test "a step with only some of the family names can use the preferred one" {
     == distinct([longer, "Santos"])
 }
 
-test "steps that can't name someone are skipped" {
-  group = [Name(Person { family: ["García", "Márquez"] })]
-  var conventions = english()
-  expect Locale(conventions).short_forms(group) == distinct(["García Márquez"])
-  conventions.given_first.short = [`{given}`]
-  expect Locale(conventions).short_forms(group) == distinct(["García Márquez"])
+test "a preferred name with the family name in it grows without repeating it" {
+  var conventions = readme()
+  conventions.given_first.short = [
+    `{given}`,
+    `{given} {family:letter}.`,
+    `{given} {family}`,
+    `{given} {family}, {suffix}`,
+  ]
+
+  locale = Locale(conventions)
+  bob = Person { given: "Robert", family: ["Hall"], preferred: "Bob Hall" }
+  halls = ["Jr.", "III"].map(suffix => Name(Person { ..bob, suffix }))
+  expect locale.short_forms(halls + [named("Bob", "Stone")])
+    == distinct(["Bob Hall, Jr.", "Bob Hall, III", "Bob"])
+  expect locale.short_forms([Name(bob), Name(bob), named("Bob", "Stone")])
+    == [:ambiguous("Bob Hall", 0), :ambiguous("Bob Hall", 0), :distinct("Bob")]
 }
 
-test "monograms grow too" {
-  var conventions = english()
-  conventions.given_first.short = [`{given:letter}`, `{given:letter}{family:letter}`]
-  bob = Name(Person { given: "Robert", family: ["Hall"], preferred: "Bob" })
-  expect Locale(conventions).short_forms([bob, named("Bea", "Ross"), named("Ada", "King")])
-    == distinct(["BH", "BR", "A"])
+test "it only grows by a later step that spells out both of its pieces" {
+  (preferred, step, longest) = each(
+    ("Gabo García", `{given} {first_family:upper}`, "Gabo GARCÍA"),
+    ("Gabo García", `{given} {last_family}`, "Gabo García"),
+    ("Gabo García", `{given:initials} {family}`, "Gabo García"),
+    ("Gabo García", `{given} {family:initials}`, "Gabo García"),
+    ("Gabo García Márquez", `{given} {first_family}`, "Gabo García Márquez"),
+    ("Gabo García Márquez", `{given} {first_family} y {later_family}`, "Gabo García y Márquez"),
+  )
+
+  var conventions = readme()
+  conventions.given_first.short = [`{given} {family:upper}`, step]
+  gabo = Name(Person { given: "Gabriel", family: ["García", "Márquez"], preferred })
+  expect Locale(conventions).short_forms([gabo]) == distinct([preferred])
+  expect Locale(conventions).short_forms([gabo, gabo])[0] == :ambiguous(longest, 0)
 }
 
 test "a braille blank doesn't tell two people apart" {
@@ -159,49 +204,4 @@ test "a Turkish locale still counts accents, and only there is ı the same as i"
 
   locale = Locale(Conventions { ..readme(), spelling: Spelling { has_dotted_i } })
   expect locale.short_forms([named(a, ""), named(b, "")]) == distinct([a, b])
-}
-
-test "a preferred name with the family name in it grows without repeating it" {
-  var conventions = readme()
-  conventions.given_first.short = [
-    `{given}`,
-    `{given} {family:letter}.`,
-    `{given} {family}`,
-    `{given} {family}, {suffix}`,
-  ]
-
-  locale = Locale(conventions)
-  bob = Person { given: "Robert", family: ["Hall"], preferred: "Bob Hall" }
-  halls = ["Jr.", "III"].map(suffix => Name(Person { ..bob, suffix }))
-  expect locale.short_forms(halls + [named("Bob", "Stone")])
-    == distinct(["Bob Hall, Jr.", "Bob Hall, III", "Bob"])
-  expect locale.short_forms([Name(bob), Name(bob), named("Bob", "Stone")])
-    == [:ambiguous("Bob Hall", 0), :ambiguous("Bob Hall", 0), :distinct("Bob")]
-}
-
-test "it only grows by a later step that spells out both of its pieces" {
-  (preferred, step, longest) = each(
-    ("Gabo García", `{given} {first_family:upper}`, "Gabo GARCÍA"),
-    ("Gabo García", `{given} {last_family}`, "Gabo García"),
-    ("Gabo García", `{given:initials} {family}`, "Gabo García"),
-    ("Gabo García", `{given} {family:initials}`, "Gabo García"),
-    ("Gabo García Márquez", `{given} {first_family}`, "Gabo García Márquez"),
-    ("Gabo García Márquez", `{given} {first_family} y {later_family}`, "Gabo García y Márquez"),
-  )
-
-  var conventions = readme()
-  conventions.given_first.short = [`{given} {family:upper}`, step]
-  gabo = Name(Person { given: "Gabriel", family: ["García", "Márquez"], preferred })
-  expect Locale(conventions).short_forms([gabo]) == distinct([preferred])
-  expect Locale(conventions).short_forms([gabo, gabo])[0] == :ambiguous(longest, 0)
-}
-
-test "the last step in README.md tells people apart by their middle names" {
-  (order, expected) = each(
-    (Order.given_first, ["Siti Aminah", "Siti Nur"]),
-    (Order.family_first, ["Aminah Siti", "Nur Siti"]),
-  )
-
-  group = ["Aminah", "Nur"].map(middle => Name(Person { given: "Siti", middle, order }))
-  expect Locale(readme()).short_forms(group) == distinct(expected)
 }

@@ -110,6 +110,14 @@ test "whatever the patterns, a person is named as they asked" (
   }
 }
 
+test "any text at all can be a name, and is never shown as a blank" (person: Person) {
+  name = Name(person) catch _ { return }
+  locale = Locale(each(english(), japanese()))
+  expect Style.all.all(style => unicode.trim(locale.format(name, style)) != "")
+  expect locale.short_forms([name, name]).all(form => form is :ambiguous(text, 0) and text != "")
+  expect locale.sort_order([name, name]) == [0, 1]
+}
+
 fn group_of(sketches: [Sketch]) -> List<Name> {
   sketches.filter(sketch => not sketch.names().is_empty()).map(sketch => Name(sketch.person()))
 }
@@ -199,14 +207,6 @@ test "a list that's filed by family names keeps each family together" (relatives
   var families = Locale(conventions).sort_order(group).map(who => group[who].family)
   families.dedup()
   expect families.size == Set.of(families).size
-}
-
-test "any text at all can be a name, and is never shown as a blank" (person: Person) {
-  name = Name(person) catch _ { return }
-  locale = Locale(each(english(), japanese()))
-  expect Style.all.all(style => unicode.trim(locale.format(name, style)) != "")
-  expect locale.short_forms([name, name]).all(form => form is :ambiguous(text, 0) and text != "")
-  expect locale.sort_order([name, name]) == [0, 1]
 }
 
 // Each family name is written in three ways that read the same.

@@ -16,12 +16,27 @@ test "case, accents and punctuation don't move a name" {
   expect_order(english(), families.map(family => named("Ann", family)))
 }
 
+test "another way to type an apostrophe doesn't move a name" {
+  families = ["ʿAbbas", "Baker", "Maʾmun", "Mazur", "Oates", "O\u{b4}Neil", "Owen"]
+  expect_order(english(), families.map(family => named("Ann", family)))
+}
+
 test "a family name is compared before any given name" {
   expect_order(english(), [
     named("Zoe", "García"),
     named("Luz", "García-Lorca"),
     named("Ana", "García Márquez"),
     named("Al", "Garcias"),
+  ])
+}
+
+test "a second family name doesn't put someone in the middle of another family" {
+  var conventions = english()
+  conventions.given_first.sorted = [`{first_family} y {later_family}, {given}`]
+  expect_order(conventions, [
+    named("Ana", "García"),
+    named("Zoe", "García"),
+    Name(Person { given: "Ana", family: ["García", "Márquez"] }),
   ])
 }
 
@@ -86,19 +101,4 @@ test "a single name is filed whole, whatever the pattern" {
   conventions.given_first.sorted = [each(`{family:upper} {given:lower}`, `{given:letter}`)]
   name = each(named("Björk", ""), named("", "Björk"))
   expect Locale(conventions).sort_parts(name) == ["Björk"]
-}
-
-test "another way to type an apostrophe doesn't move a name" {
-  families = ["ʿAbbas", "Baker", "Maʾmun", "Mazur", "Oates", "O\u{b4}Neil", "Owen"]
-  expect_order(english(), families.map(family => named("Ann", family)))
-}
-
-test "a second family name doesn't put someone in the middle of another family" {
-  var conventions = english()
-  conventions.given_first.sorted = [`{first_family} y {later_family}, {given}`]
-  expect_order(conventions, [
-    named("Ana", "García"),
-    named("Zoe", "García"),
-    Name(Person { given: "Ana", family: ["García", "Márquez"] }),
-  ])
 }
