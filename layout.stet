@@ -132,6 +132,17 @@ fn Draft.add(edit self, body: Body, field_count: Int, period_divides: Bool) {
   proved require @section.span.end <= field_count
   proved require if body is :field(at) { at == @section.span.end and field_count == at + 1 }
 
+  claim @section.span.start == old @section.span.start and @section.span.end == field_count
+  claim @section.items.size == old @section.items.size + 1
+  claim every at, item in old @section.items {
+    @section.items[at].body == item.body and @section.items[at].span == item.span
+  }
+
+  claim @section.items.last() is some(added)
+    and added.body == body
+    and added.span.start == old @section.span.end
+    and added.span.end == field_count
+
   span: ProofOnly<Span> = proof_only(Span { start: @section.span.end, end: field_count })
   if edit @section.items.last() is some(last) {
     (suffix, gap, prefix) = share_between(@literal, period_divides)
@@ -164,6 +175,8 @@ fn Draft.start_section(edit self, take opening: Text) {
 
 // What would have opened another section closes the group.
 fn Draft.finish(take self, take closing: Text) -> Group {
+  claim result.span == (old self).span()
+
   @start_section(closing)
   span: ProofOnly<Span> = proof_only(@span())
   Group { sections: @finished, closing: @section.opening, span }

@@ -4,7 +4,7 @@ import ./compare { neutral_key }
 import ./marks { is_blank, is_placeholder, says_nothing }
 import ./particles { Particles }
 import ./preferred {
-  Matched, Preference, Recorded, has_ends, is_among, is_family_name, is_respelled, is_same_name,
+  Matched, Preference, Recorded, is_among, is_family_name, is_respelled, is_same_name,
 }
 
 pub type Order = given_first | family_first
@@ -44,8 +44,8 @@ pub type Name {
   claim @given != "" or @middle != "" or @family.size > 0
   claim every part in @family { part != "" }
 
-  // A preferred name is the given one, or it's a family name and there's no other kind, or else
-  // it's one of each.
+  // A preferred name is where its kind says, and one that replaced the given name took the middle
+  // one too.
   claim @preference.describes(@preferred, @given, @family)
   claim (@preference is :absent) == (@preferred == "")
   claim if @preference.recorded() is some(recorded) {
